@@ -1,0 +1,120 @@
+// How water runs. The drops go one at a time, the lowest first, so each one finds the water below
+// it already at rest.
+import ./course { Course, Path, end }
+import ./grid { Cell, Direction, cell_count, depth }
+import ./water { Water }
+
+// One rush of water: what it started from, and the path of each drop that moved, in order.
+pub data Pour { course: Course, before: Water, paths: List<Path> }
+
+// While the head turns, each trough stands on end, and its water slides to the bottom of it.
+pub fn slosh(edit water: Water, course: Course) {
+  claim water.total == old water.total
+
+  for start in lowest_first(water, course) {
+    line = course.line(start, course.down)
+    length = (line[1..].find_where(cell => water.has(cell)) else line.size - 1) + 1
+    if length > 1 and water.has(start) { water.send(course, line[..length]) }
+  }
+}
+
+// Lets every drop run as far as it can.
+pub fn pour(edit water: Water, course: Course) -> Pour {
+  claim water.total == old water.total
+
+  var rush = Pour { course, before: water, paths: [] }
+  for start in lowest_first(water, course) {
+    path = trace(water, course, start)
+    if end(path) != start and water.has(start) {
+      water.send(course, path)
+      rush.paths.push(path)
+    }
+  }
+
+  rush
+}
+
+fn lowest_first(water: Water, course: Course) -> List<Cell> {
+  var cells = List<Cell>()
+  for cell in 0..cell_count {
+    if water.has(cell) { cells.push(cell) }
+  }
+
+  cells.sort_by(cell => (-depth(cell, course.down), depth(cell, course.right())))
+  cells
+}
+
+// The path of one drop, to the cell where it comes to rest or the way out.
+fn trace(water: Water, course: Course, start: Cell) -> Path {
+  claim course.allows(result) and result[0] == start
+  claim end(result) == start or course.is_way_out(end(result)) or not water.has(end(result))
+
+  var path: Path = [start]
+  while not course.is_way_out(end(path)) {
+    leg = way_down(water, course, end(path)) else break
+    path.extend(leg[1..])
+  }
+
+  if end(path) == start or course.is_way_out(end(path)) { return path }
+  leg = way_to_room(water, course, end(path)) else panic("a drop entered a trough that was full")
+  path.extend(leg[1..])
+  path
+}
+
+// A drop falls if it can, and otherwise runs to the nearer edge and falls there.
+fn way_down(water: Water, course: Course, cell: Cell) -> Path? {
+  claim if result is some(leg) { course.allows(leg) and leg[0] == cell }
+
+  left = way_over_edge(water, course, cell, course.left())
+  right = way_over_edge(water, course, cell, course.right())
+  shorter(left, right)
+}
+
+// The path along the floor and over the first edge that has room under it.
+fn way_over_edge(water: Water, course: Course, cell: Cell, direction: Direction) -> Path? {
+  claim if result is some(leg) { course.allows(leg) and leg[0] == cell }
+
+  var path: Path = [cell]
+  while not course.is_way_out(end(path)) {
+    if course.step(end(path), course.down) is some(below) and has_room(water, course, below) {
+      path.push(below)
+      break
+    }
+
+    path.push(try course.step(end(path), direction))
+  }
+
+  path
+}
+
+fn has_room(water: Water, course: Course, cell: Cell) -> Bool {
+  not water.has(cell) or way_to_room(water, course, cell) is not none
+}
+
+// The path to the nearest dry cell in the same trough.
+fn way_to_room(water: Water, course: Course, cell: Cell) -> Path? {
+  claim if result is some(leg) {
+    course.allows(leg) and leg[0] == cell and not water.has(end(leg))
+  }
+
+  shorter(
+    way_to_dry(water, course, cell, course.left()),
+    way_to_dry(water, course, cell, course.right()),
+  )
+}
+
+fn way_to_dry(water: Water, course: Course, cell: Cell, direction: Direction) -> Path? {
+  claim if result is some(leg) {
+    course.allows(leg) and leg[0] == cell and not water.has(end(leg))
+  }
+
+  var path: Path = [cell]
+  while water.has(end(path)) { path.push(try course.step(end(path), direction)) }
+  path
+}
+
+// A tie goes to the first.
+fn shorter(take first: Path?, take second: Path?) -> Path? {
+  if first is some(a) and second is some(b) and b.size < a.size { return second }
+  if first is none { second } else { first }
+}

@@ -1,0 +1,88 @@
+import ./helpers { picture, set_up }
+
+fn poured(sketch: Str, down: Direction = :down) -> Text {
+  (course, start) = set_up(sketch, down)
+  var water = copy start
+  _ = pour(edit water, course)
+  picture(course, water)
+}
+
+test "a drop falls to the floor, whichever way is down" {
+  cross = """
+      .
+      |
+    .-o-.
+      |
+      .
+    """
+  expect poured(cross, :down) == " ./.../ o"
+  expect poured(cross, :up) == " o/.../ ."
+  expect poured(cross, :left) == " ./o../ ."
+  expect poured(cross, :right) == " ./..o/ ."
+}
+
+test "water on a ledge runs to the nearer edge" {
+  expect poured("""
+    .-.-o-.
+    |     |
+    .     .
+    """)
+    == "..../.  o"
+}
+
+test "a cup fills, and the rest overflows to the next edge" {
+  expect poured("""
+    o
+    |
+    o
+    |
+    o-.-.-.
+      |   |
+      .   .
+          |
+          .
+          |
+          .
+    """)
+    == "././..../ o ./   o/   o"
+}
+
+test "a trough fills along its whole length before water stands above it" {
+  expect poured("""
+    o-o-o-o
+    |
+    .-.-.
+    """)
+    == "...o/ooo"
+}
+
+test "a drop that reaches the way out is drained, and counted" {
+  (course, start) = set_up("""
+    o-o-o-.-E
+      |
+      .
+    """)
+  var water = copy start
+  expect pour(edit water, course).paths == [[0, 1, 11], [1, 2, 3, 4], [2, 3, 4]]
+  expect (water.inside(), water.drained, water.total) == (1, 2, 3)
+}
+
+test "water at rest stays where it is" {
+  (course, start) = set_up(".-o-.-o")
+  var water = copy start
+  expect pour(edit water, course).paths.is_empty() and water == start
+}
+
+test "a slosh packs each trough's water into its low end, and takes it no further" {
+  (course, start) = set_up(
+    """
+      o-.-o-. o-.
+            |
+            .-.
+      """,
+    :right,
+  )
+  var water = copy start
+  slosh(edit water, course)
+  expect picture(course, water) == "..oo.o/   .."
+}

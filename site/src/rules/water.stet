@@ -1,0 +1,37 @@
+// Where the drops are. A cell holds one drop or none.
+import ./course { Course, Path, end }
+import ./grid { Cell, cell_count }
+
+pub type Water {
+  wet: [Bool; cell_count] = [false; cell_count],
+  pub readonly drained: Int = 0,
+  pub readonly total: Int = 0,
+}
+  // The drops inside and the drops that have drained always make up the starting amount.
+  claim @wet.count(is_wet => is_wet) + @drained == @total
+  claim @drained >= 0
+
+pub fn Water.new(drops: [Cell]) -> Water {
+  claim result.drained == 0
+  claim every cell: Cell { result.has(cell) == drops.has(cell) }
+
+  var wet = [false; cell_count]
+  for cell in drops { wet[cell] = true }
+  Water { wet, total: wet.count(is_wet => is_wet) }
+}
+
+pub fn Water.has(self, cell: Cell) -> Bool { @wet[cell] }
+pub fn Water.inside(self) -> Int { @wet.count(is_wet => is_wet) }
+pub fn Water.count_in(self, cells: [Cell]) -> Int { cells.count(cell => @has(cell)) }
+
+// Moves one drop along a path. Nothing else can change the water, so every move that's ever made
+// has to meet these conditions.
+pub fn Water.send(edit self, course: Course, path: Path) {
+  proved require course.allows(path)
+  proved require @has(path[0]) and (course.is_way_out(end(path)) or not @has(end(path)))
+  claim @total == old @total
+  claim @drained == old @drained + (if course.is_way_out(end(path)) { 1 } else { 0 })
+
+  @wet[path[0]] = false
+  if course.is_way_out(end(path)) { @drained += 1 } else { @wet[end(path)] = true }
+}
