@@ -2,6 +2,7 @@
 // it already at rest.
 import ./course { Course, Path, end }
 import ./grid { Cell, Direction, cell_count, depth }
+import ./ridge { Split, arrow_at }
 import ./water { Water }
 
 // One rush of water: what it started from, and the path of each drop that moved, in order.
@@ -23,8 +24,9 @@ pub fn pour(edit water: Water, course: Course) -> Pour {
   claim water.total == old water.total
 
   var rush = Pour { course, before: water, paths: [] }
+  var splits = Map<Cell, Split>()
   for start in lowest_first(water, course) {
-    path = trace(water, course, start)
+    path = trace(water, course, start, edit splits)
     if end(path) != start and water.has(start) {
       water.send(course, path)
       rush.paths.push(path)
@@ -45,13 +47,13 @@ fn lowest_first(water: Water, course: Course) -> List<Cell> {
 }
 
 // The path of one drop, to the cell where it comes to rest or the way out.
-fn trace(water: Water, course: Course, start: Cell) -> Path {
+fn trace(water: Water, course: Course, start: Cell, edit splits: Map<Cell, Split>) -> Path {
   claim course.allows(result) and result[0] == start
   claim end(result) == start or course.is_way_out(end(result)) or not water.has(end(result))
 
   var path: Path = [start]
   while not course.is_way_out(end(path)) {
-    leg = way_down(water, course, end(path)) else break
+    leg = way_down(water, course, end(path), edit splits) else break
     path.extend(leg[1..])
   }
 
@@ -61,13 +63,31 @@ fn trace(water: Water, course: Course, start: Cell) -> Path {
   path
 }
 
-// A drop falls if it can, and otherwise runs to the nearer edge and falls there.
-fn way_down(water: Water, course: Course, cell: Cell) -> Path? {
+// A drop falls if it can, and otherwise runs to an edge and falls there. With an edge on each side,
+// a ridge divides the water, and without a ridge it takes the nearer one.
+fn way_down(water: Water, course: Course, cell: Cell, edit splits: Map<Cell, Split>) -> Path? {
   claim if result is some(leg) { course.allows(leg) and leg[0] == cell }
 
-  left = way_over_edge(water, course, cell, course.left())
-  right = way_over_edge(water, course, cell, course.right())
-  shorter(left, right)
+  to_left = way_over_edge(water, course, cell, course.left())
+  to_right = way_over_edge(water, course, cell, course.right())
+  left = to_left else return to_right
+  right = to_right else return left
+
+  if arrow_at(course, cell) is some(arrow) {
+    way = splits.get_or_insert(cell, Split()).send(arrow)
+    return if way == course.left() { left } else { right }
+  }
+
+  match (crosses_ridge(course, left), crosses_ridge(course, right)) {
+    (true, false) => right
+    (false, true) => left
+    else => shorter(left, right)
+  }
+}
+
+// A leg's last cell is past the edge, so a ridge there isn't crossed.
+fn crosses_ridge(course: Course, leg: Path) -> Bool {
+  leg[..leg.size - 1].any(cell => arrow_at(course, cell) is not none)
 }
 
 // The path along the floor and over the first edge that has room under it.

@@ -1,11 +1,4 @@
-import ./helpers { picture, set_up }
-
-fn poured(sketch: Str, down: Direction = :down) -> Text {
-  (course, start) = set_up(sketch, down)
-  var water = copy start
-  _ = pour(edit water, course)
-  picture(course, water)
-}
+import ./helpers { picture, poured, set_up }
 
 test "a drop falls to the floor, whichever way is down" {
   cross = """

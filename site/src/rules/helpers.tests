@@ -1,5 +1,6 @@
 import ./course { Course }
 import ./ear { Ear }
+import ./flow { pour }
 import ./grid { Direction }
 import ./water { Water }
 
@@ -19,4 +20,12 @@ pub fn picture(course: Course, water: Water) -> Text {
   }
 
   rows.join("/")
+}
+
+// The picture after one pour.
+pub fn poured(sketch: Str, down: Direction = :down) -> Text {
+  (course, start) = set_up(sketch, down)
+  var water = copy start
+  _ = pour(edit water, course)
+  picture(course, water)
 }
