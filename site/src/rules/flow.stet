@@ -1,7 +1,8 @@
 // How water runs. The drops go one at a time, the lowest first, so each one finds the water below
 // it already at rest.
 import ./course { Course, Path, end }
-import ./grid { Cell, Direction, cell_count, depth }
+import ./grid { Cell, cell_count, depth }
+import ./legs { shorter, way_over_edge, way_to_room, way_under }
 import ./ridge { Split, arrow_at }
 import ./water { Water }
 
@@ -15,7 +16,7 @@ pub fn slosh(edit water: Water, course: Course) {
   for start in lowest_first(water, course) {
     line = course.line(start, course.down)
     length = (line[1..].find_where(cell => water.has(cell)) else line.size - 1) + 1
-    if length > 1 and water.has(start) { water.send(course, line[..length]) }
+    if length > 1 and water.has(start) { water.send(course, copy line[..length]) }
   }
 }
 
@@ -53,7 +54,8 @@ fn trace(water: Water, course: Course, start: Cell, edit splits: Map<Cell, Split
 
   var path: Path = [start]
   while not course.is_way_out(end(path)) {
-    leg = way_down(water, course, end(path), edit splits) else break
+    over = way_down(water, course, end(path), edit splits)
+    leg = over else way_under(water, course, end(path)) else break
     path.extend(leg[1..])
   }
 
@@ -88,53 +90,4 @@ fn way_down(water: Water, course: Course, cell: Cell, edit splits: Map<Cell, Spl
 // A leg's last cell is past the edge, so a ridge there isn't crossed.
 fn crosses_ridge(course: Course, leg: Path) -> Bool {
   leg[..leg.size - 1].any(cell => arrow_at(course, cell) is not none)
-}
-
-// The path along the floor and over the first edge that has room under it.
-fn way_over_edge(water: Water, course: Course, cell: Cell, direction: Direction) -> Path? {
-  claim if result is some(leg) { course.allows(leg) and leg[0] == cell }
-
-  var path: Path = [cell]
-  while not course.is_way_out(end(path)) {
-    if course.step(end(path), course.down) is some(below) and has_room(water, course, below) {
-      path.push(below)
-      break
-    }
-
-    path.push(try course.step(end(path), direction))
-  }
-
-  path
-}
-
-fn has_room(water: Water, course: Course, cell: Cell) -> Bool {
-  not water.has(cell) or way_to_room(water, course, cell) is not none
-}
-
-// The path to the nearest dry cell in the same trough.
-fn way_to_room(water: Water, course: Course, cell: Cell) -> Path? {
-  claim if result is some(leg) {
-    course.allows(leg) and leg[0] == cell and not water.has(end(leg))
-  }
-
-  shorter(
-    way_to_dry(water, course, cell, course.left()),
-    way_to_dry(water, course, cell, course.right()),
-  )
-}
-
-fn way_to_dry(water: Water, course: Course, cell: Cell, direction: Direction) -> Path? {
-  claim if result is some(leg) {
-    course.allows(leg) and leg[0] == cell and not water.has(end(leg))
-  }
-
-  var path: Path = [cell]
-  while water.has(end(path)) { path.push(try course.step(end(path), direction)) }
-  path
-}
-
-// A tie goes to the first.
-fn shorter(take first: Path?, take second: Path?) -> Path? {
-  if first is some(a) and second is some(b) and b.size < a.size { return second }
-  if first is none { second } else { first }
 }

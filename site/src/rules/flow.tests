@@ -79,3 +79,35 @@ test "a slosh packs each trough's water into its low end, and takes it no furthe
   slosh(edit water, course)
   expect picture(course, water) == "..oo.o/   .."
 }
+
+test "water finds its level in a U-bend" {
+  expect poured("""
+    o
+    |
+    o
+    |
+    o .
+    | |
+    o .
+    | |
+    o .
+    | |
+    o-.
+    """)
+    == "././../oo/oo/oo"
+}
+
+test "a tall enough column pushes water over the far lip of a U-bend, but never uphill" {
+  expect poured("""
+    o
+    |
+    o
+    |
+    o .-E
+    | |
+    o .
+    | |
+    o-o
+    """)
+    == "././o.E/oo/oo"
+}
