@@ -20,9 +20,40 @@ pub fn slosh(edit water: Water, course: Course) {
   }
 }
 
+// Pours until the water is still. A flap is only tried by water that has come to rest, and it
+// springs shut again after one pour.
+pub fn settle(edit water: Water, course: Course) -> List<Pour> {
+  proved require course.open_flaps.is_empty()
+  claim water.total == old water.total
+  claim every rush in result { is_fair(rush, course) }
+
+  var pours = List<Pour>()
+  loop {
+    var rush = pour(edit water, course)
+    if rush.paths.is_empty() {
+      pressed = course.pressed_by(water)
+      if not pressed.open_flaps.is_empty() { rush = pour(edit water, pressed) }
+    }
+
+    if rush.paths.is_empty() { return pours }
+    pours.push(rush)
+  }
+}
+
+// No drop goes through anything solid, and every flap that's open had a large enough puddle on it
+// as the pour began.
+pub spec fn is_fair(rush: Pour, shut: Course) -> Bool {
+  rush.course.ear == shut.ear
+    and rush.course.down == shut.down
+    and (every path in rush.paths { rush.course.allows(path) })
+    and (every flap in rush.course.open_flaps { shut.gives_way(flap, rush.before) })
+}
+
 // Lets every drop run as far as it can.
 pub fn pour(edit water: Water, course: Course) -> Pour {
   claim water.total == old water.total
+  claim identical(result.course, course) and identical(result.before, old water)
+  claim every path in result.paths { course.allows(path) }
 
   var rush = Pour { course, before: water, paths: [] }
   var splits = Map<Cell, Split>()
