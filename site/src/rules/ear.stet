@@ -14,7 +14,7 @@ pub type Side = wall | open | flap(needs: Int)
 pub type Ear {
   tiles: [Tile; cell_count] = [:flesh; cell_count],
   sides: [[Side; 4]; cell_count] = [[:wall; 4]; cell_count],
-  pub readonly first_drops: List<Cell> = [],
+  pub readonly starts_wet: [Bool; cell_count] = [false; cell_count],
 }
 
 // The line and the character are counted from 0.
@@ -37,6 +37,7 @@ pub fn Ear.from_sketch(sketch: Str) -> Ear {
   ear
 }
 
+pub fn Ear.drop_count(self) -> Int { @starts_wet.count(is_wet => is_wet) }
 pub fn Ear.tile(self, cell: Cell) -> Tile { @tiles[cell] }
 pub fn Ear.side(self, cell: Cell, direction: Direction) -> Side { @sides[cell][Int(direction)] }
 
@@ -68,7 +69,7 @@ fn Ear.add_mark(edit self, x: Size, y: Size, mark: u8) -> Bool {
 
 fn Ear.add_tile(edit self, cell: Cell, mark: u8) -> Bool {
   @tiles[cell] = tile_for(mark) else return false
-  if mark == 'o' { @first_drops.push(cell) }
+  @starts_wet[cell] = mark == 'o'
   true
 }
 

@@ -6,8 +6,8 @@ import ./legs { shorter, way_over_edge, way_to_room, way_under }
 import ./ridge { Split, arrow_at }
 import ./water { Water }
 
-// One rush of water: what it started from, and the path of each drop that moved, in order.
-pub data Pour { course: Course, before: Water, paths: List<Path> }
+// One rush of water: the path of each drop that moved, in order, and the water before and after.
+pub data Pour { course: Course, before: Water, paths: List<Path>, after: Water }
 
 // While the head turns, each trough stands on end, and its water slides to the bottom of it.
 pub fn slosh(edit water: Water, course: Course) {
@@ -20,14 +20,14 @@ pub fn slosh(edit water: Water, course: Course) {
   }
 }
 
-// Pours until the water is still. A flap is only tried by water that has come to rest, and it
-// springs shut again after one pour.
+// Pours until the water is still, and at least once. A flap is only tried by water that has come to
+// rest, and it springs shut again after one pour.
 pub fn settle(edit water: Water, course: Course) -> List<Pour> {
   proved require course.open_flaps.is_empty()
   claim water.total == old water.total
-  claim every rush in result { is_fair(rush, course) }
+  claim result.size > 0 and every rush in result { is_fair(rush, course) }
 
-  var pours = List<Pour>()
+  var pours: List<Pour> = [pour(edit water, course)]
   loop {
     var rush = pour(edit water, course)
     if rush.paths.is_empty() {
@@ -55,17 +55,18 @@ pub fn pour(edit water: Water, course: Course) -> Pour {
   claim identical(result.course, course) and identical(result.before, old water)
   claim every path in result.paths { course.allows(path) }
 
-  var rush = Pour { course, before: water, paths: [] }
+  before = copy water
+  var paths = List<Path>()
   var splits = Map<Cell, Split>()
   for start in lowest_first(water, course) {
     path = trace(water, course, start, edit splits)
     if end(path) != start and water.has(start) {
       water.send(course, path)
-      rush.paths.push(path)
+      paths.push(path)
     }
   }
 
-  rush
+  Pour { course, before, paths, after: water }
 }
 
 fn lowest_first(water: Water, course: Course) -> List<Cell> {

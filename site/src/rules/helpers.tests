@@ -6,7 +6,7 @@ import ./water { Water }
 
 pub fn set_up(sketch: Str, down: Direction = :down) -> (Course, Water) {
   ear = Ear.from_sketch(sketch) catch _ { panic("the test's sketch has a mistake") }
-  (Course(Frozen.of(ear), down), Water(ear.first_drops))
+  (Course(Frozen.of(ear), down), Water(ear))
 }
 
 // Each row of cells, with `o` for a drop and a dot for a dry cell. The rows are joined by slashes.

@@ -1,23 +1,17 @@
 // Where the drops are. A cell holds one drop or none.
 import ./course { Course, Path, end }
+import ./ear { Ear }
 import ./grid { Cell, cell_count }
 
-pub type Water {
-  wet: [Bool; cell_count] = [false; cell_count],
-  pub readonly drained: Int = 0,
-  pub readonly total: Int = 0,
-}
+pub type Water { wet: [Bool; cell_count], pub readonly drained: Int, pub readonly total: Int }
   // The drops inside and the drops that have drained always make up the starting amount.
   claim @wet.count(is_wet => is_wet) + @drained == @total
   claim @drained >= 0
 
-pub fn Water.new(drops: [Cell]) -> Water {
-  claim result.drained == 0
-  claim every cell: Cell { result.has(cell) == drops.has(cell) }
+pub fn Water.new(ear: Ear) -> Water {
+  claim result.total == ear.drop_count() and result.drained == 0
 
-  var wet = [false; cell_count]
-  for cell in drops { wet[cell] = true }
-  Water { wet, total: wet.count(is_wet => is_wet) }
+  Water { wet: ear.starts_wet, drained: 0, total: ear.drop_count() }
 }
 
 pub fn Water.has(self, cell: Cell) -> Bool { @wet[cell] }

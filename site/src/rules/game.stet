@@ -1,0 +1,74 @@
+// One attempt at one ear.
+import ./course { Course }
+import ./ear { Ear }
+import ./flow { Pour, is_fair, settle, slosh }
+import ./grid { Direction }
+import ./puddle { is_awash }
+import ./water { Water }
+
+// The way that the top of the head goes.
+pub type Tip = left | right
+pub type Status = playing | dry | tickled
+
+pub type Game {
+  pub readonly course: Course,
+  pub readonly water: Water,
+  pub readonly tips: Int = 0,
+  is_tickled: Bool = false,
+}
+  // The drops inside and the drops that have drained are the ones that the ear started with.
+  claim @water.inside() + @water.drained == @course.ear.drop_count()
+  // Between tips, every flap is shut.
+  claim @course.open_flaps.is_empty()
+
+pub fn Game.new(ear: Ear) -> Game {
+  Game { course: Course(Frozen.of(ear), :down), water: Water(ear) }
+}
+
+pub fn Game.status(self) -> Status {
+  // Nobody wins with a drop left inside, or after a splash on the ticklish spot.
+  claim (result == :dry) == (@water.drained == @course.ear.drop_count() and not @is_tickled)
+
+  if @is_tickled { :tickled } else if @water.inside() == 0 { :dry } else { :playing }
+}
+
+// Turns the head a quarter turn, and returns what the water did. Once the game is over, it does
+// nothing, and returns no pours.
+pub fn Game.tip(edit self, way: Tip) -> List<Pour> {
+  spec was_playing = old @status() == :playing
+  claim result.is_empty() == not was_playing
+  claim if was_playing { @tips == old @tips + 1 } else { identical(self, old self) }
+  claim if was_playing { @course.down == down_after(old @course, way) }
+  claim @course.ear == old @course.ear
+  claim every rush in result { is_fair(rush, @course) }
+
+  // A drop that so much as passes through the ticklish spot ends the game.
+  claim every rush in result {
+    every path in rush.paths {
+      every cell in path { @course.ear.tile(cell) != :ticklish or @status() == :tickled }
+    }
+  }
+
+  if @status() != :playing { return [] }
+  @course = Course(@course.ear, down_after(@course, way))
+  slosh(edit @water, @course)
+  pours = settle(edit @water, @course)
+  @tips += 1
+  @is_tickled = pours.any(tickles)
+  pours
+}
+
+fn down_after(course: Course, way: Tip) -> Direction {
+  match way {
+    :left => course.left()
+    :right => course.right()
+  }
+}
+
+// Whether a drop ran through a ticklish spot, or has come to lie in the same trough.
+pub fn tickles(rush: Pour) -> Bool {
+  ear = rush.course.ear
+  rush.paths.any(path => path.any(cell => ear.tile(cell) == :ticklish))
+    or ear.cells()
+      .any(cell => ear.tile(cell) == :ticklish and is_awash(rush.after, rush.course, cell))
+}

@@ -1,0 +1,91 @@
+import ./helpers { picture }
+
+fn after(sketch: Str, tips: [Tip]) -> Game {
+  var game = Game(Ear.from_sketch(sketch) catch _ { panic("the test's sketch has a mistake") })
+  for way in tips { _ = game.tip(way) }
+  game
+}
+
+const hook = """
+  .-.-E
+  |
+  .-o-o
+  """
+
+test "tipping to the left puts the ear's left side at the bottom" {
+  game = after(hook, [:left])
+  expect game.course.down == :left and game.tips == 1
+  expect picture(game.course, game.water) == "o.E/o.."
+  expect after(hook, [:right]).course.down == :right
+}
+
+test "the game is won when the last drop is out, and later tips do nothing" {
+  expect after(hook, [:left]).status() == :playing
+  won = after(hook, [:left, :left])
+  expect won.status() == :dry and won.water.drained == 2
+  expect after(hook, [:left, :left, :right]) == won
+}
+
+test "a drop that passes the ticklish spot loses the game, even if it's the last one out" {
+  game = after("o\n|\n.-*-E", [:right, :left])
+  expect game.water.inside() == 0 and game.status() == :tickled
+}
+
+test "water that lies in the ticklish spot's trough wets it" {
+  expect after(".-o\n|\n.\n|\n*", [:left]).status() == :tickled
+}
+
+test "the spot is wet even if a flap then drains the trough" {
+  expect after("E1o\n  |\n  .\n  |\n  *", [:left]).status() == :tickled
+}
+
+test "water that falls past the mouth of the spot's trough doesn't wet it" {
+  expect after(".-.-o\n  |\n  *", [:left]).status() == :playing
+}
+
+// Any ear of five cells by five, with its way out on the right. The numbers choose its marks.
+fn any_sketch(numbers: [u8]) -> Text {
+  var sketch = "", used = 0
+  for y in 0..9 {
+    for x in 0..9 {
+      marks = match (x % 2, y % 2) {
+        (0, 0) => "o..o.o..<>^v.o.."
+        (1, 0) => "-- - -2 - -3- 1-"
+        (0, 1) => "| || |2 | |3| 1|"
+        else => " "
+      }
+
+      pick = (Int(numbers[used % numbers.size]) + used * used / 7) % marks.size
+      sketch.add(marks[pick..pick + 1])
+      used += 1
+    }
+
+    sketch.add(if y == 4 { "-E\n" } else { "\n" })
+  }
+
+  sketch
+}
+
+test "in any ear, water only runs downhill and ends up still" (numbers: [u8; 81], tips: [Tip; 6]) {
+  var game = after(any_sketch(numbers), [])
+  for way in tips {
+    for rush in game.tip(way) {
+      for path in rush.paths {
+        falls =
+          grid.depth(course.end(path), game.course.down) - grid.depth(path[0], game.course.down)
+        expect falls > 0 or game.course.is_way_out(course.end(path))
+      }
+    }
+
+    expect not hangs_in_the_air(game)
+  }
+}
+
+// Whether any water lies over an opening to a trough that has room.
+fn hangs_in_the_air(game: Game) -> Bool {
+  game.course.ear.cells().any(cell => {
+    below = game.course.ear.beyond(cell, game.course.down) else return false
+    is_awash(game.water, game.course, cell)
+      and game.course.trough(below).any(other => not game.water.has(other))
+  })
+}
