@@ -1,10 +1,4 @@
-import ./helpers { picture }
-
-fn after(sketch: Str, tips: [Tip]) -> Game {
-  var game = Game(Ear.from_sketch(sketch) catch _ { panic("the test's sketch has a mistake") })
-  for way in tips { _ = game.tip(way) }
-  game
-}
+import ./helpers { after, any_sketch, picture }
 
 const hook = """
   .-.-E
@@ -43,31 +37,8 @@ test "water that falls past the mouth of the spot's trough doesn't wet it" {
   expect after(".-.-o\n  |\n  *", [:left]).status() == :playing
 }
 
-// Any ear of five cells by five, with its way out on the right. The numbers choose its marks.
-fn any_sketch(numbers: [u8]) -> Text {
-  var sketch = "", used = 0
-  for y in 0..9 {
-    for x in 0..9 {
-      marks = match (x % 2, y % 2) {
-        (0, 0) => "o..o.o..<>^v.o.."
-        (1, 0) => "-- - -2 - -3- 1-"
-        (0, 1) => "| || |2 | |3| 1|"
-        else => " "
-      }
-
-      pick = (Int(numbers[used % numbers.size]) + used * used / 7) % marks.size
-      sketch.add(marks[pick..pick + 1])
-      used += 1
-    }
-
-    sketch.add(if y == 4 { "-E\n" } else { "\n" })
-  }
-
-  sketch
-}
-
 test "in any ear, water only runs downhill and ends up still" (numbers: [u8; 81], tips: [Tip; 6]) {
-  var game = after(any_sketch(numbers), [])
+  var game = after(any_sketch(numbers, 5), [])
   for way in tips {
     for rush in game.tip(way) {
       for path in rush.paths {

@@ -1,6 +1,7 @@
 import ./course { Course }
 import ./ear { Ear }
 import ./flow { pour }
+import ./game { Game, Tip }
 import ./grid { Direction }
 import ./water { Water }
 
@@ -28,4 +29,34 @@ pub fn poured(sketch: Str, down: Direction = :down) -> Text {
   var water = copy start
   _ = pour(edit water, course)
   picture(course, water)
+}
+
+// The game after these tips.
+pub fn after(sketch: Str, tips: [Tip]) -> Game {
+  var game = Game(Ear.from_sketch(sketch) catch _ { panic("the test's sketch has a mistake") })
+  for way in tips { _ = game.tip(way) }
+  game
+}
+
+// Any square ear, with its way out on the right. The numbers choose its marks.
+pub fn any_sketch(numbers: [u8], size: Int) -> Text {
+  var sketch = "", used = 0
+  for y in 0..2 * size - 1 {
+    for x in 0..2 * size - 1 {
+      marks = match (x % 2, y % 2) {
+        (0, 0) => "o..o.o..<>^v.o.."
+        (1, 0) => "-- - -2 - -3- 1-"
+        (0, 1) => "| || |2 | |3| 1|"
+        else => " "
+      }
+
+      pick = (Int(numbers[used % numbers.size]) + used * used / 7) % marks.size
+      sketch.add(marks[pick..pick + 1])
+      used += 1
+    }
+
+    sketch.add(if y == 2 { "-E\n" } else { "\n" })
+  }
+
+  sketch
 }
