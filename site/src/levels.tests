@@ -1,0 +1,98 @@
+import ./rules/course { Course }
+import ./rules/flow { Pour, pour, settle, slosh }
+import ./rules/game { Game, Tip }
+import ./rules/grid { Direction }
+import ./rules/solver { best_tips }
+import ./rules/water { Water }
+
+test "each level's par is the fewest tips that win it" {
+  level = levels[each(0..levels.size)]
+  expect best_tips(Game(level.ear()))?.size == level.par
+}
+
+test "each level starts with its water at rest, and off the ticklish spot" {
+  start = Game(levels[each(0..levels.size)].ear())
+  var water = copy start.water
+  expect settle(edit water, start.course)
+    .all(rush => rush.paths.is_empty() and not game.tickles(rush))
+}
+
+test "no two levels share a name" {
+  expect Set.of(levels.map(level => level.name)).size == levels.size
+}
+
+// The rules have to break a tie somehow, as when a drop is midway between two edges with no ridge.
+// A player couldn't foresee that, so no level may depend on it. If one did, its mirror image would
+// play differently.
+test "however a level is played, its mirror image plays the same" {
+  level = levels[each(0..levels.size)]
+  twin = Level { ..level, sketch: mirrored(level.sketch) }
+  for tips in ways_to_every_position(level) {
+    game = played(level, tips)
+    reflection = played(twin, tips.map(way => if way == :left { :right } else { :left }))
+    expect game.status() == reflection.status()
+    if game.status() == :playing {
+      rows = depths(reflection.water, reflection.course).chunks(grid.width)
+      expect depths(game.water, game.course) == rows.list().flat_map(row => row.reversed())
+    }
+  }
+}
+
+test "when a flap opens, it never matters which cells of a trough held the drops" {
+  level = levels[each(0..levels.size)]
+  for tips in ways_to_every_position(level) {
+    var game = played(level, tips[..tips.size - 1])
+    for rush in game.tip(tips[tips.size - 1])
+        .filter(rush => not rush.course.open_flaps.is_empty()) {
+      if game.status() == :tickled { continue }
+      expect outcome_when_packed(rush, rush.course.left()) == depths(rush.after, rush.course)
+      expect outcome_when_packed(rush, rush.course.right()) == depths(rush.after, rush.course)
+    }
+  }
+}
+
+fn outcome_when_packed(rush: Pour, toward: Direction) -> List<Int> {
+  var water = copy rush.before
+  slosh(edit water, Course(rush.course.ear, toward))
+  depths(pour(edit water, rush.course).after, rush.course)
+}
+
+// What the player can see: for each cell, the number of drops in its trough.
+fn depths(water: Water, course: Course) -> List<Int> {
+  List.filled_by(grid.cell_count, cell => water.count_in(course.trough(cell)))
+}
+
+fn played(level: Level, tips: [Tip]) -> Game {
+  var game = Game(level.ear())
+  for way in tips { _ = game.tip(way) }
+  game
+}
+
+// A sequence of tips for each move that can be made from each position that can be reached.
+fn ways_to_every_position(level: Level) -> List<List<Tip>> {
+  var ways = List<List<Tip>>(), seen = Set<(Direction, List<Int>)>()
+  var waiting: List<(Game, List<Tip>)> = [(Game(level.ear()), [])]
+  while waiting.pop() is some((game, tips)) {
+    for way in Tip.all {
+      var next = copy game
+      _ = next.tip(way)
+      ways.push(tips + [way])
+      position = (next.course.down, depths(next.water, next.course))
+      if next.status() == :playing and not seen.has(position) {
+        seen.add(position)
+        waiting.insert(0, (next, tips + [way]))
+      }
+    }
+  }
+
+  ways
+}
+
+fn mirrored(sketch: Str) -> Text {
+  lines = sketch.lines().map(line => {
+    marks = line.pad_end(2 * grid.width - 1).bytes.reversed()
+    marks.map(mark => if mark == '<' { '>' } else if mark == '>' { '<' } else { mark }).utf8_lossy()
+  })
+
+  lines.join("\n")
+}
