@@ -1,0 +1,32 @@
+import /site/src/levels { levels }
+
+fn canal_of(sketch: Str) -> Canal {
+  Canal(Ear.from_sketch(sketch) catch _ { panic("bad sketch") })
+}
+
+fn loop_count(sketch: Str) -> Int { canal_of(sketch).outline.bytes.count(byte => byte == 'M') }
+
+test "a ring of canal has an island in it, and a room doesn't" {
+  expect loop_count(".-.-.\n|   |\n.-.-.") == 2
+  expect loop_count(".-.\n| |\n.-.") == 1
+}
+
+test "the way out doesn't pull the canal off center, and its spout ends on the rim" {
+  canal = canal_of(".-.-.-E\n|\n.-.-.")
+  expect canal.middle == at(1.0, 0.5)
+  expect canal.spouts == [Spout { cell: 3, direction: :right }]
+  mouth = canal.mouth(canal.spouts[0])
+  expect mouth.y == 0.0 and mouth.x > 1.0
+  expect ((mouth - canal.middle).length() * canal.cell_size).is_near(rim_radius, 0.001)
+}
+
+test "in every level, a spout has a clear run to the rim" {
+  ear = levels[each(0..levels.size)].ear()
+  for spout in Canal(ear).spouts {
+    var cell = spout.cell
+    while grid.neighbor(cell, spout.direction) is some(next) {
+      expect ear.tile(next) == :flesh
+      cell = next
+    }
+  }
+}
