@@ -1,0 +1,94 @@
+// Paints the flaps, the ridges, the ticklish spots and the ways out. Everything is measured in
+// cells.
+import browser
+import math
+import /site/src/motion/frame { Frame }
+import /site/src/rules/ear { Ear }
+import /site/src/rules/grid { Cell, Direction, clockwise, counterclockwise }
+import /site/src/shapes/canal { Canal, Spout }
+import /site/src/shapes/point { Point, at, center_of, toward }
+import ./brush { Pen, circle, fill, ink, inked, inked_line, line, placed, write }
+
+const flap_color = "#ffc233"
+const arrow_color = "#a6f56b"
+const spot_color = "#ff5fa2"
+
+pub fn paint(pen: Pen, ear: Ear, frame: Frame, tilt: F64, seconds: F64) {
+  for cell in ear.cells() {
+    match ear.tile(cell) {
+      :ridge(arrow) => paint_ridge(pen, ear, cell, arrow)
+      :ticklish => placed(pen, center_of(cell), () => paint_spot(pen, seconds), angle: -tilt)
+      else => {}
+    }
+
+    // Each flap is painted from one of its two cells, which is the upper one if it has an upper.
+    for direction in [frame.down, clockwise(frame.down)] {
+      :flap(needs) = ear.side(cell, direction) else continue
+      swing = if direction == frame.down { frame.swings.get(cell) else 0.0 } else { 0.0 }
+      paint_flap(pen, center_of(cell) + toward(direction) * 0.5, direction, needs, swing, tilt)
+    }
+  }
+}
+
+// A flap has two leaves, which swing toward `direction`. Its number moves aside as they open.
+fn paint_flap(pen: Pen, middle: Point, direction: Direction, needs: Int, swing: F64, tilt: F64) {
+  placed(pen, middle, angle: toward(direction).angle(), draw: () => {
+    for side in [-1.0, 1.0] {
+      hinge = at(0.0, 0.41 * side)
+      tip = hinge + at(0.0, -0.38 * side).turned(swing * 1.4 * side)
+      inked_line(pen, "M{hinge.x} {hinge.y}L{tip.x} {tip.y}", flap_color, 0.15, 0.04)
+      fill(pen, circle(hinge, 0.035), ink)
+    }
+  })
+
+  aside = toward(clockwise(direction)) * (0.6 * (swing * 2.0 - 0.5).clamp(0.0, 1.0))
+  place = middle + toward(direction) * (0.4 * min(swing, 0.25)) + aside
+  inked(pen, circle(place, 0.235), flap_color, width: 0.04)
+  placed(pen, place, () => write(pen, "{needs}", ink), angle: -tilt, scale: 0.0037)
+}
+
+// The ridge stands on whichever wall runs along its arrow.
+fn paint_ridge(pen: Pen, ear: Ear, cell: Cell, arrow: Direction) {
+  for floor in [clockwise(arrow), counterclockwise(arrow)] {
+    if ear.side(cell, floor) != :wall { continue }
+    placed(pen, center_of(cell), angle: toward(floor).angle(), draw: () => {
+      slopes = "M.37 -.36Q.3 -.12 .06 0Q.3 .12 .37 .36"
+      fill(pen, slopes + "L.45 .3V-.3Z", "#f7b195")
+      line(pen, slopes, ink, 0.05)
+    })
+
+    placed(pen, center_of(cell) - toward(floor) * 0.15, angle: toward(arrow).angle(), draw: () => {
+      inked(pen, "M-.27 -.06H.05V-.17L.32 0L.05 .17V.06H-.27Z", arrow_color, width: 0.035)
+    })
+  }
+}
+
+fn paint_spot(pen: Pen, seconds: F64) {
+  pulse = (seconds * 4.0).sin()
+  fill(pen, circle(Point {}, 0.35 + 0.02 * pulse), "#ff5fa255")
+  fill(pen, circle(Point {}, 0.28), spot_color)
+  placed(pen, at(-0.17, 0.22), angle: 0.62 + 0.16 * pulse, draw: () => {
+    vane =
+      "M0 -.1C-.2 -.2 -.16 -.48 .03 -.62C.12 -.52 .15 -.42 .14 -.34L.07 -.3L.13 -.26Q.1 -.15 0 -.1Z"
+    inked(pen, vane, "white", width: 0.028)
+    line(pen, "M0 .02Q-.02 -.25 .01 -.46", ink, 0.026)
+  })
+}
+
+// Daylight comes in at the way out, and chevrons drift toward it.
+pub fn paint_spout(pen: Pen, canal: Canal, spout: Spout, seconds: F64) {
+  door = center_of(spout.cell) - toward(spout.direction) * 0.5
+  length = (canal.mouth(spout) - door).length()
+  placed(pen, door, angle: toward(spout.direction).angle(), draw: () => {
+    daylight = pen.create_linear_gradient(0, 0, length, 0)
+    daylight.add_color_stop(0, "#fff2c400")
+    daylight.add_color_stop(1, "#fff2c4")
+    pen.fill_style = daylight
+    pen.fill_rect(0, -0.5, length + 1.0, 1)
+    for i in 0..2 {
+      part = (seconds * 0.6 + F64(i) / 2.0).floor_mod(1.0)
+      pen.global_alpha = (part * math.pi).sin()
+      line(pen, "M{0.1 + part * (length - 0.25)} -.16l.16 .16l-.16 .16", "white", 0.08)
+    }
+  })
+}
