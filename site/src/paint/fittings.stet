@@ -9,6 +9,7 @@ import /site/src/shapes/canal { Canal, Spout }
 import /site/src/shapes/point { Point, at, center_of, toward }
 import ./brush { Pen, circle, fill, ink, inked, inked_line, line, placed, write }
 
+pub const fold_color = "#fbbfa3"
 const flap_color = "#ffc233"
 const arrow_color = "#a6f56b"
 const spot_color = "#ff5fa2"
@@ -53,7 +54,7 @@ fn paint_ridge(pen: Pen, ear: Ear, cell: Cell, arrow: Direction) {
     if ear.side(cell, floor) != :wall { continue }
     placed(pen, center_of(cell), angle: toward(floor).angle(), draw: () => {
       slopes = "M.37 -.36Q.3 -.12 .06 0Q.3 .12 .37 .36"
-      fill(pen, slopes + "L.45 .3V-.3Z", "#f7b195")
+      fill(pen, slopes + "L.45 .3V-.3Z", fold_color)
       line(pen, slopes, ink, 0.05)
     })
 
