@@ -17,7 +17,7 @@ fn animate(canvas: HTMLCanvasElement) {
     now = await Window.next_frame()
     box = page.rect(".stage") else continue
     picture = Scene {
-      inside: frame.still(@game.water, @game.course),
+      inside: frame.leaning(@game.water, @game.course, 0.0),
       tilt: pi / 2.0 * F64(2 - Int(@game.course.down)),
       mood: if @game.status() == :dry { :relieved } else { :bothered },
       hour: :morning,

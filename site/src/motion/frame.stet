@@ -4,7 +4,7 @@ import /site/src/rules/grid { Cell, Direction }
 import /site/src/rules/puddle { puddle_at, weight_at }
 import /site/src/rules/water { Water }
 import /site/src/shapes/point { Point, center_of, toward }
-import /site/src/shapes/pool { Polygon, still_pools }
+import /site/src/shapes/pool { Polygon, filled, troughs, visible_depth }
 
 // How far a flap sags under a puddle that's nearly large enough.
 const most_sag = 0.22
@@ -12,6 +12,7 @@ const most_sag = 0.22
 pub data Frame {
   down: Direction,
   pools: List<Polygon> = [],
+  beads: List<Bead> = [],
   labels: List<Label> = [],
   swings: Map<Cell, F64> = Map(),  // For the flap under each cell: 0 is shut, and 1 is wide open.
 }
@@ -19,13 +20,30 @@ pub data Frame {
 // The number of drops in a puddle.
 pub data Label { place: Point, drops: Int }
 
-pub fn still(water: Water, course: Course) -> Frame {
-  Frame {
-    down: course.down,
-    pools: still_pools(water, course),
-    labels: puddle_labels(water, course),
-    swings: sags(water, course),
-  }
+// A round piece of a drop that's running.
+pub data Bead { place: Point, radius: F64 }
+
+// Goes smoothly from 0 to 1, over `length` seconds from `start`.
+pub fn ramp(time: F64, start: F64, length: F64) -> F64 {
+  part = ((time - start) / length).clamp(0.0, 1.0)
+  part * part * (3.0 - 2.0 * part)
+}
+
+// Water that was at rest, with the head turned by up to a quarter turn. It slides along each
+// trough, and by the end of the turn it's standing in whole cells, just where the rules' `slosh`
+// puts it.
+pub fn leaning(water: Water, course: Course, turn: F64) -> Frame {
+  gravity = toward(course.down).turned(-turn)
+  on_end = turn.sin().abs()
+  pools = troughs(course).filter(trough => water.count_in(trough) > 0).map(trough => {
+    share = F64(water.count_in(trough)) / F64(trough.size)
+    filled(trough, gravity, visible_depth(share) * (1.0 - on_end) + share * on_end)
+  })
+
+  var swings = sags(water, course)
+  for _, edit swing in swings { swing *= 1.0 - on_end }
+  labels = if on_end < 0.15 { puddle_labels(water, course) } else { [] }
+  Frame { down: course.down, pools, labels, swings }
 }
 
 // One for each puddle, in the middle of its lowest trough.

@@ -4,7 +4,7 @@ import /site/src/motion/frame { Frame }
 import /site/src/rules/ear { Ear }
 import /site/src/shapes/canal { Canal }
 import /site/src/shapes/point { Point, at }
-import ./brush { Pen, clipped, fill, ink, line, placed, write }
+import ./brush { Pen, add_circle, clipped, fill, ink, line, placed, write }
 import ./fittings
 
 const canal_color = "#6d2440"
@@ -51,6 +51,7 @@ fn fill_water(pen: Pen, frame: Frame, color: Str) {
     pen.close_path()
   }
 
+  for bead in frame.beads { add_circle(pen, bead.place, bead.radius) }
   pen.fill_style = color
   pen.fill()
 }

@@ -1,7 +1,6 @@
 // The shape of water that's lying in a trough.
 import /site/src/rules/course { Course }
 import /site/src/rules/grid { Cell }
-import /site/src/rules/water { Water }
 import ./canal { lining }
 import ./point { Point, at, center_of }
 
@@ -11,14 +10,6 @@ pub type Polygon = List<Point>
 pub fn troughs(course: Course) -> List<List<Cell>> {
   left_ends = course.ear.cells().filter(cell => course.ear.beyond(cell, course.left()) is none)
   left_ends.map(cell => course.trough(cell))
-}
-
-// The water at rest.
-pub fn still_pools(water: Water, course: Course) -> List<Polygon> {
-  troughs(course).filter(trough => water.count_in(trough) > 0).map(trough => {
-    share = F64(water.count_in(trough)) / F64(trough.size)
-    filled(trough, point.toward(course.down), visible_depth(share))
-  })
 }
 
 // How high to draw the water in a trough that's this full. The wall hides the bottom and the top of

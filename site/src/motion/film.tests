@@ -1,0 +1,75 @@
+import /site/src/levels { levels }
+import /site/src/rules/solver { best_tips }
+import /site/src/rules/helpers { after }
+import /site/src/shapes/point { Point, center_of }
+import /site/src/shapes/pool { Polygon, area }
+
+// The film of each of these tips.
+fn films(start: Game, tips: [Tip]) -> List<Film> {
+  canal = Canal(start.course.ear.value)
+  var game = copy start, made = List<Film>()
+  for way in tips {
+    before = copy game
+    pours = game.tip(way)
+    made.push(Film(before, way, pours, game, canal))
+  }
+
+  made
+}
+
+fn winning_films(index: Int) -> List<Film> {
+  start = Game(levels[index].ear())
+  films(start, best_tips(start) else panic("the level can't be won"))
+}
+
+fn covers(pools: [Polygon], point: Point) -> Bool {
+  pools.any(polygon => {
+    sides =
+      List.filled_by(polygon.size, i => area([polygon[i], polygon[(i + 1) % polygon.size], point]))
+    not sides.is_empty() and sides.all(side => side >= 0.0)
+  })
+}
+
+test "as the turn ends, the water is drawn in the cells that the pour starts from" {
+  for film in winning_films(each(0..levels.size)) {
+    drawn = film.frame(turn_seconds - 0.001, 0.0).pools
+    for cell in film.after.course.ear.cells() {
+      expect covers(drawn, center_of(cell)) == film.acts[0].rush.before.has(cell)
+    }
+  }
+}
+
+test "a film ends on the picture of the water at rest" {
+  for film in winning_films(each(0..levels.size)) {
+    last = film.frame(film.length(), 0.0)
+    still = frame.leaning(film.after.water, film.after.course, 0.0)
+    expect last.beads.is_empty() and last.pools.size == still.pools.size
+    for i, pool in last.pools { expect area(pool).is_near(area(still.pools[i]), 0.01) }
+    for cell, swing in last.swings { expect swing.is_near(still.swings.get(cell) else 9.0, 0.001) }
+  }
+}
+
+test "a film has a drip for each drop that drains, and every cue is within it" {
+  for film in winning_films(each(0..levels.size)) {
+    drips = film.cues.count(((_, cue)) => cue is :drip(_))
+    expect drips == film.after.water.drained - film.before.water.drained
+    expect film.cues.all(((time, cue)) => 0.0 <= time < film.length() and cue != :giggle)
+  }
+}
+
+test "no drop leaves until its flap has begun to open" {
+  film = films(after("o-o-.2E", []), [:right])[0]
+  act = film.acts[1]
+  expect act.runs.size == 2 and act.runs.all(run => run.leaves() > act.flaps_open_at())
+}
+
+fn giggle_times(sketch: Str, way: Tip) -> List<Text> {
+  cues = films(after(sketch, []), [way])[0].cues
+  cues.filter(((_, cue)) => cue == :giggle).map(((time, _)) => time.to_fixed(2))
+}
+
+test "he giggles once, as the water first reaches the spot" {
+  // The turn takes 0.42 seconds. The drop then waits 0.03, and takes 0.085 for each of two cells.
+  expect giggle_times("o\n|\n.-*-.-.", :right) == ["0.62"]
+  expect giggle_times(".-o\n|\n*", :left) == ["0.42"]
+}
