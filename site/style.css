@@ -1,6 +1,107 @@
 @import "stet/look";
 
-/* The build works out the page's colors from this one. `stet doc PAGE-PARTS.look` has the other settings, and the classes. */
-@palette { color: #2a5bd7 }
+@palette { color: #0b72b8; gray: warm }
 
-canvas, .stage { position: fixed; inset: 0; width: 100%; height: 100% }
+:root {
+  --ink: #47202b;
+  --paper: #fff9ee;
+  --gold: #ffc233;
+  --edge: 3px solid var(--ink);
+  --radius: 14px;
+  --font-size: 16px;
+  --font-sans: ui-rounded, "Trebuchet MS", system-ui, sans-serif;
+  --font-heading: var(--font-sans);
+}
+
+canvas { position: absolute; inset: 0; z-index: -1; width: 100%; height: 100% }
+
+/* On a tall screen everything is in one column, and the head takes the room that's left. */
+.game {
+  position: relative;
+  isolation: isolate;
+  display: grid;
+  grid-template:
+    "title title menu" auto
+    "score score score" auto
+    "stage stage stage" minmax(15rem, 1fr)
+    "message message message" auto
+    "left tools right" auto / auto 1fr auto;
+  gap: 0.6rem;
+  min-height: 100dvh;
+  padding: 0.75rem;
+  color: var(--ink);
+  outline: none;
+}
+
+.game > header { grid-area: title }
+.game h1, .game h2, .game p { margin: 0 }
+.game h1 { font-size: 0.8rem; font-weight: 800; letter-spacing: 0.06em; text-transform: uppercase }
+.game > header h2 { font-size: 1.25rem; font-weight: 800; line-height: 1.15 }
+
+.stage { grid-area: stage; margin: -0.6rem -0.75rem }
+
+.score, .message {
+  border: var(--edge);
+  border-radius: var(--radius);
+  background: var(--paper);
+  box-shadow: 0 4px 0 #47202b40;
+}
+
+.score { grid-area: score; display: flex; margin: 0; overflow: hidden }
+.score > div { flex: auto; padding: 0.3rem 0.4rem; text-align: center }
+.score .water { background: #d6f2ff; color: #0b4f85 }
+.score dt { color: inherit; font-size: 0.75rem; font-weight: 700 }
+.score dd { margin: 0; font-size: 1.5rem; font-weight: 800; line-height: 1.1 }
+
+.message { grid-area: message; padding: 0.7rem 0.9rem; line-height: 1.35 }
+
+.game button {
+  height: auto;
+  min-height: 2.75rem;
+  border: var(--edge);
+  border-radius: var(--radius);
+  background: var(--paper);
+  box-shadow: 0 4px 0 var(--ink);
+  color: var(--ink);
+  font-weight: 800;
+  touch-action: manipulation;
+}
+
+.game button:hover:enabled { filter: brightness(1.05) }
+.game button:active:enabled { translate: 0 3px; box-shadow: 0 1px 0 var(--ink) }
+.game button:focus-visible { outline: 3px solid var(--ink); outline-offset: 3px }
+.game button:disabled { opacity: 1; border-color: #8d7f86; background: #dfe6e8; box-shadow: none; color: #8d7f86 }
+
+.game .tip { flex-direction: column; gap: 0.1rem; width: 5.5rem; padding: 0.5rem 0; font-size: 0.95rem }
+.game .tip:enabled { background: var(--gold) }
+.tip svg { width: 2rem; height: 2rem; stroke-width: 2.75 }
+.tip-left { grid-area: left }
+.tip-right { grid-area: right }
+
+.tools { grid-area: tools; display: flex; align-items: end; justify-content: center; gap: 0.35rem }
+.tools button { flex: 0 1 4.5rem; flex-direction: column; gap: 0.1rem; min-width: 0; padding: 0.45rem 0; font-size: 0.72rem }
+.tools svg { width: 1.3rem; height: 1.3rem }
+
+/* On a wide screen the head has the whole height, with the words and buttons on either side. */
+@media (min-aspect-ratio: 5/4) and (min-width: 40rem) {
+  .game {
+    grid-template:
+      "title stage menu" auto
+      "score stage tools" auto
+      "message stage tools" 1fr
+      "left stage right" auto / clamp(13rem, 21vw, 20rem) 1fr clamp(9rem, 21vw, 20rem);
+    gap: 2vh 0;
+    padding: 3vh 2vw;
+  }
+
+  .game h1 { font-size: clamp(0.8rem, 2.2vh, 1.1rem) }
+  .game > header h2 { font-size: clamp(1.1rem, 3.6vh, 2rem) }
+  .stage { margin: -3vh 0 }
+  .message { align-self: start }
+  .game .tip { width: clamp(5.5rem, 18vh, 10rem); padding: 1.8vh 0; font-size: clamp(0.95rem, 2.4vh, 1.25rem) }
+  .tip svg { width: clamp(1.5rem, 7vh, 3.5rem); height: auto }
+  .tip-left { justify-self: end }
+  .tip-right { justify-self: start }
+  .tools { flex-direction: column; justify-content: start; gap: 0.7rem }
+  .tools button { flex: none; flex-direction: row; gap: 0.5rem; width: 9rem; font-size: 1rem }
+}

@@ -14,7 +14,7 @@ const swing_seconds = 0.14
 const melt_seconds = 0.16
 
 const bead_radius = 0.27
-const tail_beads = 5
+const tail_beads = 8
 
 // A tip's first pour starts from water that's still standing on end, a drop to a cell. The later
 // ones start from level pools. Times are in seconds from the start of the tip.
@@ -85,9 +85,9 @@ fn Act.beads_of(self, run: Run, time: F64) -> List<Bead> {
 
   sink = toward(@rush.course.down) * (0.05 + 0.3 * melted)
   List.filled_by(tail_beads, i => {
-    then = time - 0.013 * F64(i)
+    then = time - 0.008 * F64(i)
     place = run.place_at(then - 0.015).part_way_to(run.place_at(then + 0.015), 0.5)
-    Bead { place: place + sink, radius: radius * (1.0 - 0.14 * F64(i)) }
+    Bead { place: place + sink, radius: radius * (1.0 - 0.09 * F64(i)) }
   })
 }
 

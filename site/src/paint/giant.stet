@@ -23,6 +23,7 @@ pub fn paint_body(pen: Pen) {
   clipped(pen, vest, () => {
     for y in 430..900 by 96 { line(pen, "M-460 {y}Q0 {y + 70} 460 {y}", red, 48.0) }
   })
+
   line(pen, vest, ink, 7.0)
   clipped(pen, shoulders, () => fill(pen, circle(at(0.0, 50.0), head_radius + 10.0), "#47202b26"))
 }
@@ -35,7 +36,11 @@ pub fn paint_head(pen: Pen, mood: Mood, tilt: F64, seconds: F64) {
   paint_cap(pen)
   paint_beard(pen)
   placed(pen, at(372.0, 168.0), () => paint_mouth(pen, mood, seconds))
-  inked(pen, "M455 70C480 120 440 160 395 138C365 160 310 160 292 112C335 125 350 62 410 62Z", ginger)
+  inked(
+    pen,
+    "M455 70C480 120 440 160 395 138C365 160 310 160 292 112C335 125 350 62 410 62Z",
+    ginger,
+  )
   paint_nose(pen)
   placed(pen, at(348.0, -112.0), () => paint_eye(pen, mood, tilt, seconds))
 }
@@ -58,9 +63,14 @@ fn paint_cap(pen: Pen) {
   fill(pen, cap, red)
   clipped(pen, cap, () => {
     for i in 0..9 {
-      fill(pen, circle(polar(3.5 + F64(i) * 0.25, if i % 2 == 0 { 425.0 } else { 385.0 }), 19.0), cream)
+      fill(
+        pen,
+        circle(polar(3.5 + F64(i) * 0.25, if i % 2 == 0 { 425.0 } else { 385.0 }), 19.0),
+        cream,
+      )
     }
   })
+
   line(pen, cap, ink, 7.0)
   inked_line(pen, "M352 -272Q60 -250 -446 18", cream, 20.0, 6.0)
   placed(pen, at(292.0, -345.0), angle: -0.86, draw: () => {
@@ -92,6 +102,7 @@ fn paint_mouth(pen: Pen, mood: Mood, seconds: F64) {
         fill(pen, circle(at(0.0, gape * 0.9), 40.0), "#ff7d8f")
         fill(pen, "M-70 -30H70V10H-70Z", "white")
       })
+
       line(pen, grin, ink, 6.0)
     }
   }

@@ -15,8 +15,8 @@ const deep_color = "#0b5a96"
 // `tilt` is how far the head has turned. Numbers are turned back by it, to stay upright.
 pub fn paint(pen: Pen, ear: Ear, canal: Canal, frame: Frame, tilt: F64, seconds: F64) {
   gravity = at(0.0, 1.0).turned(-tilt)
-  line(pen, canal.outline, "#ee9c84", 0.5)
-  line(pen, canal.outline, fittings.fold_color, 0.36)
+  line(pen, canal.outline, "#ee9c84", 0.6)
+  line(pen, canal.outline, fittings.fold_color, 0.5)
   placed(pen, gravity * 0.045, () => line(pen, canal.outline, "#ffd9c2", 0.09))
   fill(pen, canal.outline, "#4c1530")
   clipped(pen, canal.outline, () => {

@@ -1,19 +1,17 @@
 // Paints the whole picture.
 import browser
-import /site/src/motion/frame { Frame }
-import /site/src/rules/ear { Ear }
+import /site/src/motion/show { Show }
 import /site/src/shapes/camera { Camera, ear_offset }
-import /site/src/shapes/canal { Canal }
-import /site/src/shapes/point { Point }
+import /site/src/shapes/point { Point, at }
 import ./brush { Pen, placed }
 import ./giant { Mood }
 import ./outer_ear
 import ./seaside { Bounds, Hour }
 
-// All that changes from one frame to the next. `tilt` is how far the head has turned, clockwise.
-pub data Scene { inside: Frame, tilt: F64, mood: Mood, hour: Hour, seconds: F64 }
+// What the picture needs that isn't in the show. `seconds` drives the clouds, the waves and so on.
+pub data Scene { mood: Mood, hour: Hour, seconds: F64 }
 
-pub fn paint(canvas: HTMLCanvasElement, camera: Camera, ear: Ear, canal: Canal, scene: Scene) {
+pub fn paint(canvas: HTMLCanvasElement, camera: Camera, show: Show, scene: Scene) {
   pen = prepare(canvas) else return
   bounds = Bounds {
     left: -camera.head.x / camera.zoom,
@@ -24,15 +22,34 @@ pub fn paint(canvas: HTMLCanvasElement, camera: Camera, ear: Ear, canal: Canal, 
 
   placed(pen, camera.head, scale: camera.zoom, draw: () => {
     seaside.paint_distance(pen, bounds, scene.hour, scene.seconds)
-    giant.paint_body(pen)
+    placed(pen, shudder(scene), () => giant.paint_body(pen))
     seaside.paint_surf(pen, bounds, scene.hour, scene.seconds)
-    placed(pen, Point {}, () => paint_head(pen, ear, canal, scene), angle: scene.tilt)
+    placed(pen, shudder(scene) * 1.6, () => paint_head(pen, show, scene), angle: show.tilt())
+    for drip in show.drips { seaside.paint_drip(pen, drip) }
   })
 }
 
-fn paint_head(pen: Pen, ear: Ear, canal: Canal, scene: Scene) {
-  giant.paint_head(pen, scene.mood, scene.tilt, scene.seconds)
-  placed(pen, ear_offset, () => outer_ear.paint(pen, ear, canal, scene.inside, scene.tilt, scene.seconds))
+fn paint_head(pen: Pen, show: Show, scene: Scene) {
+  giant.paint_head(pen, scene.mood, show.tilt(), scene.seconds)
+  placed(pen, ear_offset, () => {
+    outer_ear.paint(
+      pen,
+      show.game.course.ear.value,
+      show.canal,
+      show.frame(),
+      show.tilt(),
+      scene.seconds,
+    )
+  })
+}
+
+// He shakes in fits when he laughs, and bobs when he's happy.
+fn shudder(scene: Scene) -> Point {
+  match scene.mood {
+    :giggling => at(0.0, 7.0 * (scene.seconds * 24.0).sin() * max((scene.seconds * 2.5).sin(), 0.2))
+    :relieved => at(0.0, 6.0 * (scene.seconds * 4.0).sin())
+    else => Point {}
+  }
 }
 
 // Gives the canvas as many pixels as the screen has there, up to two each way, and returns a pen

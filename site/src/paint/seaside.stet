@@ -1,5 +1,7 @@
 // Paints the bay that the giant is standing in. The origin is the middle of his head.
 import browser
+import /site/src/motion/drip { Drip }
+import /site/src/shapes/camera { waterline }
 import /site/src/shapes/point { Point, at }
 import ./brush { Pen, circle, fill, inked, line, oval, placed }
 
@@ -13,7 +15,6 @@ pub table Hour | high: Str | low: Str  | sun: Str  | sun_y: F64 | sea: Str  | su
 pub data Bounds { left: F64, top: F64, right: F64, bottom: F64 }
 
 const horizon = 270.0
-pub const waterline = 520.0
 
 pub fn paint_distance(pen: Pen, bounds: Bounds, hour: Hour, seconds: F64) {
   sky = pen.create_linear_gradient(0, -620, 0, horizon)
@@ -47,19 +48,48 @@ pub fn paint_surf(pen: Pen, bounds: Bounds, hour: Hour, seconds: F64) {
     first = (bounds.left / 180.0).floor() * 180.0 - 180.0 + drift
     count = ((bounds.right - first) / 180.0).ceil().to_int_clamped(1, 200)
     crests = "M{first} {y}" + "q90 46 180 0".repeat(count)
-    fill(pen, crests + "V{max(bounds.bottom, y)}H{first}Z", if row == 0 { hour.sea } else { hour.surf })
+    fill(
+      pen,
+      crests + "V{max(bounds.bottom, y)}H{first}Z",
+      if row == 0 { hour.sea } else { hour.surf },
+    )
     line(pen, crests, "#ffffffcc", 8.0)
   }
 }
 
+pub fn paint_drip(pen: Pen, drip: Drip) {
+  if drip.splash == 0.0 {
+    placed(pen, drip.place, angle: drip.velocity.angle(), draw: () => {
+      inked(pen, "M-38 0Q-14 -18 2 -18A18 18 0 0 1 2 18Q-14 18 -38 0Z", "#6fd3ff", width: 4.0)
+      fill(pen, circle(at(6.0, 6.0), 5.0), "white")
+    })
+
+    return
+  }
+
+  for i in -2..=2 {
+    rise = (150.0 - 35.0 * F64(i.abs())) * drip.splash * (2.0 - 2.0 * drip.splash)
+    spray = drip.place + at(F64(i) * 42.0 * drip.splash, 14.0 - rise)
+    fill(pen, circle(spray, 3.0 + 9.0 * (1.0 - drip.splash)), "#e4f9ff")
+  }
+}
+
 fn paint_cloud(pen: Pen) {
-  fill(pen, "M-110 30a36 36 0 0 1 10 -70a58 58 0 0 1 110 -22a46 46 0 0 1 76 30a32 32 0 0 1 14 62Z", "#ffffffb8")
+  fill(
+    pen,
+    "M-110 30a36 36 0 0 1 10 -70a58 58 0 0 1 110 -22a46 46 0 0 1 76 30a32 32 0 0 1 14 62Z",
+    "#ffffffb8",
+  )
 }
 
 fn paint_lighthouse(pen: Pen) {
   fill(pen, oval(Point {}, 170.0, 42.0), "#6fae7d")
   fill(pen, "M-16 -36L-10 -124H10L16 -36Z", "white")
-  fill(pen, "M-15 -54L-13 -74H13L15 -54ZM-12 -92L-11 -110H11L12 -92ZM-15 -138L0 -154L15 -138Z", "#e8625f")
+  fill(
+    pen,
+    "M-15 -54L-13 -74H13L15 -54ZM-12 -92L-11 -110H11L12 -92ZM-15 -138L0 -154L15 -138Z",
+    "#e8625f",
+  )
   fill(pen, "M-9 -124V-138H9V-124Z", "#ffe27a")
 }
 

@@ -4,6 +4,9 @@ import ./point { Point, at }
 // The middle of the ear, from the middle of the head.
 pub const ear_offset = at(-62.0, 12.0)
 
+// How far below the middle of the head the sea is.
+pub const waterline = 520.0
+
 // `head` is the middle of the head, in pixels, and `zoom` is the pixels in one of the head's units.
 pub data Camera { head: Point, zoom: F64 }
 

@@ -1,0 +1,50 @@
+import /site/src/rules/game { Tip }
+import /site/src/rules/helpers { after }
+
+const hook = ".-.-E\n|\n.-o-o"
+
+fn showing(sketch: Str, tips: [Tip]) -> Show {
+  var game = after(sketch, []), show = Show(game)
+  for way in tips {
+    before = copy game
+    pours = game.tip(way)
+    show.add(Film(before, way, pours, game, show.canal))
+  }
+
+  show
+}
+
+fn is_turned(show: Show, degrees: F64) -> Bool {
+  (show.tilt() - degrees.to_radians()).cos() > 0.9999
+}
+
+test "tips that come faster than they can be shown all play, in order, at any frame rate" {
+  var show = showing(hook, [:left, :left]), cues = List<Cue>()
+  seconds = each(0.004, 0.016, 0.25)
+  while show.is_busy() { cues.extend(show.advance(seconds)) }
+  expect cues.count(cue => cue == :turn) == 2 and cues.count(cue => cue is :drip(_)) == 2
+  expect show.game == after(hook, [:left, :left]) and show.drained == 2
+  expect is_turned(show, 180.0)
+}
+
+test "a tip to the right turns the head clockwise" {
+  var show = showing(hook, [:right])
+  _ = show.advance(film.turn_seconds / 2.0)
+  expect is_turned(show, 45.0)
+}
+
+test "a cut in the middle of a film takes back its drips, and the head swings back without a jump" {
+  var show = showing(hook, [:left, :left])
+  while show.drained == 0 { _ = show.advance(0.01) }
+  show.cut_to(after(hook, [:left]))
+  expect show.drained == 0 and show.drips.is_empty() and not show.is_busy()
+  expect is_turned(show, 180.0)
+  _ = show.advance(2.0)
+  expect is_turned(show, -90.0)
+}
+
+test "every drip lands and goes" {
+  var show = showing(hook, [:left, :left])
+  for _ in 0..300 { _ = show.advance(0.016) }
+  expect show.drained == 2 and show.drips.is_empty()
+}

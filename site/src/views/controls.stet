@@ -1,0 +1,35 @@
+// The buttons that play the game, and the figures that they change.
+import icons { Icon }
+import /site/src/play
+import /site/src/rules/game { Tip }
+
+pub view Score() {
+  <dl class="score">
+    <div><dt>"Tips"</dt><dd>"{play.game.tips}"</dd></div>
+    <div><dt>"Par"</dt><dd>"{play.level.par}"</dd></div>
+    <div class="water"><dt>"Inside"</dt><dd>"{play.inside}"</dd></div>
+    <div class="water"><dt>"Drained"</dt><dd>"{play.drained}"</dd></div>
+  </dl>
+}
+
+pub view TipButton(way: Tip) {
+  <button
+    class="tip tip-{way.name}"
+    disabled={play.shown.status() != :playing}
+    on.click={play.tip(way)}
+  >
+    <Icon name={if way == :left { icons.rotate_ccw } else { icons.rotate_cw }}/>
+    "Tip {way.name}"
+  </button>
+}
+
+pub view Tools() {
+  <div class="tools">
+    <button disabled={not play.can_undo} on.click={play.take_back()}>
+      <Icon name={icons.undo_2}/>"Undo"
+    </button>
+    <button disabled={not play.can_undo} on.click={play.start_over()}>
+      <Icon name={icons.skip_back}/>"Restart"
+    </button>
+  </div>
+}
