@@ -53,7 +53,31 @@ canvas { position: absolute; inset: 0; z-index: -1; width: 100%; height: 100% }
 .score dt { color: inherit; font-size: 0.75rem; font-weight: 700 }
 .score dd { margin: 0; font-size: 1.5rem; font-weight: 800; line-height: 1.1 }
 
-.message { grid-area: message; padding: 0.7rem 0.9rem; line-height: 1.35 }
+/* Its height allows for the longest message, so that the head doesn't jump when that changes. */
+.message {
+  grid-area: message;
+  display: flex;
+  align-items: center;
+  justify-content: space-between;
+  gap: 0.6rem;
+  min-height: 6rem;
+  padding: 0.4rem 0.75rem;
+  font-size: 0.9rem;
+  line-height: 1.3;
+}
+
+.message.lost { background: #ffe0e8 }
+.message.won { background: #e7fbd9 }
+.message h3 { margin: 0; font-size: 1.1em; font-weight: 800 }
+.game .next { flex: none; width: 6rem; padding: 0.4rem; background: #a6f56b; white-space: normal; line-height: 1.15 }
+
+.stars { display: inline-flex; vertical-align: -0.15em }
+.stars svg { display: block; width: 1.1em; height: 1.1em; fill: white; stroke: #b3a5aa; stroke-width: 2 }
+.stars .earned svg { fill: var(--gold); stroke: var(--ink) }
+.won .earned { animation: pop 0.45s backwards }
+.won .earned:nth-child(2) { animation-delay: 0.2s }
+.won .earned:nth-child(3) { animation-delay: 0.4s }
+@keyframes pop { from { scale: 0 } 60% { scale: 1.5 } }
 
 .game button {
   height: auto;
@@ -75,6 +99,8 @@ canvas { position: absolute; inset: 0; z-index: -1; width: 100%; height: 100% }
 .game .tip { flex-direction: column; gap: 0.1rem; width: 5.5rem; padding: 0.5rem 0; font-size: 0.95rem }
 .game .tip:enabled { background: var(--gold) }
 .tip svg { width: 2rem; height: 2rem; stroke-width: 2.75 }
+.game .tip.hinted { background: #a6f56b; animation: nudge 0.6s infinite alternate }
+@keyframes nudge { to { scale: 1.07 } }
 .tip-left { grid-area: left }
 .tip-right { grid-area: right }
 
@@ -97,7 +123,9 @@ canvas { position: absolute; inset: 0; z-index: -1; width: 100%; height: 100% }
   .game h1 { font-size: clamp(0.8rem, 2.2vh, 1.1rem) }
   .game > header h2 { font-size: clamp(1.1rem, 3.6vh, 2rem) }
   .stage { margin: -3vh 0 }
-  .message { align-self: start }
+  .message { flex-direction: column; align-items: stretch; align-self: start; min-height: 0; padding: 1.8vh 0.9rem; font-size: clamp(0.85rem, 2.1vh, 1.1rem) }
+  .message .stars { display: flex; margin-block: 0.4vh; font-size: clamp(1rem, 4.5vh, 2.2rem) }
+  .game .next { width: auto }
   .game .tip { width: clamp(5.5rem, 18vh, 10rem); padding: 1.8vh 0; font-size: clamp(0.95rem, 2.4vh, 1.25rem) }
   .tip svg { width: clamp(1.5rem, 7vh, 3.5rem); height: auto }
   .tip-left { justify-self: end }

@@ -1,10 +1,12 @@
 // The page: a canvas, with the words and the controls laid over it.
+import ./keys
 import ./play
 import ./views/controls { Score, TipButton, Tools }
+import ./views/message { Message }
 import ./views/picture { Picture }
 
 view Page() {
-  <main class="game light">
+  <main class="game light" on.keydown={keys.press(event)}>
     <Picture/>
     <header>
       <h1>"Water in the Ear"</h1>
@@ -12,7 +14,7 @@ view Page() {
     </header>
     <Score/>
     <div class="stage"></div>
-    <section class="message"><p>{play.level.advice}</p></section>
+    <Message/>
     <TipButton way={:left}/>
     <Tools/>
     <TipButton way={:right}/>

@@ -1,5 +1,5 @@
-import test_tabs { css, wait }
-import ./helpers { open_game, score, tip }
+import test_tabs { css, role, wait }
+import ./helpers { message, open_game, score, tip }
 
 with test_tabs
 
@@ -49,4 +49,55 @@ test "Restart puts every drop back" {
   tip(tab, "RRL")
   tab.click("Restart")
   expect score(tab) == "Tips 0, Par 3, Inside 3, Drained 0" and tab.is_disabled("Undo")
+}
+
+test "a win says how it compares with par" {
+  tab = open_game()
+  tip(tab, "RRL")
+  expect message(tab) == "Ahh, he can hear! Dry in 3 tips, the fewest possible."
+  expect tab.is_visible(role(:img, "3 of 3 stars"))
+
+  tab.click("Restart")
+  tip(tab, "LRRRL")
+  expect message(tab) == "Ahh, he can hear! Dry in 5 tips. It can be done in 3."
+  expect tab.is_visible(role(:img, "2 of 3 stars"))
+}
+
+test "following the hints wins at par, and each hint lasts for one tip" {
+  tab = open_game()
+  for (way, left) in [("right", "3 tips"), ("right", "2 tips"), ("left", "1 tip")] {
+    expect tab.count(css(".hinted")) == 0
+    tab.click("Hint")
+    expect message(tab) == "Try tipping {way} From here it can be done in {left}."
+    expect tab.texts(css(".hinted")) == ["Tip {way}"]
+    tab.click(css(".hinted"))
+    wait(3s)
+  }
+
+  expect score(tab) == "Tips 3, Par 3, Inside 0, Drained 3" and tab.is_disabled("Hint")
+}
+
+test "a hint that's asked for while the water runs is about where it ends up" {
+  tab = open_game()
+  tip(tab, "R")
+  tab.click("Tip right")
+  tab.click("Hint")
+  expect tab.count(css(".hinted")) == 0
+  wait(3s)
+  expect tab.texts(css(".hinted")) == ["Tip left"]
+}
+
+test "the keys tip, undo, hint and restart, and a held arrow tips only once" {
+  tab = open_game()
+  tab.key_down("right")
+  tab.key_repeat("right")
+  tab.key_up("right")
+  for key in ["right", "right", "z"] { tab.press(key) }
+  tab.press("h")
+  expect tab.texts(css(".hinted")) == ["Tip left"]
+  tab.press("left")
+  wait(3s)
+  expect score(tab) == "Tips 3, Par 3, Inside 0, Drained 3"
+  tab.press("r")
+  expect score(tab) == "Tips 0, Par 3, Inside 3, Drained 0"
 }

@@ -17,4 +17,5 @@ pub fn tip(tab: BrowserTab, ways: Str) {
   wait(3s + 500ms * ways.size)
 }
 
+pub fn message(tab: BrowserTab) -> Text { tab.texts(css(".message [role=status]")).join("") }
 pub fn score(tab: BrowserTab) -> Text { tab.texts(css(".score > div")).join(", ") }

@@ -4,6 +4,9 @@ import ./levels { levels }
 import ./motion/film { Cue, Film }
 import ./motion/show { Show }
 import ./rules/game { Game, Tip }
+import ./rules/solver { best_tips }
+
+pub type Situation = playing | hinted(way: Tip, tips_left: Int) | stranded | tickled | dry
 
 pub var number = 0
 pub live level = levels[@number]
@@ -19,25 +22,51 @@ pub live shown = @show.game
 pub live drained = @show.drained
 pub live inside = @game.water.total - @drained
 
+var wants_hint = false
+live is_still = not @show.is_busy()
+live way_out = best_tips(@shown)
+
+pub live situation: Situation = match (@shown.status(), @way_out) {
+  (:dry, _) => :dry
+  (:tickled, _) => :tickled
+  (_, none) => :stranded
+  (_, some(tips)) if @wants_hint and @is_still => :hinted(tips[0], tips.size)
+  else => :playing
+}
+
 pub fn tip(way: Tip) {
   before = copy @game
   pours = @game.tip(way)
   if pours.is_empty() { return }
   @history.record(before)
+  @wants_hint = false
   @show.add(Film(before, way, pours, @game, @show.canal))
 }
 
 pub fn take_back() {
-  if @history.undo(edit @game) { @show.cut_to(@game) }
+  if @history.undo(edit @game) { cut() }
 }
+
+// Takes back tips until the ear can be dried again.
+pub fn go_back_to_safety() {
+  while best_tips(@game) is none and @history.can_undo() { @history.undo(edit @game) }
+  cut()
+}
+
+pub fn ask_for_hint() { @wants_hint = true }
 
 pub fn open(index: Int) {
   @number = index
   @game = Game(levels[index].ear())
   @history.clear()
-  @show.cut_to(@game)
+  cut()
 }
 
 pub fn start_over() { open(@number) }
+
+fn cut() {
+  @wants_hint = false
+  @show.cut_to(@game)
+}
 
 pub fn pass_time(seconds: F64) -> List<Cue> { @show.advance(seconds) }

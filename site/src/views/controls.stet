@@ -15,6 +15,7 @@ pub view Score() {
 pub view TipButton(way: Tip) {
   <button
     class="tip tip-{way.name}"
+    class.hinted={play.situation is :hinted(hint, _) and hint == way}
     disabled={play.shown.status() != :playing}
     on.click={play.tip(way)}
   >
@@ -27,6 +28,9 @@ pub view Tools() {
   <div class="tools">
     <button disabled={not play.can_undo} on.click={play.take_back()}>
       <Icon name={icons.undo_2}/>"Undo"
+    </button>
+    <button disabled={play.situation is not :playing | :hinted(_, _)} on.click={play.ask_for_hint()}>
+      <Icon name={icons.lightbulb}/>"Hint"
     </button>
     <button disabled={not play.can_undo} on.click={play.start_over()}>
       <Icon name={icons.skip_back}/>"Restart"

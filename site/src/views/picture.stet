@@ -33,6 +33,11 @@ fn animate(canvas: HTMLCanvasElement) {
 }
 
 fn mood() -> Mood {
-  if play.shown.status() == :dry { return :relieved }
-  if play.show.is_giggling { :giggling } else { :bothered }
+  match play.situation {
+    _ if play.show.is_giggling => :giggling
+    :tickled => :giggling
+    :dry => :relieved
+    :stranded => :worried
+    else => :bothered
+  }
 }

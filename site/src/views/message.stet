@@ -1,0 +1,50 @@
+// The card that says how things stand, and offers the next step.
+import icons { Icon }
+import /site/src/play
+import /site/src/stars { most_stars, stars_for }
+
+pub view Message() {
+  <section
+    class="message"
+    class.lost={play.situation is :stranded | :tickled}
+    class.won={play.situation == :dry}
+  >
+    <div role="status">
+      match play.situation {
+        :playing => <p>{play.level.advice}</p>
+        :hinted(way, tips_left) => {
+          <h3>"Try tipping {way.name}"</h3>
+          <p>"From here it can be done in {tips_left.with_noun("tip", "tips")}."</p>
+        }
+        :stranded => {
+          <h3>"Stranded!"</h3>
+          <p>"There's no way to get every drop out from here."</p>
+        }
+        :tickled => {
+          <h3>"Hee hee, that tickles!"</h3>
+          <p>"Water touched the feather, and he can't keep still."</p>
+        }
+        :dry => <Praise/>
+      }
+    </div>
+    if play.situation is :stranded | :tickled {
+      <button class="next" autofocus on.click={play.go_back_to_safety()}>"Undo the mistake"</button>
+    }
+  </section>
+}
+
+view Praise() {
+  (tips, par) = (play.shown.tips, play.level.par)
+  <h3>"Ahh, he can hear! " <Stars count={stars_for(tips, par)}/></h3>
+  if tips == par {
+    <p>"Dry in {tips} tips, the fewest possible."</p>
+  } else {
+    <p>"Dry in {tips} tips. It can be done in {par}."</p>
+  }
+}
+
+pub view Stars(count: Int) {
+  <span class="stars" role="img" aria-label="{count} of {most_stars} stars">
+    for i in 0..most_stars { <span class.earned={i < count}><Icon name={icons.star}/></span> }
+  </span>
+}
