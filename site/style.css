@@ -108,6 +108,32 @@ canvas { position: absolute; inset: 0; z-index: -1; width: 100%; height: 100% }
 .tools button { flex: 0 1 4.5rem; flex-direction: column; gap: 0.1rem; min-width: 0; padding: 0.45rem 0; font-size: 0.72rem }
 .tools svg { width: 1.3rem; height: 1.3rem }
 
+.menu { grid-area: menu; display: flex; align-items: start; justify-content: end; gap: 0.35rem }
+.menu button, dialog header button { min-width: 2.75rem; padding: 0 0.55rem }
+.menu svg { width: 1.2rem; height: 1.2rem }
+
+dialog { border: var(--edge); border-radius: 20px; background: var(--paper); color: var(--ink) }
+dialog header { display: flex; align-items: start; justify-content: space-between; gap: 1rem }
+dialog h2 { font-size: 1.5rem; font-weight: 800 }
+dialog ol, dialog ul { display: grid; gap: 0.8rem; margin: 0; padding: 0; list-style: none }
+
+.ear-list { width: min(62rem, 100% - 1.5rem); max-width: none }
+.ear-list ol { grid-template-columns: repeat(auto-fill, minmax(8.2rem, 1fr)) }
+.ear-list li { display: grid; margin: 0 }
+.game .ear-list li button { flex-direction: column; gap: 0.15rem; padding: 0.6rem 0.2rem; background: white; white-space: normal }
+.game .ear-list li button[aria-current="true"] { background: #ffeab0 }
+.ear-list .name { font-size: 0.8rem; line-height: 1.15 }
+.ear-list small { font-size: 0.75rem; font-weight: 500 }
+.ear-list .thumbnail { width: 5rem; height: 5rem; border-radius: 50%; background: #f7b195; fill: #6d2440 }
+
+.help { width: min(36rem, 100% - 1.5rem); max-width: none }
+.help li { display: flex; align-items: center; gap: 0.8rem; margin: 0 }
+.token { display: grid; flex: none; place-items: center; width: 2.6rem; height: 2.6rem; border: var(--edge); border-radius: 50%; font-size: 1.25rem; font-weight: 800 }
+.token.water { background: #2bb3f0 }
+.token.flap { background: var(--gold) }
+.token.ridge { background: #a6f56b }
+.token.spot { background: #ff5fa2 }
+
 /* On a wide screen the head has the whole height, with the words and buttons on either side. */
 @media (min-aspect-ratio: 5/4) and (min-width: 40rem) {
   .game {

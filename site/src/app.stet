@@ -2,6 +2,7 @@
 import ./keys
 import ./play
 import ./views/controls { Score, TipButton, Tools }
+import ./views/menu { Menu }
 import ./views/message { Message }
 import ./views/picture { Picture }
 
@@ -12,6 +13,7 @@ view Page() {
       <h1>"Water in the Ear"</h1>
       <h2>"{play.number + 1}. {play.level.name}"</h2>
     </header>
+    <Menu/>
     <Score/>
     <div class="stage"></div>
     <Message/>

@@ -1,5 +1,5 @@
 import test_tabs { css, role, wait }
-import ./helpers { message, open_game, score, tip }
+import ./helpers { message, open_ear, open_game, score, tip }
 
 with test_tabs
 
@@ -100,4 +100,26 @@ test "the keys tip, undo, hint and restart, and a held arrow tips only once" {
   expect score(tab) == "Tips 3, Par 3, Inside 0, Drained 3"
   tab.press("r")
   expect score(tab) == "Tips 0, Par 3, Inside 3, Drained 0"
+}
+
+test "draining too early strands the rest, and the way back goes to before the mistake" {
+  tab = open_ear("Wait for Me")
+  tip(tab, "LLL")
+  expect score(tab) == "Tips 3, Par 5, Inside 1, Drained 4"
+  expect message(tab) == "Stranded! There's no way to get every drop out from here."
+  tip(tab, "RR")
+  tab.click("Undo the mistake")
+  expect score(tab) == "Tips 2, Par 5, Inside 5, Drained 0"
+  expect message(tab).starts_with("Flaps spring shut again.")
+}
+
+test "a splash on the feather ends the game until it's undone" {
+  tab = open_ear("Don't Laugh")
+  tip(tab, "R")
+  expect message(tab)
+    == "Hee hee, that tickles! Water touched the feather, and he can't keep still."
+  expect tab.is_disabled("Tip left") and tab.is_focused("Undo the mistake")
+  tab.press("left")
+  tab.press("enter")
+  expect score(tab) == "Tips 0, Par 5, Inside 3, Drained 0" and tab.is_enabled("Tip left")
 }

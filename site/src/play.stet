@@ -1,17 +1,25 @@
 // The game that's being played, and all that the player can do to it.
 import extra/undo
+import storage
 import ./levels { levels }
 import ./motion/film { Cue, Film }
 import ./motion/show { Show }
+import ./progress { Progress }
 import ./rules/game { Game, Tip }
 import ./rules/solver { best_tips }
 
 pub type Situation = playing | hinted(way: Tip, tips_left: Int) | stranded | tickled | dry
 
-pub var number = 0
+live saved = storage.slot("progress", Progress {})
+pub live progress = @saved.value
+
+pub var number = @progress.first_wet_ear() else 0
 pub live level = levels[@number]
 
-pub var game = Game(levels[0].ear())
+// After the last level come any that were skipped.
+pub live next_ear = if @number + 1 < levels.size { some(@number + 1) } else { @progress.first_wet_ear() }
+
+pub var game = Game(@level.ear())
 var history = undo.History<Game>.new()
 pub live can_undo = @history.can_undo()
 
@@ -41,7 +49,10 @@ pub fn tip(way: Tip) {
   @history.record(before)
   @wants_hint = false
   @show.add(Film(before, way, pours, @game, @show.canal))
+  if @game.status() == :dry { save_win(@level.name, @game.tips) }
 }
+
+fn save_win(name: Text, tips: Int) { @saved.change(it => it.record_win(name, tips)) }
 
 pub fn take_back() {
   if @history.undo(edit @game) { cut() }

@@ -1,7 +1,8 @@
 // The card that says how things stand, and offers the next step.
 import icons { Icon }
+import /site/src/levels { levels }
 import /site/src/play
-import /site/src/stars { most_stars, stars_for }
+import /site/src/progress { most_stars, stars_for }
 
 pub view Message() {
   <section
@@ -30,6 +31,9 @@ pub view Message() {
     if play.situation is :stranded | :tickled {
       <button class="next" autofocus on.click={play.go_back_to_safety()}>"Undo the mistake"</button>
     }
+    if play.situation == :dry and play.next_ear is some(next) {
+      <button class="next" autofocus on.click={play.open(next)}>"Next ear"</button>
+    }
   </section>
 }
 
@@ -40,6 +44,9 @@ view Praise() {
     <p>"Dry in {tips} tips, the fewest possible."</p>
   } else {
     <p>"Dry in {tips} tips. It can be done in {par}."</p>
+  }
+  if play.next_ear is none {
+    <p>"That's every ear, with {play.progress.total_stars()} of {most_stars * levels.size} stars."</p>
   }
 }
 

@@ -1,0 +1,68 @@
+import test_tabs { BrowserTab, css, open_blank_tab, wait }
+import /site/src/helpers { choose_ear, message, open_ear, open_game, score, tip, title }
+
+with test_tabs
+
+// The first two cards and the total, from the list of ears.
+fn records(tab: BrowserTab) -> List<Text> {
+  tab.click("Ears")
+  found = tab.texts(css(".ear-list small"))[..2] + tab.texts(css(".ear-list hgroup p"))
+  tab.click("Close")
+  found
+}
+
+const all_stars = most_stars * levels.size
+
+test "a win is kept after a reload, which opens the first ear that's still wet" {
+  tab = open_game()
+  expect records(tab) == ["Par 3", "Par 4", "0 of {all_stars} stars"]
+  tip(tab, "LRRRL")
+  tab.reload()
+  expect title(tab) == "2. Brimful" and score(tab) == "Tips 0, Par 4, Inside 5, Drained 0"
+  expect records(tab) == ["Best 5, par 3", "Par 4", "2 of {all_stars} stars"]
+}
+
+test "a better win replaces the record, and a worse one doesn't" {
+  tab = open_game()
+  for ways in ["LRRRL", "RRL", "LRRRL"] {
+    tip(tab, ways)
+    tab.click("Restart")
+  }
+
+  expect records(tab) == ["Best 3, par 3", "Par 4", "3 of {all_stars} stars"]
+}
+
+test "Enter goes on to the next ear, where the keys still work and there's nothing to undo" {
+  tab = open_game()
+  tip(tab, "RRL")
+  tab.press("enter")
+  expect title(tab) == "2. Brimful" and tab.is_disabled("Undo")
+  tab.press("right")
+  expect score(tab) == "Tips 1, Par 4, Inside 5, Drained 0"
+}
+
+test "changing ears while the water runs credits the win to the ear that was won" {
+  tab = open_game()
+  for way in ["right", "right", "left"] { tab.press(way) }
+  choose_ear(tab, "Brimful")
+  wait(3s)
+  expect score(tab) == "Tips 0, Par 4, Inside 5, Drained 0" and not tab.is_visible("Next ear")
+  expect records(tab) == ["Best 3, par 3", "Par 4", "3 of {all_stars} stars"]
+}
+
+test "looking at the list, or choosing the ear that's in play, doesn't disturb the game" {
+  tab = open_game()
+  tip(tab, "R")
+  tab.click("Ears")
+  tab.press("right")
+  tab.press("escape")
+  choose_ear(tab, "A Little Slosh")
+  expect score(tab) == "Tips 1, Par 3, Inside 2, Drained 1"
+}
+
+test "saved progress that can't be read is a fresh start" {
+  tab = open_blank_tab()
+  tab.store(:local, "progress", "[oops")
+  tab.visit("/")
+  expect title(tab) == "1. A Little Slosh"
+}

@@ -1,0 +1,48 @@
+// The dialog that gives the rules.
+import icons { Icon }
+import widgets/dialog
+import widgets/shortcuts
+import /site/src/keys
+
+pub view Help(on.close) {
+  <dialog.Dialog class="help" aria-label="How to play" on.close={on.close()}>
+    <header>
+      <h2>"How to play"</h2>
+      <button aria-label="Close" on.click={on.close()}><Icon name={icons.x}/></button>
+    </header>
+    <p>
+      "The giant has been swimming, and can't hear a thing. Tip his head a quarter turn at a time, "
+      "and get every drop out in as few tips as you can."
+    </p>
+    <ul>
+      <li>
+        <span class="token water" aria-hidden="true">"3"</span>
+        <p>
+          <b>"A puddle"</b>
+          " shows how many drops it holds. It runs to the nearest edge, fills a cup, and spills on."
+        </p>
+      </li>
+      <li>
+        <span class="token flap" aria-hidden="true">"4"</span>
+        <p>
+          <b>"A flap"</b>
+          " opens only when one puddle with at least that many drops lies on top of it. Then it "
+          "springs shut, so don't leave stragglers."
+        </p>
+      </li>
+      <li>
+        <span class="token ridge"><Icon name={icons.arrow_right}/></span>
+        <p>
+          <b>"A ridge"</b>
+          " splits the water that lands on it in half, while there's room on both sides. An odd drop "
+          "follows the arrow."
+        </p>
+      </li>
+      <li>
+        <span class="token spot"><Icon name={icons.feather}/></span>
+        <p><b>"The ticklish spot"</b> " must stay dry. Not one drop may pass it or lie on it."</p>
+      </li>
+    </ul>
+    <shortcuts.Sheet commands={keys.commands}/>
+  </dialog.Dialog>
+}
