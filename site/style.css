@@ -38,7 +38,8 @@ canvas { position: absolute; inset: 0; z-index: -1; width: 100%; height: 100% }
 .game h1 { font-size: 0.8rem; font-weight: 800; letter-spacing: 0.06em; text-transform: uppercase }
 .game > header h2 { font-size: 1.25rem; font-weight: 800; line-height: 1.15 }
 
-.stage { grid-area: stage; margin: -0.6rem -0.75rem }
+.stage { grid-area: stage; margin: -0.6rem -0.75rem; cursor: grab; touch-action: pinch-zoom; user-select: none }
+.stage:active { cursor: grabbing }
 
 .score, .message {
   border: var(--edge);
@@ -115,7 +116,7 @@ canvas { position: absolute; inset: 0; z-index: -1; width: 100%; height: 100% }
 dialog { border: var(--edge); border-radius: 20px; background: var(--paper); color: var(--ink) }
 dialog header { display: flex; align-items: start; justify-content: space-between; gap: 1rem }
 dialog h2 { font-size: 1.5rem; font-weight: 800 }
-dialog ol, dialog ul { display: grid; gap: 0.8rem; margin: 0; padding: 0; list-style: none }
+dialog ol, dialog ul { display: grid; gap: 0.8rem; margin: 1rem 0 0.5rem; padding: 0; list-style: none }
 
 .ear-list { width: min(62rem, 100% - 1.5rem); max-width: none }
 .ear-list ol { grid-template-columns: repeat(auto-fill, minmax(8.2rem, 1fr)) }

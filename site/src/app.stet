@@ -5,6 +5,7 @@ import ./views/controls { Score, TipButton, Tools }
 import ./views/menu { Menu }
 import ./views/message { Message }
 import ./views/picture { Picture }
+import ./views/stage { Stage }
 
 view Page() {
   <main class="game light" on.keydown={keys.press(event)}>
@@ -15,7 +16,7 @@ view Page() {
     </header>
     <Menu/>
     <Score/>
-    <div class="stage"></div>
+    <Stage/>
     <Message/>
     <TipButton way={:left}/>
     <Tools/>

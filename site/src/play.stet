@@ -8,6 +8,9 @@ import ./progress { Progress }
 import ./rules/game { Game, Tip }
 import ./rules/solver { best_tips }
 
+// Letting go of the head beyond this angle tips it.
+const tipping_point = 0.3
+
 pub type Situation = playing | hinted(way: Tip, tips_left: Int) | stranded | tickled | dry
 
 live saved = storage.slot("progress", Progress {})
@@ -31,6 +34,10 @@ pub live drained = @show.drained
 pub live inside = @game.water.total - @drained
 
 var wants_hint = false
+
+// How far the player has dragged the head clockwise. Any other move makes them lose their hold.
+var hold: F64? = none
+
 live is_still = not @show.is_busy()
 live way_out = best_tips(@shown)
 
@@ -48,8 +55,21 @@ pub fn tip(way: Tip) {
   if pours.is_empty() { return }
   @history.record(before)
   @wants_hint = false
+  @hold = none
   @show.add(Film(before, way, pours, @game, @show.canal))
   if @game.status() == :dry { save_win(@level.name, @game.tips) }
+}
+
+pub fn take_hold() {
+  if @shown.status() == :playing { @hold = 0.0 }
+}
+
+pub fn pull(angle: F64) { @hold = @hold.map(so_far => so_far + angle) }
+pub fn drop_hold() { @hold = none }
+
+pub fn let_go() {
+  angle = @hold.take() else return
+  if angle.abs() >= tipping_point { tip(if angle > 0.0 { :right } else { :left }) }
 }
 
 fn save_win(name: Text, tips: Int) { @saved.change(it => it.record_win(name, tips)) }
@@ -77,7 +97,8 @@ pub fn start_over() { open(@number) }
 
 fn cut() {
   @wants_hint = false
+  @hold = none
   @show.cut_to(@game)
 }
 
-pub fn pass_time(seconds: F64) -> List<Cue> { @show.advance(seconds) }
+pub fn pass_time(seconds: F64) -> List<Cue> { @show.advance(seconds, pull: @hold else 0.0) }

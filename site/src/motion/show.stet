@@ -7,6 +7,9 @@ import ./drip { Drip }
 import ./film { Cue, Film }
 import ./frame { Frame }
 
+// Any further, and it would look as if the water ought to spill.
+const most_lean = 0.65
+
 pub type Show {
   pub readonly canal: Canal,
   pub readonly game: Game,    // As it stood after the last film that ended.
@@ -15,6 +18,7 @@ pub type Show {
   pub readonly drips: List<Drip> = [],
   films: List<Film> = [],
   time: F64 = 0.0,  // Into the first film.
+  lean: F64 = 0.0,  // How far the head has been dragged round. A film starts from there.
   seconds_still: F64 = 60.0,
   unwinding: F64 = 0.0,  // The angle that the head has yet to swing back through, after a cut.
 }
@@ -34,13 +38,16 @@ pub fn Show.cut_to(edit self, game: Game) {
   @unwinding = (tilt - @tilt() + pi).floor_mod(tau) - pi
 }
 
-// Returns the cues that have just come.
-pub fn Show.advance(edit self, seconds: F64) -> List<Cue> {
+// Returns the cues that have just come. `pull` is how far the player is dragging the head round.
+pub fn Show.advance(edit self, seconds: F64, pull: F64 = 0.0) -> List<Cue> {
   @unwinding *= (-11.0 * seconds).exp()
   @seconds_still += seconds
   for edit drip in @drips { drip.advance(seconds) }
   @drips.retain(drip => drip.splash < 1.0)
-  if @films.is_empty() { return [] }
+  if @films.is_empty() {
+    @lean += (pull.clamp(-most_lean, most_lean) - @lean) * (1.0 - (-22.0 * seconds).exp())
+    return []
+  }
 
   // It hurries when the player is ahead of it.
   from = @time
@@ -50,6 +57,7 @@ pub fn Show.advance(edit self, seconds: F64) -> List<Cue> {
   if @time >= @films[0].length() {
     @game = @films.remove(0).after
     @time = 0.0
+    @lean = 0.0
     @seconds_still = 0.0
   }
 
@@ -70,13 +78,13 @@ fn Show.take_cue(edit self, cue: Cue) {
 // How far the head is turned from upright, clockwise.
 pub fn Show.tilt(self) -> F64 {
   at_rest = pi / 2.0 - toward(@game.course.down).angle()
-  at_rest + @unwinding + (@films.first()?.turn(@time, 0.0) else 0.0)
+  at_rest + @unwinding + (@films.first()?.turn(@time, @lean) else @lean)
 }
 
 pub fn Show.frame(self) -> Frame {
-  if @films.first() is some(film) { return film.frame(@time, 0.0) }
+  if @films.first() is some(film) { return film.frame(@time, @lean) }
 
   // The pools rock for a moment after each tip.
   rocking = 0.07 * (@seconds_still * 11.0).sin() * (-2.4 * @seconds_still).exp()
-  frame.leaning(@game.water, @game.course, rocking)
+  frame.leaning(@game.water, @game.course, @lean + rocking)
 }

@@ -48,3 +48,11 @@ test "every drip lands and goes" {
   for _ in 0..300 { _ = show.advance(0.016) }
   expect show.drained == 2 and show.drips.is_empty()
 }
+
+test "the head follows a pull only so far, and springs back when it's let go" {
+  var show = showing(hook, [])
+  _ = show.advance(1.0, pull: 3.0)
+  expect show.tilt().is_near(most_lean, 0.001)
+  _ = show.advance(1.0)
+  expect is_turned(show, 0.0)
+}

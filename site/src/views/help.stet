@@ -12,7 +12,8 @@ pub view Help(on.close) {
     </header>
     <p>
       "The giant has been swimming, and can't hear a thing. Tip his head a quarter turn at a time, "
-      "and get every drop out in as few tips as you can."
+      "and get every drop out in as few tips as you can. Use the buttons or the keys, or drag his "
+      "head round."
     </p>
     <ul>
       <li>
