@@ -123,3 +123,11 @@ test "a splash on the feather ends the game until it's undone" {
   tab.press("enter")
   expect score(tab) == "Tips 0, Par 5, Inside 3, Drained 0" and tab.is_enabled("Tip left")
 }
+
+test "turning the sound off is remembered" {
+  tab = open_game()
+  expect tab.attribute("Sound", "aria-pressed") == "true"
+  tab.click("Sound")
+  tab.reload()
+  expect tab.attribute("Sound", "aria-pressed") == "false"
+}

@@ -1,12 +1,13 @@
 // The game that's being played, and all that the player can do to it.
-import extra/undo
 import storage
+import extra/undo
 import ./levels { levels }
-import ./motion/film { Cue, Film }
+import ./motion/film { Film }
 import ./motion/show { Show }
 import ./progress { Progress }
 import ./rules/game { Game, Tip }
 import ./rules/solver { best_tips }
+import ./sound
 
 // Letting go of the head beyond this angle tips it.
 const tipping_point = 0.3
@@ -20,7 +21,11 @@ pub var number = @progress.first_wet_ear() else 0
 pub live level = levels[@number]
 
 // After the last level come any that were skipped.
-pub live next_ear = if @number + 1 < levels.size { some(@number + 1) } else { @progress.first_wet_ear() }
+pub live next_ear = if @number + 1 < levels.size {
+  some(@number + 1)
+} else {
+  @progress.first_wet_ear()
+}
 
 pub var game = Game(@level.ear())
 var history = undo.History<Game>.new()
@@ -53,6 +58,7 @@ pub fn tip(way: Tip) {
   before = copy @game
   pours = @game.tip(way)
   if pours.is_empty() { return }
+  sound.wake()
   @history.record(before)
   @wants_hint = false
   @hold = none
@@ -69,7 +75,9 @@ pub fn drop_hold() { @hold = none }
 
 pub fn let_go() {
   angle = @hold.take() else return
-  if angle.abs() >= tipping_point { tip(if angle > 0.0 { :right } else { :left }) }
+  if angle.abs() >= tipping_point {
+    tip(if angle > 0.0 { :right } else { :left })
+  }
 }
 
 fn save_win(name: Text, tips: Int) { @saved.change(it => it.record_win(name, tips)) }
@@ -101,4 +109,6 @@ fn cut() {
   @show.cut_to(@game)
 }
 
-pub fn pass_time(seconds: F64) -> List<Cue> { @show.advance(seconds, pull: @hold else 0.0) }
+pub fn pass_time(seconds: F64) {
+  for cue in @show.advance(seconds, pull: @hold else 0.0) { sound.play(cue, @drained) }
+}

@@ -10,7 +10,7 @@ import ./frame { Frame, ramp }
 pub const turn_seconds = 0.42
 
 // Something that happens at one instant, to be heard or counted.
-pub type Cue = turn | plop | flap | drip(Spout) | giggle
+pub type Cue = turn | plop | flap | drip(Spout) | giggle | cheer
 
 pub data Film { before: Game, after: Game, way: Tip, acts: List<Act>, cues: List<(F64, Cue)> }
 
@@ -24,6 +24,10 @@ pub fn Film.new(before: Game, way: Tip, pours: [Pour], after: Game, canal: Canal
   for act in acts { cues.extend(cues_in(act, canal)) }
   if acts.first_where(act => tickles(act.rush)) is some(act) {
     cues.push((tickle_time(act), :giggle))
+  }
+
+  if after.status() == :dry {
+    cues.push((cues.map(((time, _)) => time).max() else 0.0, :cheer))
   }
 
   Film { before, after, way, acts, cues }

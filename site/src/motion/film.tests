@@ -53,6 +53,7 @@ test "a film has a drip for each drop that drains, and every cue is within it" {
   for film in winning_films(each(0..levels.size)) {
     drips = film.cues.count(((_, cue)) => cue is :drip(_))
     expect drips == film.after.water.drained - film.before.water.drained
+    expect film.cues.any(((_, cue)) => cue == :cheer) == (film.after.status() == :dry)
     expect film.cues.all(((time, cue)) => 0.0 <= time < film.length() and cue != :giggle)
   }
 }

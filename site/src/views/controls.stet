@@ -29,7 +29,10 @@ pub view Tools() {
     <button disabled={not play.can_undo} on.click={play.take_back()}>
       <Icon name={icons.undo_2}/>"Undo"
     </button>
-    <button disabled={play.situation is not :playing | :hinted(_, _)} on.click={play.ask_for_hint()}>
+    <button
+      disabled={play.situation is not :playing | :hinted(_, _)}
+      on.click={play.ask_for_hint()}
+    >
       <Icon name={icons.lightbulb}/>"Hint"
     </button>
     <button disabled={not play.can_undo} on.click={play.start_over()}>

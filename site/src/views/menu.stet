@@ -1,5 +1,6 @@
 // The buttons in the corner, and the dialogs that they open.
 import icons { Icon }
+import /site/src/sound
 import ./ear_list { EarList }
 import ./help { Help }
 
@@ -10,6 +11,14 @@ pub view Menu() {
 
   <nav class="menu">
     <button on.click={@sheet = :ears}><Icon name={icons.ear}/>"Ears"</button>
+    <button
+      aria-label="Sound"
+      title="Sound"
+      aria-pressed={not sound.is_muted}
+      on.click={sound.toggle()}
+    >
+      <Icon name={if sound.is_muted { icons.volume_x } else { icons.volume_2 }}/>
+    </button>
     <button aria-label="How to play" title="How to play" on.click={@sheet = :help}>
       <Icon name={icons.circle_question_mark}/>
     </button>

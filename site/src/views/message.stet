@@ -39,6 +39,7 @@ pub view Message() {
 
 view Praise() {
   (tips, par) = (play.shown.tips, play.level.par)
+
   <h3>"Ahh, he can hear! " <Stars count={stars_for(tips, par)}/></h3>
   if tips == par {
     <p>"Dry in {tips} tips, the fewest possible."</p>
@@ -46,12 +47,16 @@ view Praise() {
     <p>"Dry in {tips} tips. It can be done in {par}."</p>
   }
   if play.next_ear is none {
-    <p>"That's every ear, with {play.progress.total_stars()} of {most_stars * levels.size} stars."</p>
+    <p>
+      "That's every ear, with {play.progress.total_stars()} of {most_stars * levels.size} stars."
+    </p>
   }
 }
 
 pub view Stars(count: Int) {
   <span class="stars" role="img" aria-label="{count} of {most_stars} stars">
-    for i in 0..most_stars { <span class.earned={i < count}><Icon name={icons.star}/></span> }
+    for i in 0..most_stars {
+      <span class.earned={i < count}><Icon name={icons.star}/></span>
+    }
   </span>
 }

@@ -18,7 +18,7 @@ fn animate(canvas: HTMLCanvasElement) {
   var last_frame = await Window.next_frame()
   loop {
     now = await Window.next_frame()
-    _ = play.pass_time((now - last_frame).clamp(0.0, longest_frame_ms) / 1000.0)
+    play.pass_time((now - last_frame).clamp(0.0, longest_frame_ms) / 1000.0)
     last_frame = now
 
     // The layout leaves a gap between the controls, and the head goes there.
