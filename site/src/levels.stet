@@ -93,4 +93,224 @@ pub const levels: List<Level> = [
       o-o * o
       """,
   },
+  Level {
+    name: "The Fork",
+    par: 7,
+    advice: "A ridge only splits the water while it's on the floor.",
+    sketch: """
+        . .-.
+        | |
+      .-.-. .-.
+          |   |
+      .-.-v .-.
+      | | | | |
+      o o .-. o4E
+        |   |
+        o-o .
+      """,
+  },
+  Level {
+    name: "Tiptoe",
+    par: 8,
+    advice: "Before each tip, picture where every puddle will land.",
+    sketch: """
+        E
+        2
+        .-.-.
+            |
+      .-. .-.-.
+      | | | | |
+      . o * o .
+      |       |
+      .-.-. .-.
+        |   |
+        o-o-o
+      """,
+  },
+  Level {
+    name: "Airlock",
+    par: 9,
+    advice: "A flap opens from either face, whichever one the puddle is on.",
+    sketch: """
+        .-. .
+        | | |
+      o-o .-.-.4E
+      |       |
+      o .3.-.-.
+        | |
+      o-. . .-.
+          | |
+        o-o-.
+      """,
+  },
+  Level {
+    name: "Two Ways Out",
+    par: 9,
+    advice: "Either way out will do. Each drop that leaves is one fewer to press on a flap.",
+    sketch: """
+          .-. .
+            | |
+      E6o-.-. .-.
+            5 | |
+        .-.-. . .-E
+        |   | |
+        .-o .-.-o
+              |
+          o-o-o
+      """,
+  },
+  Level {
+    name: "Long Division",
+    par: 10,
+    advice: "Two ridges, and seven drops that won't divide evenly.",
+    sketch: """
+            E
+            2
+        .-.-.
+        | | |
+      o-o-o . .
+            | |
+      .-.-. ^-.
+        | | | |
+      .-^ o-. .
+        |
+        o-o-o
+      """,
+  },
+  Level {
+    name: "An Earful",
+    par: 10,
+    advice: "Flaps, a ridge and a feather. Take your time, as Undo is free.",
+    sketch: """
+            E
+            2
+        . . .-.
+        | |   |
+      .-. .->-.-.
+        | | |
+      .-.-.-.-.-.
+        | | |
+      . * o .-.-.
+      |       | |
+      o-o-.4. . o
+            | |
+        .-o-o-o
+      """,
+  },
+  Level {
+    name: "Fine Feathers",
+    par: 11,
+    advice: "He has two ticklish spots. Of course he does.",
+    sketch: """
+        .-.-.-.
+        |     |
+      .-.-o-o .-.3E
+              | |
+      .-.-.-. * .
+      | | |     |
+      . * .->-.-.
+      |   | |   |
+      o . . .-. o
+        |     |
+        o-.-o-o
+      """,
+  },
+  Level {
+    name: "In a Flap",
+    par: 13,
+    advice: "Three flaps. Count what you have before you let any go.",
+    sketch: """
+          . .-.-.
+          | | |
+        .-. . ^-. .
+        | | | | | |
+        . .-. . .-.
+        |     | |
+      E5. . .-. .-.
+        | | |   4 |
+        o-o o6.-. o
+          | | |
+          o o o-o
+      """,
+  },
+  Level {
+    name: "The Anvil",
+    par: 13,
+    advice: "One way out is guarded by a 2, and the other by a 4.",
+    sketch: """
+          .-.-.-.
+          | |
+        .-.-* .-. .2E
+        |       | |
+        .-.-.->-.-.
+          |   | |
+      E-.4.->-. .-.
+            | | | |
+        .-.-o o o o
+              |
+          o-o-o-o
+      """,
+  },
+  Level {
+    name: "The Cochlea",
+    par: 15,
+    advice: "It's a long way round. Keep an eye on the stragglers.",
+    sketch: """
+        .-.-. .-.
+          | | | |
+      .-*-. . .-. .2E
+            |   | |
+      .-.-.-. .-. .
+        | |   | | |
+      .-. .->-. .-.
+      |     | |   |
+      .5.-.-^ o-.-o
+      |   | |
+      o .-. o-o-.-.
+        |   |   |
+        o-. o-o o
+      """,
+  },
+  Level {
+    name: "The Deep End",
+    par: 16,
+    advice: "Ten drops, two feathers, and nearly time for supper.",
+    sketch: """
+              E
+              |
+          . .-. .-.
+          |   | |
+      E3.-.-. . .-.-.
+        |   | | | | |
+        o o-. .-.-. .
+        | 7 | |     |
+        o . o * * .-.
+        6 |     | |
+        .-.-.-. .-. .
+        | | | | |   |
+        . . o .-^ .-.
+          | | | | |
+          o-o o-o-o
+      """,
+  },
+  Level {
+    name: "The Labyrinth",
+    par: 19,
+    advice: "The doctors call this part the labyrinth. Now you know why.",
+    sketch: """
+        .-.-.-. .
+        |       |
+      . .-. .-.-. .
+      | | | |   | |
+      .4o v-^ .-.-.
+      | | | |   | |
+      o o . .-. .-.
+      |   | |   | |
+      o .-. .-. o .
+        | | |   | |
+      .-. * . o-o-o3E
+        |   9 | |
+        .-.-o o o
+      """,
+  },
 ]

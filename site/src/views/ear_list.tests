@@ -66,3 +66,21 @@ test "saved progress that can't be read is a fresh start" {
   tab.visit("/")
   expect title(tab) == "1. A Little Slosh"
 }
+
+test "after the last ear comes the first that was skipped, until there are none" {
+  tab = open_ear("The Labyrinth")
+  tip(tab, "LLLRRLRLLRRLRRRRLLR")
+  expect score(tab) == "Tips 19, Par 19, Inside 0, Drained 11"
+  tab.click("Next ear")
+  expect title(tab) == "1. A Little Slosh"
+}
+
+test "drying the last wet ear ends the game with a count of the stars" {
+  others = levels[..levels.size - 1].map(level => "\"{level.name}\":{level.par + 2}").join(",")
+  tab = open_game()
+  tab.store(:local, "progress", "\{\"bests\":\{{others}}}")
+  tab.reload()
+  tip(tab, "LLLRRLRLLRRLRRRRLLR")
+  expect message(tab).ends_with("That's every ear, with 37 of 54 stars.")
+  expect not tab.is_visible("Next ear")
+}

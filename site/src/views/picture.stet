@@ -1,8 +1,10 @@
 // The canvas, which fills the window behind everything else.
 import browser
 import page
+import /site/src/levels { levels }
 import /site/src/paint/giant { Mood }
 import /site/src/paint/scene { Scene }
+import /site/src/paint/seaside { Hour }
 import /site/src/play
 import /site/src/shapes/camera
 import /site/src/shapes/point { at }
@@ -26,11 +28,14 @@ fn animate(canvas: HTMLCanvasElement) {
     lens = camera.fitting(at(gap.x, gap.y), gap.width, gap.height)
     scene.paint(canvas, lens, play.show, Scene {
       mood: mood(),
-      hour: :morning,
+      hour: hour(),
       seconds: now / 1000.0,
     })
   }
 }
+
+// The day wears on as the levels do.
+fn hour() -> Hour { Hour.all[play.number * Hour.all.size / levels.size] }
 
 fn mood() -> Mood {
   match play.situation {
