@@ -21,12 +21,12 @@ canvas { position: absolute; inset: 0; z-index: -1; width: 100%; height: 100% }
   isolation: isolate;
   display: grid;
   grid-template:
-    "title title menu" auto
-    "score score score" auto
-    "stage stage stage" minmax(15rem, 1fr)
-    "message message message" auto
-    "left tools right" auto / auto 1fr auto;
-  gap: 0.6rem;
+    "title title menu menu" auto
+    "score score score score" auto
+    "stage stage stage stage" minmax(13rem, 1fr)
+    "message message message message" auto
+    "left tools tools right" auto / 4.75rem minmax(0, 1fr) 3.9rem 4.75rem;
+  gap: 0.6rem 0.35rem;
   min-height: 100dvh;
   padding: 0.75rem;
   color: var(--ink);
@@ -35,8 +35,8 @@ canvas { position: absolute; inset: 0; z-index: -1; width: 100%; height: 100% }
 
 .game > header { grid-area: title }
 .game h1, .game h2, .game p { margin: 0 }
-.game h1 { font-size: 0.8rem; font-weight: 800; letter-spacing: 0.06em; text-transform: uppercase }
-.game > header h2 { font-size: 1.25rem; font-weight: 800; line-height: 1.15 }
+.game h1 { font-size: 0.7rem; font-weight: 800; letter-spacing: 0.06em; text-transform: uppercase }
+.game > header h2 { font-size: 1.1rem; font-weight: 800; line-height: 1.15 }
 
 .stage { grid-area: stage; margin: -0.6rem -0.75rem; cursor: grab; touch-action: pinch-zoom; user-select: none }
 .stage:active { cursor: grabbing }
@@ -97,7 +97,7 @@ canvas { position: absolute; inset: 0; z-index: -1; width: 100%; height: 100% }
 .game button:focus-visible { outline: 3px solid var(--ink); outline-offset: 3px }
 .game button:disabled { opacity: 1; border-color: #8d7f86; background: #dfe6e8; box-shadow: none; color: #8d7f86 }
 
-.game .tip { flex-direction: column; gap: 0.1rem; width: 5.5rem; padding: 0.5rem 0; font-size: 0.95rem }
+.game .tip { flex-direction: column; gap: 0.1rem; padding: 0.5rem 0; font-size: 0.8rem }
 .game .tip:enabled { background: var(--gold) }
 .tip svg { width: 2rem; height: 2rem; stroke-width: 2.75 }
 .game .tip.hinted { background: #a6f56b; animation: nudge 0.6s infinite alternate }
@@ -106,11 +106,12 @@ canvas { position: absolute; inset: 0; z-index: -1; width: 100%; height: 100% }
 .tip-right { grid-area: right }
 
 .tools { grid-area: tools; display: flex; align-items: end; justify-content: center; gap: 0.35rem }
-.tools button { flex: 0 1 4.5rem; flex-direction: column; gap: 0.1rem; min-width: 0; padding: 0.45rem 0; font-size: 0.72rem }
+.tools button { flex: 0 1 4.5rem; flex-direction: column; gap: 0.1rem; min-width: 0; padding: 0.45rem 0; font-size: 0.68rem }
 .tools svg { width: 1.3rem; height: 1.3rem }
 
 .menu { grid-area: menu; display: flex; align-items: start; justify-content: end; gap: 0.35rem }
 .menu button, dialog header button { min-width: 2.75rem; padding: 0 0.55rem }
+.menu span { display: none }
 .menu svg { width: 1.2rem; height: 1.2rem }
 
 dialog { border: var(--edge); border-radius: 20px; background: var(--paper); color: var(--ink) }
@@ -142,21 +143,22 @@ dialog ol, dialog ul { display: grid; gap: 0.8rem; margin: 1rem 0 0.5rem; paddin
       "title stage menu" auto
       "score stage tools" auto
       "message stage tools" 1fr
-      "left stage right" auto / clamp(13rem, 21vw, 20rem) 1fr clamp(9rem, 21vw, 20rem);
+      "left stage right" auto / clamp(13rem, 21vw, 22rem) minmax(0, 1fr) clamp(12rem, 21vw, 22rem);
     gap: 2vh 0;
     padding: 3vh 2vw;
   }
 
-  .game h1 { font-size: clamp(0.8rem, 2.2vh, 1.1rem) }
-  .game > header h2 { font-size: clamp(1.1rem, 3.6vh, 2rem) }
+  .game h1 { font-size: clamp(0.7rem, 1.3vw, 1.1rem) }
+  .game > header h2 { font-size: clamp(1.1rem, 1.9vw, 1.8rem) }
+  .menu span { display: inline }
   .stage { margin: -3vh 0 }
   .message { flex-direction: column; align-items: stretch; align-self: start; min-height: 0; padding: 1.8vh 0.9rem; font-size: clamp(0.85rem, 2.1vh, 1.1rem) }
   .message .stars { display: flex; margin-block: 0.4vh; font-size: clamp(1rem, 4.5vh, 2.2rem) }
   .game .next { width: auto }
-  .game .tip { width: clamp(5.5rem, 18vh, 10rem); padding: 1.8vh 0; font-size: clamp(0.95rem, 2.4vh, 1.25rem) }
+  .game .tip { width: clamp(6rem, 18vh, 10rem); padding: 1.8vh 0; font-size: clamp(0.95rem, 2.4vh, 1.25rem) }
   .tip svg { width: clamp(1.5rem, 7vh, 3.5rem); height: auto }
   .tip-left { justify-self: end }
   .tip-right { justify-self: start }
-  .tools { flex-direction: column; justify-content: start; gap: 0.7rem }
+  .tools { flex-direction: column; justify-content: start; gap: min(0.7rem, 1.8vh) }
   .tools button { flex: none; flex-direction: row; gap: 0.5rem; width: 9rem; font-size: 1rem }
 }

@@ -131,3 +131,16 @@ test "turning the sound off is remembered" {
   tab.reload()
   expect tab.attribute("Sound", "aria-pressed") == "false"
 }
+
+test "the page fits a small phone either way up, with its longest words showing" {
+  (width, height) = each((360, 640), (740, 360))
+  tab = open_ear("Wait for Me")
+  tab.resize(width, height)
+  for ways in ["L", "LL"] {
+    tip(tab, ways)
+    expect not tab.overflows_horizontally(css("html, .tools button, .tip, .score"))
+    for box in tab.bounding_boxes(css("main > button, .tools button, .message")) {
+      expect box.y + box.height <= F64(height)
+    }
+  }
+}

@@ -7,7 +7,7 @@ import ./point { Point, at, center_of, rounded, toward }
 pub const lining = 0.14
 
 // In the head's units: the circle that the canal has to fit in, and the ear's rim.
-const room_radius = 288.0
+const room_radius = 298.0
 pub const rim_radius = 335.0
 
 pub data Canal {

@@ -10,7 +10,7 @@ pub view Menu() {
   var sheet: Sheet? = none
 
   <nav class="menu">
-    <button on.click={@sheet = :ears}><Icon name={icons.ear}/>"Ears"</button>
+    <button aria-label="Ears" on.click={@sheet = :ears}><Icon name={icons.ear}/><span>"Ears"</span></button>
     <button
       aria-label="Sound"
       title="Sound"
