@@ -1,5 +1,5 @@
 // What the inside of the ear looks like at one moment. Places and sizes are in cells.
-import /site/src/rules/course { Course }
+import /site/src/rules/course { Course, end }
 import /site/src/rules/grid { Cell, Direction }
 import /site/src/rules/puddle { puddle_at, weight_at }
 import /site/src/rules/water { Water }
@@ -54,7 +54,7 @@ pub fn puddle_labels(water: Water, course: Course) -> List<Label> {
     puddle = puddle_at(water, course, cell)
     labeled.extend(puddle)
     trough = course.trough(cell)
-    place = center_of(trough[(trough.size - 1) / 2]) + toward(course.down) * 0.06
+    place = center_of(trough[0]).part_way_to(center_of(end(trough)), 0.5)
     found.push(Label { place, drops: water.count_in(puddle) })
   }
 

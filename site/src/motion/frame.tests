@@ -7,7 +7,7 @@ test "each puddle has one label, which is in it and counts all of it" {
     o-o-o-o9o
     """)
   expect puddle_labels(water, course).map(label => (label.drops, label.place.x))
-    == [(5, 1.0), (1, 4.0)]
+    == [(5, 1.5), (1, 4.0)]
 }
 
 test "a flap sags by the share of its number that's on it" {

@@ -5,7 +5,7 @@ import /site/src/shapes/canal { Canal }
 import /site/src/shapes/point { toward }
 import ./drip { Drip }
 import ./film { Cue, Film }
-import ./frame { Frame }
+import ./frame { Frame, ramp }
 
 // Any further, and it would look as if the water ought to spill.
 const most_lean = 0.65
@@ -78,7 +78,12 @@ fn Show.take_cue(edit self, cue: Cue) {
 // How far the head is turned from upright, clockwise.
 pub fn Show.tilt(self) -> F64 {
   at_rest = pi / 2.0 - toward(@game.course.down).angle()
-  at_rest + @unwinding + (@films.first()?.turn(@time, @lean) else @lean)
+  at_rest * (1.0 - @relief()) + @unwinding + (@films.first()?.turn(@time, @lean) else @lean)
+}
+
+// Goes from 0 to 1 as he straightens up, once the ear is dry.
+pub fn Show.relief(self) -> F64 {
+  if @game.status() == :dry { ramp(@seconds_still, 0.4, 0.8) } else { 0.0 }
 }
 
 pub fn Show.frame(self) -> Frame {

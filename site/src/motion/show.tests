@@ -27,6 +27,16 @@ test "tips that come faster than they can be shown all play, in order, at any fr
   expect is_turned(show, 180.0)
 }
 
+test "he straightens up once the ear is dry, and not before" {
+  var wet = showing(hook, [:left]), dry = showing(hook, [:left, :left])
+  for _ in 0..60 {
+    _ = wet.advance(0.1)
+    _ = dry.advance(0.1)
+  }
+
+  expect is_turned(wet, -90.0) and is_turned(dry, 0.0)
+}
+
 test "a tip to the right turns the head clockwise" {
   var show = showing(hook, [:right])
   _ = show.advance(film.turn_seconds / 2.0)

@@ -44,8 +44,8 @@ fn paint_flap(pen: Pen, middle: Point, direction: Direction, needs: Int, swing: 
 
   aside = toward(clockwise(direction)) * (0.6 * (swing * 2.0 - 0.5).clamp(0.0, 1.0))
   place = middle + toward(direction) * (0.4 * min(swing, 0.25)) + aside
-  inked(pen, circle(place, 0.235), flap_color, width: 0.04)
-  placed(pen, place, () => write(pen, "{needs}", ink), angle: -tilt, scale: 0.0037)
+  inked(pen, circle(place, 0.26), flap_color, width: 0.04)
+  placed(pen, place, () => write(pen, "{needs}", ink), angle: -tilt, scale: 0.0044)
 }
 
 // The ridge stands on whichever wall runs along its arrow.

@@ -1,9 +1,11 @@
 // Paints the ear that holds the canal. Its middle is at the origin, and the face is to the right.
 import browser
+import math { pi }
 import /site/src/motion/frame { Frame }
 import /site/src/rules/ear { Ear }
+import /site/src/shapes/camera { ear_offset }
 import /site/src/shapes/canal { Canal }
-import /site/src/shapes/point { Point, at }
+import /site/src/shapes/point { Point, at, polar }
 import ./brush { Pen, circle, clipped, fill, ink, inked, inked_line, line, placed }
 import ./inner_ear
 
@@ -36,6 +38,23 @@ pub fn paint(pen: Pen, ear: Ear, canal: Canal, frame: Frame, tilt: F64, seconds:
   })
 
   placed(pen, piercing, () => paint_earring(pen), angle: 0.1 * (seconds * 2.0).sin() - tilt)
+}
+
+// Notes drift in from all round, now that he can hear them.
+pub fn paint_music(pen: Pen, strength: F64, seconds: F64) {
+  for i, color in ["#ffc233", "#a6f56b", "#ff8fc0", "#6fd3ff", "#ffc233", "#a6f56b", "#ff8fc0"] {
+    part = (seconds * 0.28 + F64(i) * 0.43).floor_mod(1.0)
+    place = ear_offset + polar(F64(i) * 0.9 + part * 0.7, 620.0 * (1.0 - part) + 60.0)
+    size = strength * 1.3 * (part * pi).sin()
+    placed(pen, place, angle: 0.25 * (seconds * 3.0 + F64(i)).sin(), scale: size, draw: () => {
+      inked(
+        pen,
+        "M4 -52Q14 -34 36 -28Q40 -14 32 -4Q28 -18 16 -22V26A21 17 0 1 1 4 11Z",
+        color,
+        width: 5.0,
+      )
+    })
+  }
 }
 
 // It hangs straight down, whichever way up he is.

@@ -25,6 +25,7 @@ pub fn paint(canvas: HTMLCanvasElement, camera: Camera, show: Show, scene: Scene
     placed(pen, shudder(scene), () => giant.paint_body(pen))
     seaside.paint_surf(pen, bounds, scene.hour, scene.seconds)
     placed(pen, shudder(scene) * 1.6, () => paint_head(pen, show, scene), angle: show.tilt())
+    if show.relief() > 0.0 { outer_ear.paint_music(pen, show.relief(), scene.seconds) }
     for drip in show.drips { seaside.paint_drip(pen, drip) }
   })
 }

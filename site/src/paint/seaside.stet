@@ -6,8 +6,8 @@ import /site/src/shapes/point { Point, at }
 import ./brush { Pen, circle, fill, inked, line, oval, placed }
 
 pub table Hour | high: Str | low: Str  | sun: Str  | sun_y: F64 | sea: Str  | surf: Str {
-  morning      | "#7fcdf5" | "#e9f9ff" | "#fff3b0" | -40.0      | "#49b4dc" | "#1f8fc9"
-  afternoon    | "#3fa4ee" | "#ffeec2" | "#fffbe0" | -330.0     | "#2fb5c4" | "#128aa8"
+  morning      | "#7fcdf5" | "#e9f9ff" | "#fff3b0" | 60.0       | "#49b4dc" | "#1f8fc9"
+  afternoon    | "#55b8f7" | "#c4fbf0" | "#fffbe0" | -120.0     | "#2fb5c4" | "#128aa8"
   sunset       | "#a99bea" | "#ffb37a" | "#fff0a8" | 215.0      | "#8a6fc4" | "#4d4fa8"
 }
 

@@ -12,6 +12,6 @@ pub data Camera { head: Point, zoom: F64 }
 
 // Fits his head in a box. A narrow box crops his nose, since it's the ear that needs the room.
 pub fn fitting(corner: Point, width: F64, height: F64) -> Camera {
-  zoom = max(min(width / 950.0, height / 1090.0), 0.05)
+  zoom = max(min(width / 920.0, height / 1090.0), 0.05)
   Camera { head: corner + at(width / 2.0, height / 2.0 - 35.0 * zoom), zoom }
 }

@@ -6,9 +6,10 @@ import ./point { Point, at, center_of, rounded, toward }
 // Half the thickness of a wall, in cells.
 pub const lining = 0.14
 
-// In the head's units: the circle that the canal has to fit in, and the ear's rim.
+// In the head's units: the circle that the canal has to fit in, the ear's rim, and a cell.
 const room_radius = 298.0
 pub const rim_radius = 335.0
+const largest_cell = 104.0
 
 pub data Canal {
   outline: Text,   // An SVG path, in cells.
@@ -26,7 +27,7 @@ pub fn Canal.new(ear: Ear) -> Canal {
   reach = (centers.map(center => (center - middle).length()).max() else 0.0) + 0.42
   spouts = spouts_of(ear)
   outline = loops_round(open_patches(ear, spouts)).map(corners => rounded(corners)).join("")
-  Canal { outline, middle, cell_size: room_radius / reach, spouts }
+  Canal { outline, middle, cell_size: min(room_radius / reach, largest_cell), spouts }
 }
 
 // Where a spout meets the rim of the ear, in cells.
