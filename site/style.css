@@ -162,3 +162,7 @@ dialog ol, dialog ul { display: grid; gap: 0.8rem; margin: 1rem 0 0.5rem; paddin
   .tools { flex-direction: column; justify-content: start; gap: min(0.7rem, 1.8vh) }
   .tools button { flex: none; flex-direction: row; gap: 0.5rem; width: 9rem; font-size: 1rem }
 }
+
+@media (prefers-reduced-motion: reduce) {
+  .game .tip.hinted, .won .earned { animation: none }
+}

@@ -109,6 +109,7 @@ fn cut() {
   @show.cut_to(@game)
 }
 
-pub fn pass_time(seconds: F64) {
+pub fn pass_time(seconds: F64, is_calm: Bool) {
+  if is_calm { @show.skip_swinging() }
   for cue in @show.advance(seconds, pull: @hold else 0.0) { sound.play(cue, @drained) }
 }

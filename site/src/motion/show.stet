@@ -10,6 +10,9 @@ import ./frame { Frame, ramp }
 // Any further, and it would look as if the water ought to spill.
 const most_lean = 0.65
 
+// After this many seconds, everything has stopped moving.
+const long_ago = 60.0
+
 pub type Show {
   pub readonly canal: Canal,
   pub readonly game: Game,    // As it stood after the last film that ended.
@@ -19,7 +22,7 @@ pub type Show {
   films: List<Film> = [],
   time: F64 = 0.0,  // Into the first film.
   lean: F64 = 0.0,  // How far the head has been dragged round. A film starts from there.
-  seconds_still: F64 = 60.0,
+  seconds_still: F64 = long_ago,
   unwinding: F64 = 0.0,  // The angle that the head has yet to swing back through, after a cut.
 }
 
@@ -36,6 +39,13 @@ pub fn Show.cut_to(edit self, game: Game) {
   tilt = @tilt()
   self = Show(game)
   @unwinding = (tilt - @tilt() + pi).floor_mod(tau) - pi
+}
+
+// For people who have asked for less motion, this puts the head straight where it's going.
+pub fn Show.skip_swinging(edit self) {
+  @unwinding = 0.0
+  @seconds_still = long_ago
+  if @is_busy() { @time = max(@time, film.turn_seconds) }
 }
 
 // Returns the cues that have just come. `pull` is how far the player is dragging the head round.

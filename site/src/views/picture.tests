@@ -1,0 +1,77 @@
+import math { pi }
+import test_tabs { BrowserTab, TestColor, css, wait }
+import /site/src/helpers { open_ear, open_game, tip }
+import /site/src/shapes/point { Point }
+
+with test_tabs
+
+// The color at a place in one of the first six ears, which are four cells square. The place is in
+// cells from the top left one, and `turns` is the number of quarter turns clockwise.
+fn color_at(tab: BrowserTab, place: Point, turns: Int) -> TestColor {
+  box = tab.bounding_box(css(".stage"))
+  lens = camera.fitting(at(box.x, box.y), box.width, box.height)
+  in_head = camera.ear_offset + (place - at(1.5, 1.5)) * 104.0
+  pixel = lens.head + in_head.turned(F64(turns) * pi / 2.0) * lens.zoom
+  tab.color_at(css("canvas"), pixel.x, pixel.y)
+}
+
+fn is_blue(color: TestColor) -> Bool { color.b > 200 and color.r < 100 }
+fn is_green(color: TestColor) -> Bool { color.g > 200 and color.r < 200 and color.b < 150 }
+fn is_gold(color: TestColor) -> Bool { color.r > 240 and 170 < color.g < 210 and color.b < 100 }
+
+// The rows of the ear, with an `o` for each cell that has water on its floor. A puddle's number
+// may be in the middle of a cell, so this looks on both sides of that.
+fn painted_water(tab: BrowserTab, turns: Int) -> Text {
+  rows = List.filled_by(4, y => {
+    marks = List.filled_by(4, x => {
+      spots = [at(-0.2, 0.25), at(0.2, 0.25), at(0.27, 0.0)].map(
+        spot => spot.turned(F64(-turns) * pi / 2.0)
+      )
+      if spots.any(spot => is_blue(color_at(tab, at(F64(x), F64(y)) + spot, turns))) {
+        "o"
+      } else {
+        "."
+      }
+    })
+
+    marks.join("")
+  })
+
+  rows.join("/")
+}
+
+test "the water is painted where it is, before a tip, after it, and after an Undo" {
+  tab = open_game()
+  wait(500ms)
+  expect painted_water(tab, 0) == "..../..../o.../oooo"
+  expect tab.name_of(css("canvas")) == "A giant, upright. The puddles in his ear: 1 drop, 2 drops"
+
+  tip(tab, "R")
+  expect painted_water(tab, 1) == "..../..o./..../...o"
+  expect tab.name_of(css("canvas")) == "A giant, face down. The puddles in his ear: 1 drop, 1 drop"
+
+  tab.click("Undo")
+  wait(1s)
+  expect painted_water(tab, 0) == "..../..../o.../oooo"
+}
+
+test "a ridge's arrow is painted pointing the way that its odd drop goes, and a flap where it is" {
+  tab = open_ear("Odd One Out")
+  tab.resize(1280, 800)
+  wait(500ms)
+
+  // This arrow points down, so its wide head is below the middle of its cell.
+  expect is_green(color_at(tab, at(0.94, 1.11), 0))
+  expect not is_green(color_at(tab, at(0.94, 0.89), 0))
+  expect is_gold(color_at(tab, at(3.5, 0.68), 0)) and not is_gold(color_at(tab, at(3.5, 1.68), 0))
+}
+
+test "with less motion, the head goes straight to its new angle" {
+  tab = open_game()
+  tab.set_reduced_motion(true)
+  tab.set_frame_rate(30)
+  wait(500ms)
+  tab.click("Tip right")
+  wait(100ms)
+  expect is_blue(color_at(tab, at(3.0, 3.0), 1))
+}
