@@ -1,7 +1,7 @@
 // How water runs. The drops go one at a time, the lowest first, so each one finds the water below
 // it already at rest.
 import ./course { Course, Path, end }
-import ./grid { Cell, cell_count, depth }
+import ./grid { Cell, cell_count, depth, opposite }
 import ./legs { shorter, way_over_edge, way_to_room, way_under }
 import ./ridge { Split, arrow_at }
 import ./water { Water }
@@ -102,6 +102,18 @@ fn trace(water: Water, course: Course, start: Cell, edit splits: Map<Cell, Split
 fn way_down(water: Water, course: Course, cell: Cell, edit splits: Map<Cell, Split>) -> Path? {
   claim if result is some(leg) { course.allows(leg) and leg[0] == cell }
 
+  // On a ridge that has room on both sides, each drop is counted on the side that it goes to.
+  claim if arrow_at(course, cell) is some(arrow) and has_both_edges(water, course, cell) {
+    was = (old splits).get(cell) else Split()
+    now = splits.get(cell) else Split()
+    if was.along == was.against {
+      result == way_over_edge(water, course, cell, arrow) and now.along == was.along + 1
+    } else {
+      result == way_over_edge(water, course, cell, opposite(arrow))
+        and now.against == was.against + 1
+    }
+  }
+
   to_left = way_over_edge(water, course, cell, course.left())
   to_right = way_over_edge(water, course, cell, course.right())
   left = to_left else return to_right
@@ -117,6 +129,11 @@ fn way_down(water: Water, course: Course, cell: Cell, edit splits: Map<Cell, Spl
     (false, true) => left
     else => shorter(left, right)
   }
+}
+
+spec fn has_both_edges(water: Water, course: Course, cell: Cell) -> Bool {
+  way_over_edge(water, course, cell, course.left()) is not none
+    and way_over_edge(water, course, cell, course.right()) is not none
 }
 
 // A leg's last cell is past the edge, so a ridge there isn't crossed.

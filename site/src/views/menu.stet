@@ -10,7 +10,9 @@ pub view Menu() {
   var sheet: Sheet? = none
 
   <nav class="menu">
-    <button aria-label="Ears" on.click={@sheet = :ears}><Icon name={icons.ear}/><span>"Ears"</span></button>
+    <button aria-label="Ears" on.click={@sheet = :ears}>
+      <Icon name={icons.ear}/><span>"Ears"</span>
+    </button>
     <button
       aria-label="Sound"
       title="Sound"
