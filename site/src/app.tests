@@ -1,5 +1,6 @@
 import test_tabs { css, role, wait }
 import ./helpers { message, open_ear, open_game, score, tip }
+import ./levels { levels }
 
 with test_tabs
 
@@ -143,4 +144,23 @@ test "the page fits a small phone either way up, with its longest words showing"
       expect box.y + box.height <= F64(height)
     }
   }
+}
+
+test "A, D and Ctrl+Z work too" {
+  tab = open_game()
+  for key in ["d", "d", "d", "ctrl+z", "a"] { tab.press(key) }
+  wait(4s)
+  expect score(tab) == "Tips 3, Par 3, Inside 0, Drained 3"
+}
+
+test "clicking and pressing at random never breaks the page, or loses a drop" {
+  set_time_limit(120s)
+  tab = open_game()
+  tab.run_random_steps(40)
+  tab.press("escape")
+  [_, par, inside, drained] =
+    tab.texts(css(".score dd")).filter_map(text => text.to_int()) else panic("no score")
+  level =
+    levels.first_where(level => helpers.title(tab).ends_with(level.name)) else panic("no title")
+  expect par == level.par and inside + drained == level.ear().drop_count()
 }

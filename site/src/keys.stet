@@ -12,10 +12,17 @@ pub const commands: List<Command<Action>> = [
   Command { id: :restart, label: "Restart", keys: "r" },
 ]
 
+// Other keys that people try, which the help doesn't list.
+const aliases: List<Command<Action>> = [
+  Command { id: :tip_left, label: "Tip left", keys: "a" },
+  Command { id: :tip_right, label: "Tip right", keys: "d" },
+  Command { id: :undo, label: "Undo", keys: "mod+z" },
+]
+
 var listener = shortcuts.Listener()
 
 pub fn press(event: KeyEvent) {
-  chosen = @listener.press(event, commands) else return
+  chosen = @listener.press(event, commands + aliases) else return
 
   // Holding an arrow down would spend dozens of tips.
   if event.repeat and chosen != :undo { return }

@@ -84,3 +84,11 @@ test "drying the last wet ear ends the game with a count of the stars" {
   expect message(tab).ends_with("That's every ear, with 37 of 54 stars.")
   expect not tab.is_visible("Next ear")
 }
+
+test "two tabs that win different ears keep both records" {
+  first = open_game()
+  second = open_ear("Brimful")
+  tip(first, "RRL")
+  tip(second, "RLRR")
+  expect records(first) == ["Best 3, par 3", "Best 4, par 4", "6 of {all_stars} stars"]
+}
