@@ -111,3 +111,16 @@ test "a tall enough column pushes water over the far lip of a U-bend, but never 
     """)
     == "././o.E/oo/oo"
 }
+
+test "water that's pushed through a puddle comes up in the lowest place, and not the nearest" {
+  expect poured("""
+    o
+    |
+    o .
+    | |
+    o-o     .
+    |       |
+    o-o-o-o-o
+    """)
+    == "./o./oo  o/ooooo"
+}

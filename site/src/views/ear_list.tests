@@ -20,6 +20,8 @@ test "a win is kept after a reload, which opens the first ear that's still wet" 
   tab.reload()
   expect title(tab) == "2. Brimful" and score(tab) == "Tips 0, Par 4, Inside 5, Drained 0"
   expect records(tab) == ["Best 5, par 3", "Par 4", "2 of {all_stars} stars"]
+  tab.click("Ears")
+  expect tab.count(css(".ear-list .earned")) == 2 and tab.count(css("li:first-child .earned")) == 2
 }
 
 test "a better win replaces the record, and a worse one doesn't" {

@@ -10,7 +10,7 @@ pub view Menu() {
   var sheet: Sheet? = none
 
   <nav class="menu">
-    <button aria-label="Ears" on.click={@sheet = :ears}>
+    <button aria-label="Ears" title="Choose an ear" on.click={@sheet = :ears}>
       <Icon name={icons.ear}/><span>"Ears"</span>
     </button>
     <button

@@ -17,6 +17,7 @@ fn color_at(tab: BrowserTab, place: Point, turns: Int) -> TestColor {
 
 fn is_blue(color: TestColor) -> Bool { color.b > 200 and color.r < 100 }
 fn is_green(color: TestColor) -> Bool { color.g > 200 and color.r < 200 and color.b < 150 }
+fn is_pink(color: TestColor) -> Bool { color.r > 240 and color.g < 120 and color.b > 140 }
 fn is_gold(color: TestColor) -> Bool { color.r > 240 and 170 < color.g < 210 and color.b < 100 }
 
 // The rows of the ear, with an `o` for each cell that has water on its floor. A puddle's number
@@ -64,6 +65,13 @@ test "a ridge's arrow is painted pointing the way that its odd drop goes, and a 
   expect is_green(color_at(tab, at(0.94, 1.11), 0))
   expect not is_green(color_at(tab, at(0.94, 0.89), 0))
   expect is_gold(color_at(tab, at(3.5, 0.68), 0)) and not is_gold(color_at(tab, at(3.5, 1.68), 0))
+}
+
+test "the ticklish spot is painted in its own cell" {
+  tab = open_ear("Don't Laugh")
+  tab.resize(1280, 800)
+  wait(500ms)
+  expect is_pink(color_at(tab, at(2.17, 3.15), 0)) and not is_pink(color_at(tab, at(2.17, 2.15), 0))
 }
 
 test "with less motion, the head goes straight to its new angle" {
