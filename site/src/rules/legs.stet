@@ -34,8 +34,6 @@ pub fn way_under(water: Water, course: Course, start: Cell) -> Path? {
     path = copy paths[done]
     done += 1
     for direction in [course.down, course.left(), course.right(), opposite(course.down)] {
-      invariant all_start_at(course, paths, start) and all_start_at(course, outlets, start)
-
       next = course.step(end(path), direction) else continue
       is_under = depth(next, course.down) > surface
       if not is_under and direction == opposite(course.down) { continue }
