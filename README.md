@@ -45,10 +45,11 @@ which is tested on generated ears.
   began, and between tips they're all shut. That puddle is all the wet cells that are joined to the
   flap's, each counted once. Which cells count as wet is only tested, and so is that a heavy enough
   puddle really does pour through.
-- In a ridge's count, the two sides are equal or the arrow's side has one more, and each drop that it
-  divides is sent to the side that it's counted on. Finding the edge on each side is only tested.
-- A game is won just when every drop has drained and he hasn't been tickled. A drop that runs through
-  the ticklish spot tickles him. That water lying on the spot does too is only tested.
+- In a ridge's count, the two sides are equal or the arrow's side has one more, and each drop that
+  it divides is sent to the side that it's counted on. Telling that a ridge is on the floor, and
+  finding the edge on each side, are only tested.
+- A game is won just when every drop has drained and he hasn't been tickled. A drop that runs
+  through the ticklish spot tickles him. That water lying on the spot does too is only tested.
 - A win never loses or worsens a record.
 
 ## What's only tested
@@ -59,8 +60,8 @@ which is tested on generated ears.
   a search of every short sequence, on small generated ears.
 - That no level's outcome depends on something you can't see. In every position that can be reached,
   the level's mirror image plays the same.
-- The page: its figures and messages, the keys, dragging, saving, small screens, and where the water,
-  a flap, an arrow and the spot are painted.
+- The page: its figures and messages, the keys, dragging, saving, small screens, and where the
+  water, a flap, an arrow and the spot are painted.
 
 The digits that are painted on the canvas were only checked by eye. The sounds run in the tests, but
 nobody has listened to them. A screen reader gets the score, the messages and the puddles' sizes,

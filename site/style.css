@@ -38,7 +38,13 @@ canvas { position: absolute; inset: 0; z-index: -1; width: 100%; height: 100% }
 .game h1 { font-size: 0.7rem; font-weight: 800; letter-spacing: 0.06em; text-transform: uppercase }
 .game > header h2 { font-size: 1.1rem; font-weight: 800; line-height: 1.15 }
 
-.stage { grid-area: stage; margin: -0.6rem -0.75rem; cursor: grab; touch-action: pinch-zoom; user-select: none }
+.stage {
+  grid-area: stage;
+  margin: -0.6rem -0.75rem;
+  cursor: grab;
+  touch-action: pinch-zoom;
+  user-select: none;
+}
 .stage:active { cursor: grabbing }
 
 .score, .message {
@@ -70,10 +76,24 @@ canvas { position: absolute; inset: 0; z-index: -1; width: 100%; height: 100% }
 .message.lost { background: #ffe0e8 }
 .message.won { background: #e7fbd9 }
 .message h3 { margin: 0; font-size: 1.1em; font-weight: 800 }
-.game .next { flex: none; width: 6rem; padding: 0.4rem; background: #a6f56b; white-space: normal; line-height: 1.15 }
+.game .next {
+  flex: none;
+  width: 6rem;
+  padding: 0.4rem;
+  background: #a6f56b;
+  white-space: normal;
+  line-height: 1.15;
+}
 
 .stars { display: inline-flex; vertical-align: -0.15em }
-.stars svg { display: block; width: 1.1em; height: 1.1em; fill: white; stroke: #b3a5aa; stroke-width: 2 }
+.stars svg {
+  display: block;
+  width: 1.1em;
+  height: 1.1em;
+  fill: white;
+  stroke: #b3a5aa;
+  stroke-width: 2;
+}
 .stars .earned svg { fill: var(--gold); stroke: var(--ink) }
 .won .earned { animation: pop 0.45s backwards }
 .won .earned:nth-child(2) { animation-delay: 0.2s }
@@ -95,7 +115,13 @@ canvas { position: absolute; inset: 0; z-index: -1; width: 100%; height: 100% }
 .game button:hover:enabled { filter: brightness(1.05) }
 .game button:active:enabled { translate: 0 3px; box-shadow: 0 1px 0 var(--ink) }
 .game button:focus-visible { outline: 3px solid var(--ink); outline-offset: 3px }
-.game button:disabled { opacity: 1; border-color: #8d7f86; background: #dfe6e8; box-shadow: none; color: #8d7f86 }
+.game button:disabled {
+  opacity: 1;
+  border-color: #8d7f86;
+  background: #dfe6e8;
+  box-shadow: none;
+  color: #8d7f86;
+}
 
 .game .tip { flex-direction: column; gap: 0.1rem; padding: 0.5rem 0; font-size: 0.8rem }
 .game .tip:enabled { background: var(--gold) }
@@ -106,7 +132,14 @@ canvas { position: absolute; inset: 0; z-index: -1; width: 100%; height: 100% }
 .tip-right { grid-area: right }
 
 .tools { grid-area: tools; display: flex; align-items: end; justify-content: center; gap: 0.35rem }
-.tools button { flex: 0 1 4.5rem; flex-direction: column; gap: 0.1rem; min-width: 0; padding: 0.45rem 0; font-size: 0.68rem }
+.tools button {
+  flex: 0 1 4.5rem;
+  flex-direction: column;
+  gap: 0.1rem;
+  min-width: 0;
+  padding: 0.45rem 0;
+  font-size: 0.68rem;
+}
 .tools svg { width: 1.3rem; height: 1.3rem }
 
 .menu { grid-area: menu; display: flex; align-items: start; justify-content: end; gap: 0.35rem }
@@ -117,20 +150,48 @@ canvas { position: absolute; inset: 0; z-index: -1; width: 100%; height: 100% }
 dialog { border: var(--edge); border-radius: 20px; background: var(--paper); color: var(--ink) }
 dialog header { display: flex; align-items: start; justify-content: space-between; gap: 1rem }
 dialog h2 { font-size: 1.5rem; font-weight: 800 }
-dialog ol, dialog ul { display: grid; gap: 0.8rem; margin: 1rem 0 0.5rem; padding: 0; list-style: none }
+dialog ol, dialog ul {
+  display: grid;
+  gap: 0.8rem;
+  margin: 1rem 0 0.5rem;
+  padding: 0;
+  list-style: none;
+}
 
 .ear-list { width: min(62rem, 100% - 1.5rem); max-width: none }
 .ear-list ol { grid-template-columns: repeat(auto-fill, minmax(8.2rem, 1fr)) }
 .ear-list li { display: grid; margin: 0 }
-.game .ear-list li button { flex-direction: column; gap: 0.15rem; padding: 0.6rem 0.2rem; background: white; white-space: normal }
+.game .ear-list li button {
+  flex-direction: column;
+  gap: 0.15rem;
+  padding: 0.6rem 0.2rem;
+  background: white;
+  white-space: normal;
+}
 .game .ear-list li button[aria-current="true"] { background: #ffeab0 }
 .ear-list .name { font-size: 0.8rem; line-height: 1.15 }
 .ear-list small { font-size: 0.75rem; font-weight: 500 }
-.ear-list .thumbnail { width: 5rem; height: 5rem; border-radius: 50%; background: #f7b195; fill: #6d2440 }
+.ear-list .thumbnail {
+  width: 5rem;
+  height: 5rem;
+  border-radius: 50%;
+  background: #f7b195;
+  fill: #6d2440;
+}
 
 .help { width: min(36rem, 100% - 1.5rem); max-width: none }
 .help li { display: flex; align-items: center; gap: 0.8rem; margin: 0 }
-.token { display: grid; flex: none; place-items: center; width: 2.6rem; height: 2.6rem; border: var(--edge); border-radius: 50%; font-size: 1.25rem; font-weight: 800 }
+.token {
+  display: grid;
+  flex: none;
+  place-items: center;
+  width: 2.6rem;
+  height: 2.6rem;
+  border: var(--edge);
+  border-radius: 50%;
+  font-size: 1.25rem;
+  font-weight: 800;
+}
 .token.water { background: #2bb3f0 }
 .token.flap { background: var(--gold) }
 .token.ridge { background: #a6f56b }
@@ -152,10 +213,21 @@ dialog ol, dialog ul { display: grid; gap: 0.8rem; margin: 1rem 0 0.5rem; paddin
   .game > header h2 { font-size: clamp(1.1rem, 1.9vw, 1.8rem) }
   .menu span { display: inline }
   .stage { margin: -3vh 0 }
-  .message { flex-direction: column; align-items: stretch; align-self: start; min-height: 0; padding: 1.8vh 0.9rem; font-size: clamp(0.85rem, 2.1vh, 1.1rem) }
+  .message {
+    flex-direction: column;
+    align-items: stretch;
+    align-self: start;
+    min-height: 0;
+    padding: 1.8vh 0.9rem;
+    font-size: clamp(0.85rem, 2.1vh, 1.1rem);
+  }
   .message .stars { display: flex; margin-block: 0.4vh; font-size: clamp(1rem, 4.5vh, 2.2rem) }
   .game .next { width: auto }
-  .game .tip { width: clamp(6rem, 18vh, 10rem); padding: 1.8vh 0; font-size: clamp(0.95rem, 2.4vh, 1.25rem) }
+  .game .tip {
+    width: clamp(6rem, 18vh, 10rem);
+    padding: 1.8vh 0;
+    font-size: clamp(0.95rem, 2.4vh, 1.25rem);
+  }
   .tip svg { width: clamp(1.5rem, 7vh, 3.5rem); height: auto }
   .tip-left { justify-self: end }
   .tip-right { justify-self: start }
