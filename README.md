@@ -4,9 +4,9 @@ A giant has come back from swimming with water in his absurdly complicated ear. 
 quarter turn at a time, gather the puddles until they're heavy enough to open the flaps, and get
 every drop out without splashing his ticklish spot. There are 18 ears, each with a par.
 
-To tip him, use the two yellow buttons or the arrow keys, or drag his head round. Z undoes a tip,
-H gives a hint, and R restarts. Undo and hints cost nothing. Par earns three stars, and up to four
-tips more earns two. Your best scores are kept in the browser.
+To tip him, use the two yellow buttons or the arrow keys, or drag his head round. H gives a hint, R
+restarts, and Z undoes a tip or a restart. Undo and hints cost nothing. Par earns three stars, and
+up to four tips more earns two. Your best scores are kept in the browser.
 
 It's written in Stet, whose web pages are experimental, and has only been tried in Chromium. It
 needs Node 22.15 or later, and the page's tests need Chromium.

@@ -45,11 +45,14 @@ test "a tip that's made after the winning one isn't counted, and needs no undoin
   expect score(tab) == "Tips 2, Par 3, Inside 2, Drained 1"
 }
 
-test "Restart puts every drop back" {
+test "Restart puts every drop back, and can be undone" {
   tab = open_game()
   tip(tab, "RRL")
   tab.click("Restart")
-  expect score(tab) == "Tips 0, Par 3, Inside 3, Drained 0" and tab.is_disabled("Undo")
+  expect score(tab) == "Tips 0, Par 3, Inside 3, Drained 0" and tab.is_disabled("Restart")
+  tab.press("r")
+  tab.click("Undo")
+  expect score(tab) == "Tips 3, Par 3, Inside 0, Drained 3" and tab.is_visible("Next ear")
 }
 
 test "a win says how it compares with par" {

@@ -101,7 +101,13 @@ pub fn open(index: Int) {
   cut()
 }
 
-pub fn start_over() { open(@number) }
+// This can be undone, since one stray key shouldn't cost a long game.
+pub fn start_over() {
+  if @game.tips == 0 { return }
+  @history.record(@game)
+  @game = Game(@level.ear())
+  cut()
+}
 
 fn cut() {
   @wants_hint = false

@@ -35,7 +35,7 @@ pub view Tools() {
     >
       <Icon name={icons.lightbulb}/>"Hint"
     </button>
-    <button disabled={not play.can_undo} on.click={play.start_over()}>
+    <button disabled={play.game.tips == 0} on.click={play.start_over()}>
       <Icon name={icons.skip_back}/>"Restart"
     </button>
   </div>
