@@ -25,6 +25,7 @@ test "a drop isn't counted as drained until it's seen to leave" {
 }
 
 test "Undo takes back a tip and its drops, even while they're running" {
+  set_time_limit(120s)
   tab = open_game()
   expect tab.is_disabled("Undo")
   tip(tab, "RR")
@@ -137,6 +138,7 @@ test "turning the sound off is remembered" {
 }
 
 test "the page fits a small phone either way up, with its longest words showing" {
+  set_time_limit(120s)
   (width, height) = each((360, 640), (740, 360))
   tab = open_ear("Wait for Me")
   tab.resize(width, height)

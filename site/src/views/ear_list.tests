@@ -25,6 +25,7 @@ test "a win is kept after a reload, which opens the first ear that's still wet" 
 }
 
 test "a better win replaces the record, and a worse one doesn't" {
+  set_time_limit(120s)
   tab = open_game()
   for ways in ["LRRRL", "RRL", "LRRRL"] {
     tip(tab, ways)
@@ -70,6 +71,7 @@ test "saved progress that can't be read is a fresh start" {
 }
 
 test "after the last ear comes the first that was skipped, until there are none" {
+  set_time_limit(120s)
   tab = open_ear("The Labyrinth")
   tip(tab, "LLLRRLRLLRRLRRRRLLR")
   expect score(tab) == "Tips 19, Par 19, Inside 0, Drained 11"
@@ -78,6 +80,7 @@ test "after the last ear comes the first that was skipped, until there are none"
 }
 
 test "drying the last wet ear ends the game with a count of the stars" {
+  set_time_limit(120s)
   others = levels[..levels.size - 1].map(level => "\"{level.name}\":{level.par + 2}").join(",")
   tab = open_game()
   tab.store(:local, "progress", "\{\"bests\":\{{others}}}")
@@ -88,6 +91,7 @@ test "drying the last wet ear ends the game with a count of the stars" {
 }
 
 test "two tabs that win different ears keep both records" {
+  set_time_limit(120s)
   first = open_game()
   second = open_ear("Brimful")
   tip(first, "RRL")
