@@ -1,11 +1,15 @@
 // The page: a canvas, with the words and the controls laid over it.
 import ./keys
 import ./play
+import ./sound
 import ./views/controls { Score, TipButton, Tools }
 import ./views/menu { Menu }
 import ./views/message { Message }
 import ./views/picture { Picture }
 import ./views/stage { Stage }
+
+// Nothing is ever saved but a win and the sound's switch.
+claim never uses Storage.set except [play.save_win, sound.toggle]
 
 view Page() {
   <main class="game light" on.keydown={keys.press(event)}>

@@ -14,7 +14,7 @@ const tipping_point = 0.3
 
 pub type Situation = playing | hinted(way: Tip, tips_left: Int) | stranded | tickled | dry
 
-live saved = storage.slot("progress", Progress {})
+live saved = storage.slot("progress", Progress())
 pub live progress = @saved.value
 
 pub var number = @progress.first_wet_ear() else 0
@@ -63,7 +63,7 @@ pub fn tip(way: Tip) {
   @wants_hint = false
   @hold = none
   @show.add(Film(before, way, pours, @game, @show.canal))
-  if @game.status() == :dry { save_win(@level.name, @game.tips) }
+  if @game.status() == :dry { save_win(@level.name, @game) }
 }
 
 pub fn take_hold() {
@@ -80,7 +80,11 @@ pub fn let_go() {
   }
 }
 
-fn save_win(name: Text, tips: Int) { @saved.change(it => it.record_win(name, tips)) }
+fn save_win(name: Text, won: Game) {
+  proved require won.status() == :dry
+
+  @saved.change(it => it.record_win(name, won))
+}
 
 pub fn take_back() {
   if @history.undo(edit @game) { cut() }

@@ -1,6 +1,7 @@
 // Which ears have been dried, and how well.
 import json { Json }
 import ./levels { Level, levels }
+import ./rules/game { Game }
 
 pub const most_stars = 3
 
@@ -12,16 +13,21 @@ pub fn stars_for(tips: Int, par: Int) -> Int {
 }
 
 // The fewest tips that each level has been won in, by the level's name.
-pub data Progress { bests: Map<Text, Int> = Map() }
-Progress is Json
+pub type Progress { pub readonly bests: Map<Text, Int> = Map() }
+pub Progress is Json
 
-pub fn Progress.record_win(edit self, name: Str, tips: Int) {
-  claim @bests.get(name) == min(tips, (old @bests).get(name) else tips)
+pub fn Progress.new() -> Progress { Progress {} }
+
+pub fn Progress.record_win(edit self, name: Str, won: Game) {
+  // A game that's lost, or still going, never earns a record.
+  proved require won.status() == :dry
+  claim @bests.get(name) == min(won.tips, (old @bests).get(name) else won.tips)
+  claim every other: Text { other == name or @bests.get(other) == (old @bests).get(other) }
 
   // No win ever loses a record, or makes one worse.
   claim every level, best in old @bests { @bests.get(level) is some(now) and now <= best }
 
-  @bests[name] = min(tips, @bests.get(name) else tips)
+  @bests[name] = min(won.tips, @bests.get(name) else won.tips)
 }
 
 pub fn Progress.stars_at(self, level: Level) -> Int {

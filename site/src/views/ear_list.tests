@@ -35,6 +35,19 @@ test "a better win replaces the record, and a worse one doesn't" {
   expect records(tab) == ["Best 3, par 3", "Par 4", "3 of {all_stars} stars"]
 }
 
+test "a game that's lost, stranded or unfinished earns nothing" {
+  set_time_limit(120s)
+  (name, ways, words) = each(
+    ("Don't Laugh", "R", "Hee hee"),
+    ("Wait for Me", "LLL", "Stranded!"),
+    ("Brimful", "RLR", "Water"),
+  )
+  tab = open_ear(name)
+  tip(tab, ways)
+  expect message(tab).starts_with(words) and tab.stored(:local, "progress") is none
+  expect records(tab) == ["Par 3", "Par 4", "0 of {all_stars} stars"]
+}
+
 test "Enter goes on to the next ear, where the keys still work and there's nothing to undo" {
   tab = open_game()
   tip(tab, "RRL")
