@@ -22,7 +22,9 @@ pub fn Progress.record_win(edit self, name: Str, won: Game) {
   // A game that's lost, or still going, never earns a record.
   proved require won.status() == :dry
   claim @bests.get(name) == min(won.tips, (old @bests).get(name) else won.tips)
-  claim every other: Text { other == name or @bests.get(other) == (old @bests).get(other) }
+  claim every other: Text {
+    other == name or @bests.get(other) == (old @bests).get(other)
+  }
 
   // No win ever loses a record, or makes one worse.
   claim every level, best in old @bests { @bests.get(level) is some(now) and now <= best }

@@ -16,6 +16,17 @@ pub type Ear {
   sides: [[Side; 4]; cell_count] = [[:wall; 4]; cell_count],
   pub readonly starts_wet: [Bool; cell_count] = [false; cell_count],
 }
+  // A passage or a flap is the same from both of its sides, and none leads off the paper.
+  claim every cell: Cell {
+    every direction: Direction {
+      side = @sides[cell][Int(direction)]
+      if neighbor(cell, direction) is some(other) {
+        side == @sides[other][Int(opposite(direction))]
+      } else {
+        side == :wall
+      }
+    }
+  }
 
 // The line and the character are counted from 0.
 pub data BadSketch { line: Int, character: Int }

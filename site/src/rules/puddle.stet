@@ -5,6 +5,8 @@ import ./water { Water }
 
 // Whether there's water lying in this cell. Even one drop spreads along the whole of its trough.
 pub fn is_awash(water: Water, course: Course, cell: Cell) -> Bool {
+  claim result == any other: Cell { water.has(other) and course.share_a_trough(cell, other) }
+
   water.has(cell) or course.trough(cell).any(other => water.has(other))
 }
 
@@ -58,5 +60,7 @@ spec fn opens_onto(course: Course, from: Cell, to: Cell) -> Bool {
 
 // How many drops are in the puddle that covers this cell.
 pub fn weight_at(water: Water, course: Course, cell: Cell) -> Int {
+  claim result == puddle_at(water, course, cell).count(other => water.has(other))
+
   water.count_in(puddle_at(water, course, cell))
 }
