@@ -138,6 +138,13 @@ proof fn troughs_join_up(course: Course, a: Cell, b: Cell, c: Cell) {
   }
 }
 
+pub proof fn flaps_leave_troughs_alone(course: Course, other: Course) {
+  require course.ear == other.ear and course.down == other.down
+  claim every a: Cell {
+    every b: Cell { course.share_a_trough(a, b) == other.share_a_trough(a, b) }
+  }
+}
+
 // The path goes from neighbor to neighbor, and never through a wall or a shut flap.
 pub spec fn Course.allows(self, path: [Cell]) -> Bool {
   every i in 1..path.size { @connects(path[i - 1], path[i]) }

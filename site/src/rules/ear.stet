@@ -54,6 +54,8 @@ pub fn Ear.side(self, cell: Cell, direction: Direction) -> Side { @sides[cell][I
 
 // Every cell that isn't flesh, including the ways out.
 pub fn Ear.cells(self) -> List<Cell> {
+  claim every cell: Cell { result.has(cell) == (@tile(cell) != :flesh) }
+
   var cells = List<Cell>()
   for cell in 0..cell_count {
     if @tile(cell) != :flesh { cells.push(cell) }

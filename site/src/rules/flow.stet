@@ -26,6 +26,7 @@ pub fn settle(edit water: Water, course: Course) -> List<Pour> {
   proved require course.open_flaps.is_empty()
   claim water.total == old water.total
   claim result.size > 0 and every rush in result { is_fair(rush, course) }
+  claim identical(result[0].before, old water) and follow_on(result, water)
 
   var pours: List<Pour> = [pour(edit water, course)]
   loop {
@@ -38,6 +39,13 @@ pub fn settle(edit water: Water, course: Course) -> List<Pour> {
     if rush.paths.is_empty() { return pours }
     pours.push(rush)
   }
+}
+
+// Each pour starts from the water that the one before it left, and the last leaves `water`.
+pub spec fn follow_on(pours: [Pour], water: Water) -> Bool {
+  (every i in 1..pours.size { identical(pours[i].before, pours[i - 1].after) })
+    and pours.size > 0
+    and identical(pours[pours.size - 1].after, water)
 }
 
 // No drop goes through anything solid, and every flap that's open had a large enough puddle on it
@@ -53,6 +61,8 @@ pub spec fn is_fair(rush: Pour, shut: Course) -> Bool {
 pub fn pour(edit water: Water, course: Course) -> Pour {
   claim water.total == old water.total
   claim identical(result.course, course) and identical(result.before, old water)
+  claim identical(result.after, water)
+  claim if result.paths.is_empty() { identical(water, old water) }
   claim every path in result.paths { course.allows(path) }
 
   before = copy water

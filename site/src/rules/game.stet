@@ -1,8 +1,8 @@
 // One attempt at one ear.
-import ./course { Course }
+import ./course { Course, flaps_leave_troughs_alone }
 import ./ear { Ear }
-import ./flow { Pour, is_fair, settle, slosh }
-import ./grid { Direction }
+import ./flow { Pour, follow_on, is_fair, settle, slosh }
+import ./grid { Cell, Direction }
 import ./puddle { is_awash }
 import ./water { Water }
 
@@ -20,14 +20,19 @@ pub type Game {
   claim @water.inside() + @water.drained == @course.ear.drop_count()
   // Between tips, every flap is shut.
   claim @course.open_flaps.is_empty()
+  // No tip leaves water lying on a ticklish spot without his noticing.
+  claim @tips == 0 or @is_tickled or not lies_on_a_spot(@water, @course)
 
 pub fn Game.new(ear: Ear) -> Game {
+  claim result.status() != :tickled and result.tips == 0
+
   Game { course: Course(Frozen.of(ear), :down), water: Water(ear) }
 }
 
 pub fn Game.status(self) -> Status {
   // Nobody wins with a drop left inside, or after a splash on the ticklish spot.
   claim (result == :dry) == (@water.drained == @course.ear.drop_count() and not @is_tickled)
+  claim (result == :tickled) == @is_tickled
 
   if @is_tickled { :tickled } else if @water.inside() == 0 { :dry } else { :playing }
 }
@@ -41,6 +46,7 @@ pub fn Game.tip(edit self, way: Tip) -> List<Pour> {
   claim if was_playing { @course.down == down_after(old @course, way) }
   claim @course.ear == old @course.ear
   claim every rush in result { is_fair(rush, @course) }
+  claim if was_playing { follow_on(result, @water) }
 
   // A drop that so much as passes through the ticklish spot ends the game.
   claim every rush in result {
@@ -49,12 +55,18 @@ pub fn Game.tip(edit self, way: Tip) -> List<Pour> {
     }
   }
 
+  // So does water that lies on it after any pour, and nothing else tickles him.
+  claim if was_playing {
+    (@status() == :tickled) == any rush in result { splashes(rush) }
+  }
+
   if @status() != :playing { return [] }
   @course = Course(@course.ear, down_after(@course, way))
   slosh(edit @water, @course)
   pours = settle(edit @water, @course)
   @tips += 1
   @is_tickled = pours.any(tickles)
+  proof flaps_leave_troughs_alone(@course, pours[pours.size - 1].course)
   pours
 }
 
@@ -67,8 +79,23 @@ fn down_after(course: Course, way: Tip) -> Direction {
 
 // Whether a drop ran through a ticklish spot, or has come to lie in the same trough.
 pub fn tickles(rush: Pour) -> Bool {
+  claim result == splashes(rush)
+
   ear = rush.course.ear
   rush.paths.any(path => path.any(cell => ear.tile(cell) == :ticklish))
     or ear.cells()
       .any(cell => ear.tile(cell) == :ticklish and is_awash(rush.after, rush.course, cell))
+}
+
+pub spec fn splashes(rush: Pour) -> Bool {
+  lies_on_a_spot(rush.after, rush.course) or any path in rush.paths {
+    any cell in path { rush.course.ear.tile(cell) == :ticklish }
+  }
+}
+
+spec fn lies_on_a_spot(water: Water, course: Course) -> Bool {
+  any spot: Cell {
+    course.ear.tile(spot) == :ticklish
+      and any cell: Cell { water.has(cell) and course.share_a_trough(spot, cell) }
+  }
 }
