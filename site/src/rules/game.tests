@@ -60,3 +60,35 @@ fn hangs_in_the_air(game: Game) -> Bool {
       and game.course.trough(below).any(other => not game.water.has(other))
   })
 }
+
+test "in any ear, a tip leaves no flap under enough water to open it, with room below" (
+  numbers: [u8; 81],
+  tips: [Tip; 6],
+) {
+  var game = after(any_sketch(numbers, 5), [])
+  for way in tips {
+    _ = game.tip(way)
+    for cell in game.course.ear.cells() {
+      :flap(needs) = game.course.ear.side(cell, game.course.down) else continue
+      below = grid.neighbor(cell, game.course.down) else panic("a flap has two sides")
+      is_full = game.course.trough(below).all(other => game.water.has(other))
+      expect is_full or puddle.weight_at(game.water, game.course, cell) < needs
+    }
+  }
+}
+
+// The pours don't record this slide. It can't wet a spot, since it only covers cells that were wet.
+test "in any ear, water stays in its own trough while the head turns" (
+  numbers: [u8; 81],
+  tips: [Tip; 3],
+  way: Tip,
+) {
+  before = after(any_sketch(numbers, 5), tips)
+  var game = copy before
+  if game.tip(way).first() is some(rush) {
+    for cell in before.course.ear.cells() {
+      trough = before.course.trough(cell)
+      expect rush.before.count_in(trough) == before.water.count_in(trough)
+    }
+  }
+}

@@ -39,11 +39,13 @@ pub fn after(sketch: Str, tips: [Tip]) -> Game {
 }
 
 // Any square ear, with its way out on the right. The numbers choose its marks.
-pub fn any_sketch(numbers: [u8], size: Int) -> Text {
+// A splash ends a game early, so it has ticklish spots only if they're asked for.
+pub fn any_sketch(numbers: [u8], size: Int, is_ticklish: Bool = false) -> Text {
   var sketch = "", used = 0
   for y in 0..2 * size - 1 {
     for x in 0..2 * size - 1 {
       marks = match (x % 2, y % 2) {
+        (0, 0) if is_ticklish => "o..*....<>^v.o*."
         (0, 0) => "o..o.o..<>^v.o.."
         (1, 0) => "-- - -2 - -3- 1-"
         (0, 1) => "| || |2 | |3| 1|"

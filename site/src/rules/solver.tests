@@ -1,3 +1,4 @@
+import random
 import ./helpers { after, any_sketch }
 
 const two_puddles = """
@@ -36,12 +37,45 @@ fn can_win_within(game: Game, tips: Int) -> Bool {
   })
 }
 
-test "the answer wins, and nothing shorter does" (numbers: [u8; 25]) {
-  sketch = any_sketch(numbers, 3)
-  if best_tips(after(sketch, [])) is some(tips) {
-    expect after(sketch, tips).status() == :dry
-    expect tips.is_empty() or not can_win_within(after(sketch, []), tips.size - 1)
-  } else {
-    expect not can_win_within(after(sketch, []), 5)
+fn agrees_with_plain_search(sketch: Str, so_far: [Tip]) -> Bool {
+  start = after(sketch, so_far)
+  tips = best_tips(start) else return not can_win_within(start, 7)
+  after(sketch, so_far + tips).status() == :dry
+    and (tips.is_empty() or not can_win_within(start, tips.size - 1))
+}
+
+test "the answer wins, and nothing shorter does" (numbers: [u8; 25], so_far: [Tip; 2]) {
+  for is_ticklish in [false, true] {
+    sketch = any_sketch(numbers, 3, is_ticklish: is_ticklish)
+    expect agrees_with_plain_search(sketch, []) and agrees_with_plain_search(sketch, so_far)
   }
+}
+
+test "a position that one way reaches with a splash can still be reached without one" {
+  sketch = """
+    < o1*
+    | 1 |
+    .-v-.-E
+    |   |
+    >-o3.
+    """
+  expect best_tips(after(sketch, [])) is not none and agrees_with_plain_search(sketch, [])
+}
+
+// Most generated ears can't be won with or without their spots, so this looks for the others.
+test "the answer goes round a ticklish spot, or is none if there's no way round" {
+  set_time_limit(120s)
+  var rng = random.new(1), detours = 0, dead_ends = 0
+  for _ in 0..3000 {
+    sketch = any_sketch(List.filled_by(25, _ => u8(rng.below(256))), 3, is_ticklish: true)
+    if not sketch.has('*') { continue }
+    direct = best_tips(after(sketch.replace("*", "."), [])) else continue
+    expect agrees_with_plain_search(sketch, [])
+    match best_tips(after(sketch, [])) {
+      some(tips) => if tips.size > direct.size { detours += 1 }
+      none => dead_ends += 1
+    }
+  }
+
+  expect detours >= 5 and dead_ends >= 50
 }
