@@ -1,13 +1,23 @@
 // How water runs. The drops go one at a time, the lowest first, so each one finds the water below
 // it already at rest.
 import ./course { Course, Path, end }
-import ./grid { Cell, cell_count, depth, opposite }
-import ./legs { shorter, way_over_edge, way_to_room, way_under }
+import ./grid { Cell, Direction, cell_count, depth, opposite }
+import ./legs { descends, flies_past, lands_at, shorter, way_over_edge, way_to_room, way_under }
+import ./moves { Move, has_passed, is_true_record, lead_to, runs_downhill }
 import ./ridge { Split, arrow_at }
+import ./splitting {
+  counts_moves, counts_path, has_both_edges, is_sent, join_legs, obeys_ridges, splits_evenly,
+}
 import ./water { Water }
 
 // One rush of water: the path of each drop that moved, in order, and the water before and after.
-pub data Pour { course: Course, before: Water, paths: List<Path>, after: Water }
+pub data Pour {
+  course: Course,
+  before: Water,
+  paths: List<Path>,
+  after: Water,
+  moves: ProofOnly<List<Move>>,  // Claims about a path need the water as its drop found it.
+}
 
 // While the head turns, each trough stands on end, and its water slides to the bottom of it.
 pub fn slosh(edit water: Water, course: Course) {
@@ -49,12 +59,15 @@ pub spec fn follow_on(pours: [Pour], water: Water) -> Bool {
 }
 
 // No drop goes through anything solid, and every flap that's open had a large enough puddle on it
-// as the pour began.
+// as the pour began. The water runs downhill, and the ridges share it out evenly.
 pub spec fn is_fair(rush: Pour, shut: Course) -> Bool {
   rush.course.ear == shut.ear
     and rush.course.down == shut.down
     and (every path in rush.paths { rush.course.allows(path) })
     and (every flap in rush.course.open_flaps { shut.gives_way(flap, rush.before) })
+    and is_true_record(rush)
+    and runs_downhill(rush)
+    and splits_evenly(rush)
 }
 
 // Lets every drop run as far as it can.
@@ -64,19 +77,27 @@ pub fn pour(edit water: Water, course: Course) -> Pour {
   claim identical(result.after, water)
   claim if result.paths.is_empty() { identical(water, old water) }
   claim every path in result.paths { course.allows(path) }
+  claim is_true_record(result) and splits_evenly(result) and runs_downhill(result)
 
   before = copy water
+  var moves: ProofOnly<List<Move>> = proof_only([])
   var paths = List<Path>()
   var splits = Map<Cell, Split>()
   for start in lowest_first(water, course) {
+    invariant lead_to(moves, course, before, paths, water)
+    invariant counts_moves(splits, course, moves)
+
+    if not water.has(start) { continue }
     path = trace(water, course, start, edit splits)
-    if end(path) != start and water.has(start) {
+    if end(path) != start {
+      spec found = water
       water.send(course, path)
+      moves = proof_only(moves + [Move { before: found, path, after: water }])
       paths.push(path)
     }
   }
 
-  Pour { course, before, paths, after: water }
+  Pour { course, before, paths, after: water, moves }
 }
 
 fn lowest_first(water: Water, course: Course) -> List<Cell> {
@@ -93,24 +114,62 @@ fn lowest_first(water: Water, course: Course) -> List<Cell> {
 fn trace(water: Water, course: Course, start: Cell, edit splits: Map<Cell, Split>) -> Path {
   claim course.allows(result) and result[0] == start
   claim end(result) == start or course.is_way_out(end(result)) or not water.has(end(result))
+  claim result.size == 1 or (has_passed(course, result, start) and end(result) != start)
+  claim counts_path(old splits, splits, water, course, result)
+  claim obeys_ridges(water, course, result, result.size)
 
   var path: Path = [start]
   while not course.is_way_out(end(path)) {
+    invariant path.size == 1 or (has_passed(course, path, start) and end(path) != start)
+    invariant path.size == 1 or not course.is_way_out(start)
+    invariant course.is_way_out(end(path)) or lands_at(water, course, path, path.size - 1)
+    invariant every cell: Cell {
+      every way: Direction {
+        if is_sent(water, course, path, cell, way) { has_passed(course, path, cell) }
+      }
+    }
+
+    invariant counts_path(old splits, splits, water, course, path)
+    invariant obeys_ridges(water, course, path, path.size - 1)
+
+    spec so_far = path
+    spec was = splits
     over = way_down(water, course, end(path), edit splits)
     leg = over else way_under(water, course, end(path)) else break
     path.extend(leg[1..])
+    prove end(path) == end(leg)
+    prove every way: Direction { not is_sent(water, course, so_far, end(so_far), way) }
+    proof join_legs(water, course, so_far, leg, path)
+    prove counts_path(was, splits, water, course, leg)
   }
 
+  // It has stopped where no ridge could send it on.
+  prove course.is_way_out(end(path)) or not has_both_edges(water, course, end(path))
+  prove obeys_ridges(water, course, path, path.size)
   if end(path) == start or course.is_way_out(end(path)) { return path }
   leg = way_to_room(water, course, end(path)) else panic("a drop entered a trough that was full")
+  spec landed = path
   path.extend(leg[1..])
+  proof join_legs(water, course, landed, leg, path)
+  prove obeys_ridges(water, course, leg, 1)
+  prove leg.size == 1 or not lands_at(water, course, path, path.size - 1)
   path
 }
 
 // A drop falls if it can, and otherwise runs to an edge and falls there. With an edge on each side,
 // a ridge divides the water, and without a ridge it takes the nearer one.
 fn way_down(water: Water, course: Course, cell: Cell, edit splits: Map<Cell, Split>) -> Path? {
+  proved require not course.is_way_out(cell)
   claim if result is some(leg) { course.allows(leg) and leg[0] == cell }
+  claim if result is some(leg) {
+    flies_past(water, course, leg) and (course.is_way_out(end(leg)) or descends(water, course, leg))
+  }
+
+  claim if result is some(leg) {
+    counts_path(old splits, splits, water, course, leg) and obeys_ridges(water, course, leg, 1)
+  } else {
+    identical(splits, old splits) and not has_both_edges(water, course, cell)
+  }
 
   // On a ridge that has room on both sides, each drop is counted on the side that it goes to.
   claim if arrow_at(course, cell) is some(arrow) and has_both_edges(water, course, cell) {
@@ -139,11 +198,6 @@ fn way_down(water: Water, course: Course, cell: Cell, edit splits: Map<Cell, Spl
     (false, true) => left
     else => shorter(left, right)
   }
-}
-
-spec fn has_both_edges(water: Water, course: Course, cell: Cell) -> Bool {
-  way_over_edge(water, course, cell, course.left()) is not none
-    and way_over_edge(water, course, cell, course.right()) is not none
 }
 
 // A leg's last cell is past the edge, so a ridge there isn't crossed.

@@ -27,8 +27,15 @@ pub fn Split.send(edit self, arrow: Direction) -> Direction {
 // The arrow of a ridge that's on this cell's floor. One that's on a wall or the roof does nothing.
 pub fn arrow_at(course: Course, cell: Cell) -> Direction? {
   claim if result is some(arrow) { arrow == course.left() or arrow == course.right() }
+  claim every arrow: Direction { (result == arrow) == is_on_the_floor(course, cell, arrow) }
 
   :ridge(arrow) = course.ear.tile(cell) else return none
   is_level = arrow == course.left() or arrow == course.right()
   if is_level and course.ear.side(cell, course.down) == :wall { arrow } else { none }
+}
+
+pub spec fn is_on_the_floor(course: Course, ridge: Cell, arrow: Direction) -> Bool {
+  course.ear.tile(ridge) == :ridge(arrow)
+    and course.is_level(arrow)
+    and course.ear.side(ridge, course.down) == :wall
 }

@@ -25,7 +25,20 @@ pub fn Water.send(edit self, course: Course, path: Path) {
   proved require @has(path[0]) and (course.is_way_out(end(path)) or not @has(end(path)))
   claim @total == old @total
   claim @drained == old @drained + (if course.is_way_out(end(path)) { 1 } else { 0 })
+  claim is_moved(old self, course, path, self)
 
   @wet[path[0]] = false
   if course.is_way_out(end(path)) { @drained += 1 } else { @wet[end(path)] = true }
+}
+
+// One drop has left the start of the path, and is at its end or has drained. No other has moved.
+pub spec fn is_moved(before: Water, course: Course, path: Path, after: Water) -> Bool {
+  before.has(path[0]) and every cell: Cell {
+    after.has(cell)
+      == if cell == end(path) and not course.is_way_out(cell) {
+        true
+      } else {
+        before.has(cell) and cell != path[0]
+      }
+  }
 }

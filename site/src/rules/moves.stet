@@ -1,0 +1,38 @@
+// What the claims say of a rush's moves. None of this runs.
+import ./course { Course, Path, end }
+import ./flow { Pour }
+import ./grid { Cell, depth }
+import ./water { Water, is_moved }
+
+// One drop's path, with the water as that drop found it and left it.
+pub data Move { before: Water, path: Path, after: Water }
+
+// The paths are just what happened: moving a drop along each in turn gives the water afterward.
+pub spec fn is_true_record(rush: Pour) -> Bool {
+  lead_to(rush.moves, rush.course, rush.before, rush.paths, rush.after)
+}
+
+pub spec fn lead_to(
+  moves: [Move],
+  course: Course,
+  before: Water,
+  paths: [Path],
+  after: Water,
+) -> Bool {
+  moves.size == paths.size
+    and identical(after, if moves.is_empty() { before } else { moves[moves.size - 1].after })
+    and every i, move in moves {
+      identical(move.path, paths[i])
+        and identical(move.before, if i == 0 { before } else { moves[i - 1].after })
+        and is_moved(move.before, course, move.path, move.after)
+    }
+}
+
+pub spec fn runs_downhill(rush: Pour) -> Bool {
+  every path in rush.paths { has_passed(rush.course, path, path[0]) }
+}
+
+// The drop has drained, or has ended lower than this cell.
+pub spec fn has_passed(course: Course, path: Path, cell: Cell) -> Bool {
+  course.is_way_out(end(path)) or depth(end(path), course.down) > depth(cell, course.down)
+}
