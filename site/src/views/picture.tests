@@ -2,6 +2,7 @@ import math { pi }
 import test_tabs { BrowserTab, TestColor, css, wait }
 import /site/src/helpers { open_ear, open_game, tip }
 import /site/src/shapes/point { Point }
+import ./sight { is_gold, is_green, is_pink }
 
 with test_tabs
 
@@ -16,9 +17,6 @@ fn color_at(tab: BrowserTab, place: Point, turns: Int) -> TestColor {
 }
 
 fn is_blue(color: TestColor) -> Bool { color.b > 200 and color.r < 100 }
-fn is_green(color: TestColor) -> Bool { color.g > 200 and color.r < 200 and color.b < 150 }
-fn is_pink(color: TestColor) -> Bool { color.r > 240 and color.g < 120 and color.b > 140 }
-fn is_gold(color: TestColor) -> Bool { color.r > 240 and 170 < color.g < 210 and color.b < 100 }
 
 // The rows of the ear, with an `o` for each cell that has water on its floor. A puddle's number
 // may be in the middle of a cell, so this looks on both sides of that.

@@ -1,0 +1,108 @@
+// Every ear's fittings are read back from the canvas, and compared with the marks in its sketch.
+import test_tabs
+import /site/src/helpers { open_ear }
+import /site/src/levels { Level, levels }
+import /site/src/rules/game { Game, Tip }
+import /site/src/views/sight { Sight, is_gold, is_green, is_pink, look, wait_until_facing }
+
+with test_tabs
+
+// The mark in the sketch for this place, which is a cell or is halfway between two.
+fn mark_at(level: Level, place: Point) -> u8 {
+  (x, y) = ((place.x * 2.0).to_int_clamped(-1, 99), (place.y * 2.0).to_int_clamped(-1, 99))
+  level.sketch.lines().get(y)?.bytes.get(x) else ' '
+}
+
+fn shortest_tour(level: Level) -> List<Tip> {
+  for most in 3..20 {
+    if tour(Game(level.ear()), [], most) is some(ways) { return ways }
+  }
+
+  panic("the level can't be turned every way up")
+}
+
+// Up to `most` tips that put the head each way up that isn't in `seen`, without ending the game.
+fn tour(game: Game, seen: [Direction], most: Int) -> List<Tip>? {
+  if game.status() != :playing { return none }
+  if Direction.all.all(down => down == game.course.down or seen.has(down)) { return [] }
+  if most == 0 { return none }
+  for way in Tip.all {
+    var next = copy game
+    _ = next.tip(way)
+    if tour(next, seen + [game.course.down], most - 1) is some(rest) { return [way] + rest }
+  }
+
+  none
+}
+
+// How many of a flap's two leaves are painted across the passage whose middle this is.
+fn leaves_at(sight: Sight, middle: Point, passage: Direction) -> Int {
+  [-0.33, 0.33].count(aside => is_gold(sight.color(middle + toward(clockwise(passage)) * aside)))
+}
+
+// An arrow floats over its ridge. It's wide just ahead of its middle, and narrow behind.
+fn arrows_at(sight: Sight, cell: Cell) -> List<Direction> {
+  Direction.all.filter(arrow => {
+    [clockwise(arrow), counterclockwise(arrow)].any(floor => {
+      middle = center_of(cell) - toward(floor) * 0.15
+      sight.ear.side(cell, floor) == :wall
+        and is_green(sight.color(middle - toward(arrow) * 0.18))
+        and is_green(sight.color(middle + toward(arrow) * 0.1 - toward(floor) * 0.09))
+        and not is_green(sight.color(middle - toward(arrow) * 0.1 - toward(floor) * 0.09))
+    })
+  })
+}
+
+table arrows_for(mark: u8) -> List<Direction> {
+  '^'  => [:up]
+  '>'  => [:right]
+  'v'  => [:down]
+  '<'  => [:left]
+  else => []
+}
+
+// A sentence for each thing that's painted wrongly.
+fn mistakes(sight: Sight, level: Level) -> List<Text> {
+  var found = List<Text>()
+  for cell in sight.ear.cells() {
+    mark = mark_at(level, center_of(cell))
+    arrows = arrows_at(sight, cell)
+    if arrows != arrows_for(mark) {
+      found.push("{cell} has the arrows {arrows.map(arrow => arrow.name).join(" ")}")
+    }
+
+    if is_pink(sight.color(center_of(cell), at(0.17, 0.15))) != (mark == '*') {
+      found.push("{cell} has the wrong spot")
+    }
+
+    for passage in [Direction.right, :down] {
+      middle = center_of(cell) + toward(passage) * 0.5
+      if mark_at(level, middle) == ' ' { continue }
+      leaves = leaves_at(sight, middle, passage)
+      if leaves != (if mark_at(level, middle).is_digit() { 2 } else { 0 }) {
+        found.push("{cell} has {leaves} leaves on its {passage.name} side")
+      }
+    }
+  }
+
+  found
+}
+
+test "each ear's flaps, arrows and spots are painted as they're sketched, whichever way up he is" {
+  set_time_limit(120s)
+  level = levels[each(0..levels.size)]
+  ways = shortest_tour(level)
+  var game = Game(level.ear()), seen = Set<Direction>()
+  tab = open_ear(level.name)
+  for i in 0..=ways.size {
+    if i > 0 {
+      _ = game.tip(ways[i - 1])
+      tab.press(ways[i - 1].name)
+      wait_until_facing(tab, game.course.down)
+    }
+
+    if seen.has(game.course.down) { continue }
+    seen.add(game.course.down)
+    expect look(tab, level.ear(), game.course.down, sight => mistakes(sight, level)) == []
+  }
+}

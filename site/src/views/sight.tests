@@ -1,0 +1,57 @@
+// Reads the ear back from the canvas's pixels, as a player would.
+import math { pi }
+import test_tabs { BrowserTab, TestColor, becomes_true, css, wait }
+import /site/src/rules/ear { Ear }
+import /site/src/rules/grid { Direction }
+import /site/src/shapes/camera
+import /site/src/shapes/canal { Canal }
+import /site/src/shapes/point { Point, at }
+
+// `origin` is the middle of the top left cell, and `cell_size` is in pixels too.
+pub data Sight { tab: BrowserTab, ear: Ear, down: Direction, origin: Point, cell_size: F64 }
+
+// Calls `inspect` with the picture large and held still. That's slow to paint, so it shrinks again.
+pub fn look<T: Owned>(tab: BrowserTab, ear: Ear, down: Direction, inspect: fn(Sight) -> T) -> T {
+  tab.set_reduced_motion(true)
+  tab.resize(1500, 1100)
+  wait(300ms)
+  box = tab.bounding_box(css(".stage"))
+  lens = camera.fitting(at(box.x, box.y), box.width, box.height)
+  canal = Canal(ear)
+  in_head = camera.ear_offset - canal.middle * canal.cell_size
+  origin = lens.head + in_head.turned(tilt(down)) * lens.zoom
+  found = inspect(Sight { tab, ear, down, origin, cell_size: canal.cell_size * lens.zoom })
+  tab.resize(700, 450)
+  tab.set_reduced_motion(false)
+  found
+}
+
+// Which way up he is once the water's still, going by the picture's description. It's none when dry.
+pub fn described_down(tab: BrowserTab) -> Direction? {
+  postures = [(Direction.down, "upright"), (:right, "face down"), (:up, "upside down"), (:left, "face up")]
+  description = tab.name_of(css("canvas"))
+  postures.first_where(((_, words)) => description.contains(words))?.0
+}
+
+pub fn wait_until_facing(tab: BrowserTab, down: Direction) {
+  expect becomes_true(10s, () => described_down(tab) == down)
+}
+
+fn tilt(down: Direction) -> F64 {
+  match down {
+    :down => 0.0
+    :right => pi / 2.0
+    :up => pi
+    :left => -pi / 2.0
+  }
+}
+
+// Both are in cells. `place` turns with the head, and `shift` is across and down the screen.
+pub fn Sight.color(self, place: Point, shift: Point = Point {}) -> TestColor {
+  pixel = @origin + (place.turned(tilt(@down)) + shift) * @cell_size
+  @tab.color_at(css("canvas"), pixel.x, pixel.y)
+}
+
+pub fn is_green(color: TestColor) -> Bool { color.g > 200 and color.r < 200 and color.b < 150 }
+pub fn is_pink(color: TestColor) -> Bool { color.r > 240 and color.g < 120 and color.b > 140 }
+pub fn is_gold(color: TestColor) -> Bool { color.r > 240 and 170 < color.g < 210 and color.b < 100 }
