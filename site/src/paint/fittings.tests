@@ -2,7 +2,9 @@
 import test_tabs
 import /site/src/helpers { open_ear }
 import /site/src/levels { Level, levels }
+import /site/src/motion/frame { puddle_labels, sags }
 import /site/src/rules/game { Game, Tip }
+import /site/src/rules/puddle { weight_at }
 import /site/src/views/sight { Sight, is_gold, is_green, is_pink, look, wait_until_facing }
 
 with test_tabs
@@ -61,8 +63,8 @@ table arrows_for(mark: u8) -> List<Direction> {
   else => []
 }
 
-// A sentence for each thing that's painted wrongly.
-fn mistakes(sight: Sight, level: Level) -> List<Text> {
+// These give a sentence for each thing that's painted wrongly.
+fn wrong_shapes(sight: Sight, level: Level) -> List<Text> {
   var found = List<Text>()
   for cell in sight.ear.cells() {
     mark = mark_at(level, center_of(cell))
@@ -88,7 +90,38 @@ fn mistakes(sight: Sight, level: Level) -> List<Text> {
   found
 }
 
-test "each ear's flaps, arrows and spots are painted as they're sketched, whichever way up he is" {
+fn wrong_numbers(sight: Sight, level: Level, game: Game) -> List<Text> {
+  var found = List<Text>()
+  for cell in sight.ear.cells() {
+    for passage in [sight.down, clockwise(sight.down)] {
+      middle = center_of(cell) + toward(passage) * 0.5
+      needs = mark_at(level, middle).to_digit(10) else continue
+
+      // The number sinks a little with a flap that has water on it.
+      sag = if passage == sight.down {
+        sags(game.water, game.course).get(cell) else 0.0
+      } else {
+        0.0
+      }
+
+      painted = sight.flap_number(middle + toward(passage) * 0.4 * sag) else -1
+      if painted != needs { found.push("a flap of {needs} says {painted}") }
+    }
+  }
+
+  for label in puddle_labels(game.water, game.course) {
+    cell = sight.ear.cells()
+        .min_by(cell => ((center_of(cell) - label.place).length() * 10.0).to_int_clamped(0, 999))
+      else continue
+    drops = weight_at(game.water, game.course, cell)
+    painted = sight.puddle_number(label.place) else -1
+    if painted != drops { found.push("a puddle of {drops} says {painted}") }
+  }
+
+  found
+}
+
+test "each ear is painted as it's sketched, with true numbers, whichever way up he is" {
   set_time_limit(120s)
   level = levels[each(0..levels.size)]
   ways = shortest_tour(level)
@@ -103,6 +136,11 @@ test "each ear's flaps, arrows and spots are painted as they're sketched, whiche
 
     if seen.has(game.course.down) { continue }
     seen.add(game.course.down)
-    expect look(tab, level.ear(), game.course.down, sight => mistakes(sight, level)) == []
+    expect look(
+      tab,
+      level.ear(),
+      game.course.down,
+      sight => wrong_shapes(sight, level) + wrong_numbers(sight, level, game),
+    ) == []
   }
 }

@@ -6,6 +6,7 @@ import /site/src/rules/grid { Direction }
 import /site/src/shapes/camera
 import /site/src/shapes/canal { Canal }
 import /site/src/shapes/point { Point, at }
+import ./digits { read_digit }
 
 // `origin` is the middle of the top left cell, and `cell_size` is in pixels too.
 pub data Sight { tab: BrowserTab, ear: Ear, down: Direction, origin: Point, cell_size: F64 }
@@ -52,6 +53,16 @@ pub fn Sight.color(self, place: Point, shift: Point = Point {}) -> TestColor {
   @tab.color_at(css("canvas"), pixel.x, pixel.y)
 }
 
+// These read upright digits, in the flaps' dark ink and in the puddles' white.
+pub fn Sight.flap_number(self, place: Point) -> Int? {
+  read_digit(spot => @color(place, spot * 0.44).r < 165)
+}
+
+pub fn Sight.puddle_number(self, place: Point) -> Int? {
+  read_digit(spot => is_white(@color(place, spot * 0.5)))
+}
+
+fn is_white(color: TestColor) -> Bool { color.r > 205 and color.g > 205 and color.b > 205 }
 pub fn is_green(color: TestColor) -> Bool { color.g > 200 and color.r < 200 and color.b < 150 }
 pub fn is_pink(color: TestColor) -> Bool { color.r > 240 and color.g < 120 and color.b > 140 }
 pub fn is_gold(color: TestColor) -> Bool { color.r > 240 and 170 < color.g < 210 and color.b < 100 }
