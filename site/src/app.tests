@@ -1,6 +1,10 @@
+import random
 import test_tabs { css, role, wait }
 import ./helpers { message, open_ear, open_game, score, tip }
 import ./levels { levels }
+import ./rules/game { Game, Tip }
+import ./shapes/pool { troughs }
+import ./views/sight { described_down, look }
 
 with test_tabs
 
@@ -163,9 +167,56 @@ test "clicking and pressing at random never breaks the page, or loses a drop" {
   tab = open_game()
   tab.run_random_steps(40)
   tab.press("escape")
+  wait(10s)
   [_, par, inside, drained] =
     tab.texts(css(".score dd")).filter_map(text => text.to_int()) else panic("no score")
   level =
     levels.first_where(level => helpers.title(tab).ends_with(level.name)) else panic("no title")
   expect par == level.par and inside + drained == level.ear().drop_count()
+
+  // The page works Inside out from Drained, so only the picture would show a lost drop.
+  down = described_down(tab) else :down
+  expect look(tab, level.ear(), down, sight => (sight.drops().sum(), sight.numbered_drops()))
+    == (inside, inside)
+}
+
+// The keys come at random moments, so many of them cut into water that's still running.
+test "after any keys, the score and the painted water are those of a plain list of games" {
+  set_time_limit(120s)
+  number = each(0, 1, 4, 9, 10, 17)
+  level = levels[number]
+  var rng = random.new(u64(number)), games: List<Game> = [Game(level.ear())]
+  tab = open_ear(level.name)
+  for _ in 0..3 {
+    for _ in 0..7 {
+      key = ["left", "right", "left", "right", "left", "right", "z", "z", "r"][rng.below(9)]
+      tab.press(key)
+      follow(edit games, key)
+      wait(250ms * rng.below(4))
+    }
+
+    game = games[games.size - 1]
+    inside = game.water.inside()
+    wait(5s)
+    expect score(tab)
+      == "Tips {game.tips}, Par {level.par}, Inside {inside}, Drained {game.water.drained}"
+
+    // He straightens up once he's dry.
+    course = if game.status() == :dry { games[0].course } else { game.course }
+    expect look(tab, level.ear(), course.down, sight => (sight.drops(), sight.numbered_drops()))
+      == (troughs(course).map(trough => game.water.count_in(trough)), inside)
+  }
+}
+
+// The last game is the one in play, and Undo goes back through the others.
+fn follow(edit games: List<Game>, key: Str) {
+  var game = copy games[games.size - 1]
+  if Tip.from_name(key) is some(way) and game.status() == :playing {
+    _ = game.tip(way)
+    games.push(game)
+  } else if key == "z" and games.size > 1 {
+    _ = games.pop()
+  } else if key == "r" and game.tips > 0 {
+    games.push(copy games[0])
+  }
 }

@@ -1,9 +1,11 @@
+import ./motion/frame { puddle_labels }
 import ./rules/course { Course }
 import ./rules/flow { Pour, pour, settle, slosh }
 import ./rules/game { Game, Tip }
 import ./rules/grid { Direction }
 import ./rules/solver { best_tips }
 import ./rules/water { Water }
+import ./shapes/point { center_of }
 
 test "each level's par is the fewest tips that win it" {
   level = levels[each(0..levels.size)]
@@ -47,6 +49,18 @@ test "when a flap opens, it never matters which cells of a trough held the drops
       if game.status() == :tickled { continue }
       expect outcome_when_packed(rush, rush.course.left()) == depths(rush.after, rush.course)
       expect outcome_when_packed(rush, rush.course.right()) == depths(rush.after, rush.course)
+    }
+  }
+}
+
+test "however a level is played, no puddle's number hides a ridge's arrow" {
+  level = levels[each(0..levels.size)]
+  ridges = level.ear().cells().filter(cell => level.ear().tile(cell) is :ridge(_))
+  for tips in ways_to_every_position(level) {
+    game = played(level, tips)
+    if game.status() != :playing { continue }
+    for label in puddle_labels(game.water, game.course) {
+      expect ridges.all(ridge => (label.place - center_of(ridge)).length() > 0.6)
     }
   }
 }

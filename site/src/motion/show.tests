@@ -1,5 +1,5 @@
 import /site/src/rules/game { Tip }
-import /site/src/rules/helpers { after }
+import /site/src/rules/helpers { after, any_sketch }
 
 const hook = ".-.-E\n|\n.-o-o"
 
@@ -65,4 +65,41 @@ test "the head follows a pull only so far, and springs back when it's let go" {
   expect show.tilt().is_near(most_lean, 0.001)
   _ = show.advance(1.0)
   expect is_turned(show, 0.0)
+}
+
+type Step = tip(Tip) | undo | frame | slow_frame | calm
+
+test "in any ear, Drained never runs ahead of the game, and catches up with the water that's drawn" (
+  numbers: [u8; 81],
+  steps: [Step; 16],
+) {
+  // A generated ear starts with water in mid-air, which the first tip brings to rest.
+  var games: List<Game> = [after(any_sketch(numbers, 5), [:left])]
+  var show = Show(games[0])
+  for step in steps {
+    before = copy games[games.size - 1]
+    match step {
+      :tip(way) => {
+        var game = copy before
+        pours = game.tip(way)
+        if pours.is_empty() { continue }
+        show.add(Film(before, way, pours, game, show.canal))
+        games.push(game)
+      }
+      :undo => {
+        if games.size > 1 { _ = games.pop() }
+        show.cut_to(games[games.size - 1])
+      }
+      :frame => _ = show.advance(0.016)
+      :slow_frame => _ = show.advance(0.25)
+      :calm => show.skip_swinging()
+    }
+
+    expect show.game.water.drained <= show.drained <= games[games.size - 1].water.drained
+  }
+
+  while show.is_busy() { _ = show.advance(0.1) }
+  water = games[games.size - 1].water
+  expect show.game.water == water and show.drained == water.drained
+  expect show.frame().labels.sum(label => label.drops) == water.total - show.drained
 }

@@ -1,11 +1,13 @@
 // Reads the ear back from the canvas's pixels, as a player would.
 import math { pi }
 import test_tabs { BrowserTab, TestColor, becomes_true, css, wait }
+import /site/src/rules/course { Course, end }
 import /site/src/rules/ear { Ear }
-import /site/src/rules/grid { Direction }
+import /site/src/rules/grid { Cell, Direction }
 import /site/src/shapes/camera
 import /site/src/shapes/canal { Canal }
-import /site/src/shapes/point { Point, at }
+import /site/src/shapes/point { Point, at, center_of }
+import /site/src/shapes/pool { troughs }
 import ./digits { read_digit }
 
 // `origin` is the middle of the top left cell, and `cell_size` is in pixels too.
@@ -62,6 +64,39 @@ pub fn Sight.puddle_number(self, place: Point) -> Int? {
   read_digit(spot => is_white(@color(place, spot * 0.5)))
 }
 
+// The drops that are painted in each trough, going by how high its water stands.
+pub fn Sight.drops(self) -> List<Int> {
+  troughs(Course(Frozen.of(@ear), @down)).map(trough => {
+    var drops = 0
+    while drops < trough.size and @holds_over(trough, drops) { drops += 1 }
+    drops
+  })
+}
+
+// Whether there's water above where this many drops would come to. A number or the feather may be
+// in front of it, so this looks all along, and at two heights.
+fn Sight.holds_over(self, trough: [Cell], drops: Int) -> Bool {
+  [0.6, 0.9].any(part => {
+    below_middle = 0.36 - 0.72 * (F64(drops) + part) / F64(trough.size)
+    trough.any(cell => {
+      [-0.27, 0.0, 0.27].any(across => is_water(@color(center_of(cell), at(across, below_middle))))
+    })
+  })
+}
+
+// All the puddles' numbers, added up. One may be in the middle of any trough that has water in it.
+pub fn Sight.numbered_drops(self) -> Int {
+  var total = 0
+  for trough in troughs(Course(Frozen.of(@ear), @down)) {
+    if not @holds_over(trough, 0) { continue }
+    total += @puddle_number(center_of(trough[0]).part_way_to(center_of(end(trough)), 0.5)) else 0
+  }
+
+  total
+}
+
+// Blue, or the foam on top of it, or in between.
+fn is_water(color: TestColor) -> Bool { color.b > 235 and color.g > 170 and color.r < 205 }
 fn is_white(color: TestColor) -> Bool { color.r > 205 and color.g > 205 and color.b > 205 }
 pub fn is_green(color: TestColor) -> Bool { color.g > 200 and color.r < 200 and color.b < 150 }
 pub fn is_pink(color: TestColor) -> Bool { color.r > 240 and color.g < 120 and color.b > 140 }
