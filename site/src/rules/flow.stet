@@ -21,6 +21,7 @@ pub data Pour {
 
 // While the head turns, each trough stands on end, and its water slides to the bottom of it.
 pub fn slosh(edit water: Water, course: Course) {
+  proved require course.open_flaps.is_empty()
   claim water.total == old water.total
 
   for start in lowest_first(water, course) {
@@ -137,6 +138,8 @@ fn trace(water: Water, course: Course, start: Cell, edit splits: Map<Cell, Split
     over = way_down(water, course, end(path), edit splits)
     leg = over else way_under(water, course, end(path)) else break
     path.extend(leg[1..])
+
+    // Each leg ends lower than it began, so no ridge counts the same drop twice.
     prove end(path) == end(leg)
     prove every way: Direction { not is_sent(water, course, so_far, end(so_far), way) }
     proof join_legs(water, course, so_far, leg, path)
@@ -151,6 +154,12 @@ fn trace(water: Water, course: Course, start: Cell, edit splits: Map<Cell, Split
   spec landed = path
   path.extend(leg[1..])
   proof join_legs(water, course, landed, leg, path)
+
+  // No ridge has a say in that last leg.
+  prove every cell: Cell {
+    every way: Direction { not is_sent(water, course, leg, cell, way) }
+  }
+
   prove obeys_ridges(water, course, leg, 1)
   prove leg.size == 1 or not lands_at(water, course, path, path.size - 1)
   path

@@ -17,6 +17,10 @@ pub fn puddle_at(water: Water, course: Course, start: Cell) -> List<Cell> {
   if not is_awash(water, course, start) { return [] }
   var cells: List<Cell> = [start], done = 0
   while done < cells.size {
+    // The prover can find these for itself, but only by its longest search.
+    invariant 0 <= done <= cells.size and is_joined_up(water, course, start, cells)
+    invariant leaves_none_out(water, course, cells[..done], cells)
+
     for direction in Direction.all {
       next = course.ear.beyond(cells[done], direction) else continue
       if not cells.has(next) and is_awash(water, course, next) { cells.push(next) }

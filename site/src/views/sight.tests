@@ -29,9 +29,15 @@ pub fn look<T: Owned>(tab: BrowserTab, ear: Ear, down: Direction, inspect: fn(Si
   found
 }
 
-// Which way up he is once the water's still, going by the picture's description. It's none when dry.
+// Which way up he is once the water's still, going by the picture's description. It's none when
+// dry.
 pub fn described_down(tab: BrowserTab) -> Direction? {
-  postures = [(Direction.down, "upright"), (:right, "face down"), (:up, "upside down"), (:left, "face up")]
+  postures = [
+    (Direction.down, "upright"),
+    (:right, "face down"),
+    (:up, "upside down"),
+    (:left, "face up"),
+  ]
   description = tab.name_of(css("canvas"))
   postures.first_where(((_, words)) => description.contains(words))?.0
 }
