@@ -35,47 +35,61 @@ SPEC.md leaves these open, so they were decided here:
 
 ## What's proved
 
-These hold for every ear and every sequence of tips. They don't say that a tip ends without a panic,
-which is tested on generated ears.
+These hold for every ear and every sequence of tips. They don't say that a tip ends, or ends without
+a panic, which is tested on generated ears. The claims share the grid's arithmetic with the code,
+such as which cell is next to which, and that and the reading of a sketch are only tested.
 
-- No drop is made or lost: rule 1 holds in every game, including those that Undo brings back.
+- No drop is made or lost: rule 1 holds in every game, including those that Undo brings back. The
+  page's figures lag behind the game while the water runs, and are only tested.
 - A drop only moves from a cell to its neighbor, never through a wall or a shut flap, and never
-  stops in a cell that's taken.
+  stops in a cell that's taken. In a rush, each drop that moves ends lower than it began, or drains.
 - No flap is open unless the puddle on top of it had at least its number of drops as that rush
   began, and between tips they're all shut. That puddle is all the wet cells that are joined to the
-  flap's, each counted once. Which cells count as wet is only tested, and so is that a heavy enough
-  puddle really does pour through.
-- In a ridge's count, the two sides are equal or the arrow's side has one more, and each drop that
-  it divides is sent to the side that it's counted on. Telling that a ridge is on the floor, and
-  finding the edge on each side, are only tested.
-- A game is won just when every drop has drained and he hasn't been tickled. A drop that runs
-  through the ticklish spot tickles him. That water lying on the spot does too is only tested.
-- A win never loses or worsens a record.
+  flap's, each counted once, and a cell is wet just when its level stretch holds a drop. That a
+  heavy enough puddle really does pour through is only tested.
+- Over a whole rush, a ridge that's on the floor sends on every moving drop that lands on it while
+  both sides have room. It sends as many each way, or one more along its arrow. This is counted from
+  the paths that the drops really take.
+- A tip tickles him just when a drop runs through the ticklish spot in a rush, or water lies on the
+  spot after one. Nothing else does. That leaves out the water that an ear starts with, and the slide
+  as the head turns. It's tested that each level starts with its spots dry, and that the slide only
+  covers cells that were already wet.
+- A game is won just when every drop has drained and he hasn't been tickled.
+- Only a game that's won can earn a record, and a win never loses or worsens one. The page saves
+  nothing else but the sound's switch. That a win does get saved, for the right ear, is only tested.
+
+None of these rules is checked at run time.
 
 ## What's only tested
 
-- Where the water goes: hand-worked cases, and on generated ears, that it only runs downhill and
-  never hangs in the air.
+- Where the water goes, such as which edge it takes where there's no ridge, and how it finds its
+  level: hand-worked cases. On generated ears, it never hangs in the air, or stays on a flap that it
+  could open and has room under it.
 - That hints and pars are the fewest tips, and that "Stranded!" is true. The solver is compared with
-  a search of every short sequence, on small generated ears.
+  a plain search on small generated ears, with and without ticklish spots. Where it finds no way,
+  that search goes seven tips deep.
 - That no level's outcome depends on something you can't see. In every position that can be reached,
-  the level's mirror image plays the same.
-- The page: its figures and messages, the keys, dragging, saving, small screens, and where the
-  water, a flap, an arrow and the spot are painted.
+  the level's mirror image plays the same, and no puddle's number hides an arrow.
+- What's painted. Each level is read back from the canvas's pixels in four positions, one each way
+  up: its flaps and their numbers, its arrows, its spots and its puddles' numbers. After random play,
+  the height of the painted water and the puddles' numbers are each compared with Inside. Reading
+  the digits needs a bold sans-serif font, and has been tried with DejaVu and Liberation.
+- The rest of the page: its figures and messages, the keys, dragging, saving and small screens.
 
-The digits that are painted on the canvas were only checked by eye. The sounds run in the tests, but
-nobody has listened to them. A screen reader gets the score, the messages and the puddles' sizes,
-but not the shape of the canal.
+The canvas is read back while the water is still. The shapes of running water and swinging flaps are
+tested, but painting them is checked only by eye. No level has an arrow that points left in its
+sketch, so none has been read back. The sounds run in the tests, but nobody has listened to them. A
+screen reader gets the score, the messages and the puddles' sizes, but not the shape of the canal.
 
 ## The code
 
 | In site/src | |
 |-|-|
-| rules/ | The ear, the water, a game and the solver, with their claims. Start at game.stet. |
-| levels.stet | The ears, as sketches. To add one, draw it and run the tests, which check its par and its fairness. |
+| rules/ | The ear, the water, a game and the solver, with their claims. Start at game.stet. moves.stet and splitting.stet are only for the proofs. |
+| levels.stet | The ears, as sketches. To add one, draw it and run the tests, which check its par, its fairness and its picture. |
 | shapes/, motion/ | Plain functions that turn the rules' cells and paths into outlines and moving water. |
 | paint/ | The strokes on the canvas. |
-| play.stet, views/ | The state, and the page round the canvas. |
+| play.stet, views/ | The state, and the page round the canvas. views/sight.tests reads the canvas for the tests. |
 
 It uses Stet's look, icons, dialog, shortcuts, undo and gestures. It leaves out toasts, since a
 message here has to stay until it's acted on, and tooltips, since nearly every button has its words
