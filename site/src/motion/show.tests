@@ -69,7 +69,7 @@ test "the head follows a pull only so far, and springs back when it's let go" {
 
 type Step = tip(Tip) | undo | frame | slow_frame | calm
 
-test "in any ear, Drained never runs ahead of the game, and catches up with the water that's drawn" (
+test "in any ear, Drained never runs ahead of the game, and catches up with the drawn water" (
   numbers: [u8; 81],
   steps: [Step; 16],
 ) {

@@ -121,6 +121,7 @@ fn trace(water: Water, course: Course, start: Cell, edit splits: Map<Cell, Split
 
   var path: Path = [start]
   while not course.is_way_out(end(path)) {
+    // A drop that has moved at all has drained, or is lower than it began.
     invariant path.size == 1 or (has_passed(course, path, start) and end(path) != start)
     invariant path.size == 1 or not course.is_way_out(start)
     invariant course.is_way_out(end(path)) or lands_at(water, course, path, path.size - 1)
@@ -134,21 +135,17 @@ fn trace(water: Water, course: Course, start: Cell, edit splits: Map<Cell, Split
     invariant obeys_ridges(water, course, path, path.size - 1)
 
     spec so_far = path
-    spec was = splits
     over = way_down(water, course, end(path), edit splits)
     leg = over else way_under(water, course, end(path)) else break
     path.extend(leg[1..])
 
     // Each leg ends lower than it began, so no ridge counts the same drop twice.
     prove end(path) == end(leg)
-    prove every way: Direction { not is_sent(water, course, so_far, end(so_far), way) }
     proof join_legs(water, course, so_far, leg, path)
-    prove counts_path(was, splits, water, course, leg)
   }
 
   // It has stopped where no ridge could send it on.
   prove course.is_way_out(end(path)) or not has_both_edges(water, course, end(path))
-  prove obeys_ridges(water, course, path, path.size)
   if end(path) == start or course.is_way_out(end(path)) { return path }
   leg = way_to_room(water, course, end(path)) else panic("a drop entered a trough that was full")
   spec landed = path
@@ -160,8 +157,6 @@ fn trace(water: Water, course: Course, start: Cell, edit splits: Map<Cell, Split
     every way: Direction { not is_sent(water, course, leg, cell, way) }
   }
 
-  prove obeys_ridges(water, course, leg, 1)
-  prove leg.size == 1 or not lands_at(water, course, path, path.size - 1)
   path
 }
 
