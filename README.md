@@ -51,14 +51,14 @@ such as which cell is next to which, and that and the reading of a sketch are on
   both sides have room. It sends as many each way, or one more along its arrow. This is counted from
   the paths that the drops really take.
 - A tip tickles him just when a drop runs through the ticklish spot in a rush, or water lies on the
-  spot after one. Nothing else does. That leaves out the water that an ear starts with, and the slide
-  as the head turns. It's tested that each level starts with its spots dry, and that the slide only
-  covers cells that were already wet.
+  spot after one. Nothing else does. That leaves out the water that an ear starts with, and the
+  slide as the head turns. It's tested that each level starts with its spots dry, and that the slide
+  only covers cells that were already wet.
 - A game is won just when every drop has drained and he hasn't been tickled.
 - Only a game that's won can earn a record, and a win never loses or worsens one. The page saves
   nothing else but the sound's switch. That a win does get saved, for the right ear, is only tested.
 
-None of these rules is checked at run time.
+No rule relies on a check at run time.
 
 ## What's only tested
 
@@ -71,15 +71,16 @@ None of these rules is checked at run time.
 - That no level's outcome depends on something you can't see. In every position that can be reached,
   the level's mirror image plays the same, and no puddle's number hides an arrow.
 - What's painted. Each level is read back from the canvas's pixels in four positions, one each way
-  up: its flaps and their numbers, its arrows, its spots and its puddles' numbers. After random play,
-  the height of the painted water and the puddles' numbers are each compared with Inside. Reading
-  the digits needs a bold sans-serif font, and has been tried with DejaVu and Liberation.
+  up: its flaps and their numbers, its arrows, its spots and its puddles' numbers. After random
+  play, the height of the painted water and the puddles' numbers are each compared with Inside.
+  Reading the digits needs a bold sans-serif font, and has been tried with DejaVu and Liberation.
 - The rest of the page: its figures and messages, the keys, dragging, saving and small screens.
 
-The canvas is read back while the water is still. The shapes of running water and swinging flaps are
-tested, but painting them is checked only by eye. No level has an arrow that points left in its
-sketch, so none has been read back. The sounds run in the tests, but nobody has listened to them. A
-screen reader gets the score, the messages and the puddles' sizes, but not the shape of the canal.
+The canvas is read back while the water is still. How each tip's film begins and ends is tested, but
+running water and swinging flaps are otherwise checked only by eye. No level has an arrow that
+points left in its sketch, so none has been read back. The sounds run in the tests, but nobody has
+listened to them. A screen reader gets the score, the messages and the puddles' sizes, but not the
+shape of the canal.
 
 ## The code
 
