@@ -13,7 +13,8 @@ fn color_at(tab: BrowserTab, place: Point, turns: Int) -> TestColor {
   lens = camera.fitting(at(box.x, box.y), box.width, box.height)
   in_head = camera.ear_offset + (place - at(1.5, 1.5)) * 104.0
   pixel = lens.head + in_head.turned(F64(turns) * pi / 2.0) * lens.zoom
-  tab.color_at(css("canvas"), pixel.x, pixel.y)
+  canvas = tab.bounding_box(css("canvas"))
+  tab.color_at(css("canvas"), pixel.x - canvas.x, pixel.y - canvas.y)
 }
 
 fn is_blue(color: TestColor) -> Bool { color.b > 200 and color.r < 100 }
@@ -80,4 +81,13 @@ test "with less motion, the head goes straight to its new angle" {
   tab.click("Tip right")
   wait(100ms)
   expect is_blue(color_at(tab, at(3.0, 3.0), 1))
+}
+
+test "the giant stays in his place when a short window is scrolled down to the buttons" {
+  tab = open_game()
+  tab.resize(568, 320)
+  tab.scroll_by(css(".stage"), 0.0, 400.0)
+  wait(500ms)
+  expect tab.bounding_box(css("main")).y < -100.0
+  expect painted_water(tab, 0) == "..../..../o.../oooo"
 }
