@@ -1,4 +1,5 @@
 import math { pi }
+import random
 import test_tabs { BrowserTab, TestColor, css, wait }
 import /site/src/helpers { open_ear, open_game, tip }
 import /site/src/shapes/point { Point }
@@ -90,4 +91,19 @@ test "the giant stays in his place when a short window is scrolled down to the b
   wait(500ms)
   expect tab.bounding_box(css("main")).y < -100.0
   expect painted_water(tab, 0) == "..../..../o.../oooo"
+}
+
+test "in any window, however it's scrolled, the water is painted where the layout has the head" {
+  set_time_limit(120s)
+  var rng = random.new(1), scrolled = 0
+  tab = open_game()
+  for _ in 0..12 {
+    tab.resize(280 + rng.below(500), 240 + rng.below(360), pixel_ratio: F64(1 + rng.below(3)))
+    tab.scroll_by(css(".stage"), 0.0, F64(rng.below(300)))
+    wait(500ms)
+    if tab.bounding_box(css("main")).y < -20.0 { scrolled += 1 }
+    expect painted_water(tab, 0) == "..../..../o.../oooo"
+  }
+
+  expect 3 <= scrolled <= 9
 }
