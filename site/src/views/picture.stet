@@ -29,9 +29,11 @@ fn animate(canvas: HTMLCanvasElement) {
     play.pass_time((now - last_frame).clamp(0.0, longest_frame_ms) / 1000.0, is_calm)
     last_frame = now
 
-    // The layout leaves a gap between the controls, and the head goes there.
+    // The layout leaves a gap between the controls, and the head goes there. Both boxes are
+    // measured from the window's corner, which isn't the canvas's once the page has scrolled.
     gap = page.rect(".stage") else continue
-    lens = camera.fitting(at(gap.x, gap.y), gap.width, gap.height)
+    whole = canvas.get_bounding_client_rect()
+    lens = camera.fitting(at(gap.x - whole.x, gap.y - whole.y), gap.width, gap.height)
     seconds = if is_calm { 0.0 } else { now / 1000.0 }
     scene.paint(canvas, lens, play.show, Scene { mood: mood(), hour: hour(), seconds })
   }
