@@ -103,6 +103,15 @@ test "drying the last wet ear ends the game with a count of the stars" {
   expect not tab.is_visible("Next ear")
 }
 
+test "the count of the stars also comes when the last wet ear is one that was skipped" {
+  others = levels[1..].map(level => "\"{level.name}\":{level.par + 2}").join(",")
+  tab = open_game()
+  tab.store(:local, "progress", "\{\"bests\":\{{others}}}")
+  tab.reload()
+  tip(tab, "RRL")
+  expect message(tab).ends_with("That's every ear, with 37 of 54 stars.")
+}
+
 test "two tabs that win different ears keep both records" {
   set_time_limit(120s)
   first = open_game()
