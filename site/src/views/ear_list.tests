@@ -1,5 +1,8 @@
+import random
 import test_tabs { BrowserTab, css, open_blank_tab, wait }
 import /site/src/helpers { choose_ear, message, open_ear, open_game, score, tip, title }
+import /site/src/rules/game { Game }
+import /site/src/rules/solver { best_tips }
 
 with test_tabs
 
@@ -110,6 +113,24 @@ test "the count of the stars also comes when the last wet ear is one that was sk
   tab.reload()
   tip(tab, "RRL")
   expect message(tab).ends_with("That's every ear, with 37 of 54 stars.")
+}
+
+test "a win on any ear says that it's every ear just when none is left wet" {
+  set_time_limit(120s)
+  (number, left_wet) = (each(0, 8, 17), each(0, 1))
+  var rng = random.new(u64(number)), others = levels[..number] + levels[number + 1..]
+  rng.shuffle(edit others)
+  bests = others[left_wet..].map(level => "\"{level.name}\":{level.par + 5}").join(",")
+  tab = open_game()
+  tab.store(:local, "progress", "\{\"bests\":\{{bests}}}")
+  tab.reload()
+  choose_ear(tab, levels[number].name)
+  ways = best_tips(Game(levels[number].ear())) else panic("the level can't be won")
+  tip(tab, ways.map(way => if way == :left { "L" } else { "R" }).join(""))
+
+  // This ear has three stars, and the other 17 have one each.
+  ending = if left_wet == 0 { " That's every ear, with 20 of 54 stars." } else { "" }
+  expect message(tab) == "Ahh, he can hear! Dry in {ways.size} tips, the fewest possible.{ending}"
 }
 
 test "two tabs that win different ears keep both records" {
