@@ -60,7 +60,7 @@ canvas { position: absolute; inset: 0; z-index: -1; width: 100%; height: 100% }
 .score dt { color: inherit; font-size: 0.75rem; font-weight: 700 }
 .score dd { margin: 0; font-size: 1.5rem; font-weight: 800; line-height: 1.1 }
 
-/* Its height allows for the longest message, so that the head doesn't jump when that changes. */
+/* Its height allows for the longest message in play, so that the head doesn't jump between tips. */
 .message {
   grid-area: message;
   display: flex;

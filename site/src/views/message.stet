@@ -46,7 +46,7 @@ view Praise() {
   } else {
     <p>"Dry in {tips} tips. It can be done in {par}."</p>
   }
-  if play.next_ear is none {
+  if play.progress.first_wet_ear() is none {
     <p>
       "That's every ear, with {play.progress.total_stars()} of {most_stars * levels.size} stars."
     </p>
