@@ -1,5 +1,5 @@
-import test_tabs { role, wait }
-import /site/src/helpers { open_game }
+import test_tabs { css, role, wait }
+import /site/src/helpers { open_game, tip }
 
 with test_tabs
 
@@ -8,5 +8,23 @@ test "the keyboard can find out what the Sound button is" {
   tab.press("tab")
   tab.press("tab")
   wait(1s)
-  expect tab.is_focused("Sound") and tab.texts(role(:tooltip)) == ["Sound"]
+  expect tab.is_focused(role(:button, "Sound")) and tab.texts(role(:tooltip)) == ["Sound"]
+}
+
+test "every button that Tab reaches has words on it or in a tooltip, in either layout" {
+  set_time_limit(120s)
+  (width, height) = each((360, 640), (740, 360))
+  tab = open_game()
+  tab.resize(width, height)
+  tip(tab, "R")
+  var reached = Set<Text>()
+  for _ in 0..2 * tab.count(css("button")) {
+    tab.press("tab")
+    wait(500ms)
+    [words] = tab.texts(css("button:focus")) else continue
+    reached.add(tab.name_of(css("button:focus")))
+    expect not words.is_empty() or tab.texts(role(:tooltip)).any(text => not text.is_empty())
+  }
+
+  expect reached.size == tab.count(css("button")) and tab.count(css("main [title]")) == 0
 }
