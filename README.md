@@ -92,6 +92,5 @@ shape of the canal.
 | paint/ | The strokes on the canvas. |
 | play.stet, views/ | The state, and the page round the canvas. views/sight.tests reads the canvas for the tests. |
 
-It uses Stet's look, icons, dialog, shortcuts, undo and gestures. It leaves out toasts, since a
-message here has to stay until it's acted on, and tooltips, since nearly every button has its words
-on it and the rest have a `title`.
+It uses Stet's look, icons, dialog, shortcuts, tooltips, undo and gestures. It leaves out toasts,
+since a message here has to stay until it's acted on.
