@@ -143,7 +143,7 @@ test "turning the sound off is remembered" {
 
 test "the page fits a small phone either way up, with its longest words showing" {
   set_time_limit(120s)
-  (width, height) = each((360, 640), (740, 360))
+  (width, height) = each((320, 568), (360, 640), (740, 360))
   tab = open_ear("Wait for Me")
   tab.resize(width, height)
   for ways in ["L", "LL"] {
