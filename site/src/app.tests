@@ -155,6 +155,18 @@ test "the page fits a small phone either way up, with its longest words showing"
   }
 }
 
+test "at any width from 320 pixels, all the words stay inside their buttons and cards" {
+  set_time_limit(120s)
+  tab = open_ear("Wait for Me")
+  tip(tab, "LLL")
+  for width in 320..=900 by 20 {
+    for height in [360, 640] {
+      tab.resize(width, height)
+      expect not tab.overflows_horizontally(css("html, button, .score, .message"))
+    }
+  }
+}
+
 test "A, D and Ctrl+Z work too" {
   tab = open_game()
   for key in ["d", "d", "d", "ctrl+z", "a"] { tab.press(key) }
