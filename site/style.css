@@ -136,7 +136,7 @@ canvas { position: absolute; inset: 0; z-index: -1; width: 100%; height: 100% }
   flex: 0 1 4.5rem;
   flex-direction: column;
   gap: 0.1rem;
-  min-width: 0;
+  min-width: min-content;
   padding: 0.45rem 0;
   font-size: 0.68rem;
 }
