@@ -1,7 +1,7 @@
 import /site/src/levels { levels }
 import /site/src/rules/solver { best_tips }
 import /site/src/rules/helpers { after }
-import /site/src/shapes/point { Point, center_of }
+import /site/src/shapes/point { Point, center_of, toward }
 import /site/src/shapes/pool { Polygon, area }
 
 // The film of each of these tips.
@@ -73,4 +73,25 @@ test "he giggles once, as the water first reaches the spot" {
   // The turn takes 0.42 seconds. The drop then waits 0.03, and takes 0.085 for each of two cells.
   expect giggle_times("o\n|\n.-*-.-.", :right) == ["0.62"]
   expect giggle_times(".-o\n|\n*", :left) == ["0.42"]
+}
+
+// The moments at which a pool is drawn over an opening, with air under it. For the first 0.16
+// seconds after the turn, the water that stood on end is still slumping.
+fn hanging_times(film: Film) -> List<F64> {
+  course = film.after.course
+  gravity = toward(course.down)
+  times = List.filled_by(60, i => turn_seconds + 0.17 + F64(i) * 0.07)
+  times.filter(time => time < film.length()).filter(time => {
+    pools = film.frame(time, 0.0).pools
+    course.ear.cells().any(cell => {
+      below = course.ear.beyond(cell, course.down) else return false
+      covers(pools, center_of(cell) + gravity * 0.4)
+        and not covers(pools, center_of(below) - gravity * 0.4)
+    })
+  })
+}
+
+test "a cup is seen to fill before water lies over it" {
+  earful = levels.first_where(level => level.name == "An Earful") else panic("no such level")
+  expect hanging_times(films(Game(earful.ear()), [:left, :left, :left, :right])[3]) == []
 }
