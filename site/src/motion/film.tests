@@ -1,6 +1,8 @@
 import /site/src/levels { levels }
+import /site/src/rules/grid { Cell }
+import /site/src/rules/puddle { is_awash }
 import /site/src/rules/solver { best_tips }
-import /site/src/rules/helpers { after }
+import /site/src/rules/helpers { after, any_sketch }
 import /site/src/shapes/point { Point, center_of, toward }
 import /site/src/shapes/pool { Polygon, area }
 
@@ -75,23 +77,40 @@ test "he giggles once, as the water first reaches the spot" {
   expect giggle_times(".-o\n|\n*", :left) == ["0.42"]
 }
 
-// The moments at which a pool is drawn over an opening, with air under it. For the first 0.16
-// seconds after the turn, the water that stood on end is still slumping.
-fn hanging_times(film: Film) -> List<F64> {
-  course = film.after.course
-  gravity = toward(course.down)
+// The moments at which a pool is drawn with air under it, or in a trough that's dry at both ends of
+// the pour. For 0.16 seconds after the turn, the water that stood on end is still slumping.
+fn times_out_of_place(film: Film) -> List<F64> {
   times = List.filled_by(60, i => turn_seconds + 0.17 + F64(i) * 0.07)
   times.filter(time => time < film.length()).filter(time => {
+    act = film.acts.last_where(act => act.starts <= time) else panic("the turn is over")
     pools = film.frame(time, 0.0).pools
-    course.ear.cells().any(cell => {
-      below = course.ear.beyond(cell, course.down) else return false
-      covers(pools, center_of(cell) + gravity * 0.4)
-        and not covers(pools, center_of(below) - gravity * 0.4)
-    })
+    film.after.course.ear.cells().any(cell => is_out_of_place(pools, act.rush, cell))
   })
+}
+
+fn is_out_of_place(pools: [Polygon], rush: Pour, cell: Cell) -> Bool {
+  sink = toward(rush.course.down) * 0.4
+  if not covers(pools, center_of(cell) + sink) { return false }
+  if not [rush.before, rush.after].any(water => is_awash(water, rush.course, cell)) { return true }
+  below = rush.course.ear.beyond(cell, rush.course.down) else return false
+  not covers(pools, center_of(below) - sink)
 }
 
 test "a cup is seen to fill before water lies over it" {
   earful = levels.first_where(level => level.name == "An Earful") else panic("no such level")
-  expect hanging_times(films(Game(earful.ear()), [:left, :left, :left, :right])[3]) == []
+  expect times_out_of_place(films(Game(earful.ear()), [:left, :left, :left, :right])[3]) == []
+}
+
+test "on the way to each win, running water never hangs in the air or wets a dry trough" {
+  for film in winning_films(each(0..levels.size)) { expect times_out_of_place(film) == [] }
+}
+
+test "in any ear, running water never hangs in the air or wets a dry trough" (
+  numbers: [u8; 81],
+  tips: [Tip; 4],
+) {
+  // A generated ear starts with water in mid-air, which the first tip brings to rest.
+  for film in films(after(any_sketch(numbers, 5), [:left]), tips) {
+    if not film.acts.is_empty() { expect times_out_of_place(film) == [] }
+  }
 }
