@@ -1,5 +1,5 @@
 // One pour, as it's shown.
-import /site/src/rules/course { end }
+import /site/src/rules/course { Course, end }
 import /site/src/rules/flow { Pour }
 import /site/src/rules/grid { Cell }
 import /site/src/shapes/canal { Canal }
@@ -33,29 +33,65 @@ pub fn Act.frame(self, time: F64) -> Frame {
   is_straining = not @rush.course.open_flaps.is_empty() and time < @flaps_open_at()
   Frame {
     down: @rush.course.down,
-    pools: troughs(@rush.course).flat_map(trough => @pools_in(trough, time)),
+    pools: @pools(time),
     beads: @runs.flat_map(run => @beads_of(run, time)),
     labels: if is_straining { puddle_labels(@rush.before, @rush.course) } else { [] },
     swings: @swings(time),
   }
 }
 
-fn Act.pools_in(self, trough: [Cell], time: F64) -> List<Polygon> {
+fn Act.pools(self, time: F64) -> List<Polygon> {
+  all = troughs(@rush.course)
+  var drops = all.map(trough => {
+    F64(@staying_in(trough).size) + @runs.sum(run => @share_in(run, trough, time))
+  })
+
+  sink(edit drops, all, @rush.course)
+  var pools = List<Polygon>()
+  for i, trough in all { pools.append(@pools_in(trough, drops[i], time)) }
+  pools
+}
+
+// The drops don't arrive in the order that the rules moved them, so one may be lying over a cup
+// that others have yet to fill. This lets its water down into the cup meanwhile.
+fn sink(edit drops: [F64], all: [List<Cell>], course: Course) {
+  var openings = List<(Int, Int)>()
+  for upper, trough in all {
+    for cell in trough {
+      below = course.ear.beyond(cell, course.down) else continue
+      lower = all.find_where(other => other.has(below)) else panic("every cell is in a trough")
+      openings.push((upper, lower))
+    }
+  }
+
+  // Each round lets the water down by at least one row.
+  for _ in 0..grid.width {
+    for (upper, lower) in openings {
+      room = max(F64(all[lower].size) - drops[lower], 0.0)
+      amount = min(drops[upper], room)
+      drops[upper] -= amount
+      drops[lower] += amount
+    }
+  }
+}
+
+fn Act.staying_in(self, trough: [Cell]) -> List<Cell> {
+  trough.filter(cell => @rush.before.has(cell) and not @runs.any(run => run.path[0] == cell))
+}
+
+fn Act.pools_in(self, trough: [Cell], drops: F64, time: F64) -> List<Polygon> {
   gravity = toward(@rush.course.down)
-  staying =
-    trough.filter(cell => @rush.before.has(cell) and not @runs.any(run => run.path[0] == cell))
+  share = drops / F64(trough.size)
   slumped = if @is_first { ramp(time, @starts, melt_seconds) } else { 1.0 }
-  drops = F64(staying.size) * slumped + @runs.sum(run => @share_in(run, trough, time))
 
   var pools = List<Polygon>()
-  if drops > 0.001 {
-    pools.push(filled(trough, gravity, visible_depth(drops / F64(trough.size))))
+  if drops * slumped > 0.001 {
+    pools.push(filled(trough, gravity, visible_depth(share * slumped)))
   }
 
   if slumped < 1.0 {
-    level = visible_depth(F64(staying.size) / F64(trough.size))
-    for cell in staying {
-      pools.push(filled([cell], gravity, 1.0 + (level - 1.0) * slumped))
+    for cell in @staying_in(trough) {
+      pools.push(filled([cell], gravity, 1.0 + (visible_depth(share) - 1.0) * slumped))
     }
   }
 
