@@ -12,6 +12,20 @@ test "each level's par is the fewest tips that win it" {
   expect best_tips(Game(level.ear()))?.size == level.par
 }
 
+// If this holds everywhere, every count is the true fewest, and "no way" is true at any depth.
+test "however a level is played, the solver counts one tip more than from the better next position" {
+  set_time_limit(120s)
+  level = levels[each(0..levels.size)]
+  for tips in [[]] + ways_to_every_position(level) {
+    game = played(level, tips)
+    if game.status() != :playing { continue }
+    onward = Tip.all.filter_map(way => best_tips(played(level, tips + [way]))?.size)
+    best = best_tips(game)
+    expect best?.size == onward.min().map(count => count + 1)
+    if best is some(rest) { expect played(level, tips + rest).status() == :dry }
+  }
+}
+
 test "each level starts with its water at rest, and off the ticklish spot" {
   start = Game(levels[each(0..levels.size)].ear())
   var water = copy start.water
