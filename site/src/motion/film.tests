@@ -114,3 +114,45 @@ test "in any ear, running water never hangs in the air or wets a dry trough" (
     if not film.acts.is_empty() { expect times_out_of_place(film) == [] }
   }
 }
+
+fn moments(film: Film) -> List<F64> {
+  List.filled_by((film.length() / 0.02).to_int_clamped(0, 999), i => F64(i) * 0.02)
+}
+
+test "on the way to each win, no running drop is drawn in a wall, or in a flap that isn't open" {
+  for film in winning_films(each(0..levels.size)) {
+    course = film.after.course
+    for time in moments(film) {
+      drawn = film.frame(time, 0.0)
+      for cell in course.ear.cells().filter(cell => not course.is_way_out(cell)) {
+        for direction in [course.down, course.left(), course.right()] {
+          middle = center_of(cell) + toward(direction) * 0.5
+          if not drawn.beads.any(bead => (bead.place - middle).length() < 0.1) { continue }
+          is_swung = direction == course.down and (drawn.swings.get(cell) else 0.0) > 0.6
+          expect course.ear.side(cell, direction) == :open or is_swung
+        }
+      }
+    }
+  }
+}
+
+test "in any ear, water is seen on a ticklish spot in just the tips that tickle him" (
+  numbers: [u8; 25],
+  tips: [Tip; 4],
+) {
+  for film in films(after(any_sketch(numbers, 3, is_ticklish: true), [:left]), tips) {
+    if film.acts.is_empty() { continue }
+    ear = film.after.course.ear
+    spots = ear.cells().filter(cell => ear.tile(cell) == :ticklish).map(center_of)
+    floor = toward(film.after.course.down) * 0.4
+    is_seen = moments(film).any(time => {
+      drawn = film.frame(time, 0.0)
+      spots.any(spot => {
+        covers(drawn.pools, spot + floor)
+          or drawn.beads.any(bead => (bead.place - spot).length() < bead.radius)
+      })
+    })
+
+    expect is_seen == (film.after.status() == :tickled)
+  }
+}
