@@ -35,10 +35,12 @@ SPEC.md leaves these open, so they were decided here:
 
 ## What's proved
 
-These hold for every ear and every sequence of tips. They don't say that a tip ends, or ends without
-a panic, which is tested on generated ears. The claims share the grid's arithmetic with the code,
-such as which cell is next to which, and that and the reading of a sketch are only tested.
+These hold for every ear and every sequence of tips. The claims share the grid's arithmetic with the
+code, such as which cell is next to which, and that and the reading of a sketch are only tested.
 
+- The rules always finish working out a tip. That they don't panic is proved too, apart from the
+  lines of `Game.tip` and `Split.send` themselves, where only a count could overflow. The solver and
+  the animation aren't covered.
 - No drop is made or lost: rule 1 holds in every game, including those that Undo brings back. The
   page's figures lag behind the game while the water runs, and are only tested.
 - A drop only moves from a cell to its neighbor, never through a wall or a shut flap, and never

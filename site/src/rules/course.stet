@@ -82,6 +82,7 @@ pub fn Course.line(self, start: Cell, direction: Direction) -> Path {
 
   var path: Path = [start]
   while @step(end(path), direction) is some(next) {
+    decreases grid.way_to_go(end(path), direction)
     invariant if @is_level(direction) {
       @lies_ahead(start, end(path), direction) and every cell: Cell {
         path.has(cell)

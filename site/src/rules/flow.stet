@@ -8,7 +8,7 @@ import ./ridge { Split, arrow_at }
 import ./splitting {
   counts_moves, counts_path, has_both_edges, is_sent, join_legs, obeys_ridges, splits_evenly,
 }
-import ./water { Water }
+import ./water { Water, height }
 
 // One rush of water: the path of each drop that moved, in order, and the water before and after.
 pub data Pour {
@@ -41,6 +41,8 @@ pub fn settle(edit water: Water, course: Course) -> List<Pour> {
 
   var pours: List<Pour> = [pour(edit water, course)]
   loop {
+    decreases height(water, course.down)
+
     var rush = pour(edit water, course)
     if rush.paths.is_empty() {
       pressed = course.pressed_by(water)
@@ -77,6 +79,7 @@ pub fn pour(edit water: Water, course: Course) -> Pour {
   claim identical(result.course, course) and identical(result.before, old water)
   claim identical(result.after, water)
   claim if result.paths.is_empty() { identical(water, old water) }
+  claim height(water, course.down) <= height(old water, course.down) - result.paths.size
   claim every path in result.paths { course.allows(path) }
   claim is_true_record(result) and splits_evenly(result) and runs_downhill(result)
 
@@ -87,6 +90,7 @@ pub fn pour(edit water: Water, course: Course) -> Pour {
   for start in lowest_first(water, course) {
     invariant lead_to(moves, course, before, paths, water)
     invariant counts_moves(splits, course, moves)
+    invariant height(water, course.down) <= height(before, course.down) - paths.size
 
     if not water.has(start) { continue }
     path = trace(water, course, start, edit splits)
@@ -121,6 +125,8 @@ fn trace(water: Water, course: Course, start: Cell, edit splits: Map<Cell, Split
 
   var path: Path = [start]
   while not course.is_way_out(end(path)) {
+    decreases if course.is_way_out(end(path)) { 0 } else { grid.way_to_go(end(path), course.down) }
+
     // A drop that has moved at all has drained, or is lower than it began.
     invariant path.size == 1 or (has_passed(course, path, start) and end(path) != start)
     invariant path.size == 1 or not course.is_way_out(start)
@@ -147,6 +153,7 @@ fn trace(water: Water, course: Course, start: Cell, edit splits: Map<Cell, Split
   // It has stopped where no ridge could send it on.
   prove course.is_way_out(end(path)) or not has_both_edges(water, course, end(path))
   if end(path) == start or course.is_way_out(end(path)) { return path }
+  prove legs.is_part_dry(water, course, end(path))
   leg = way_to_room(water, course, end(path)) else panic("a drop entered a trough that was full")
   spec landed = path
   path.extend(leg[1..])

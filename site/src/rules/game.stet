@@ -4,6 +4,7 @@ import ./ear { Ear }
 import ./flow { Pour, follow_on, is_fair, settle, slosh }
 import ./grid { Cell, Direction }
 import ./puddle { is_awash }
+import ./ridge { Split }
 import ./water { Water }
 
 // The way that the top of the head goes.
@@ -40,6 +41,10 @@ pub fn Game.status(self) -> Status {
 // Turns the head a quarter turn, and returns what the water did. Once the game is over, it does
 // nothing, and returns no pours.
 pub fn Game.tip(edit self, way: Tip) -> List<Pour> {
+  // A tip always ends, and can only panic if a count of tips or drops overflows.
+  claim terminates
+  claim never panics except [Game.tip, Split.send]
+
   spec was_playing = old @status() == :playing
   claim result.is_empty() == not was_playing
   claim if was_playing { @tips == old @tips + 1 } else { identical(self, old self) }

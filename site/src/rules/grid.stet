@@ -39,3 +39,6 @@ pub fn neighbor(cell: Cell, direction: Direction) -> Cell? {
 pub fn depth(cell: Cell, direction: Direction) -> Int {
   column(cell) * direction.dx + row(cell) * direction.dy
 }
+
+// This is always positive, and shrinks with each step in this direction.
+pub spec fn way_to_go(cell: Cell, direction: Direction) -> Int { width - depth(cell, direction) }

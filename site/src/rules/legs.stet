@@ -20,6 +20,7 @@ pub fn way_over_edge(water: Water, course: Course, cell: Cell, direction: Direct
 
   var path: Path = [cell]
   while not course.is_way_out(end(path)) {
+    decreases grid.way_to_go(end(path), direction)
     invariant every passed in path { course.lies_ahead(cell, passed, direction) }
     invariant every other: Cell {
       if course.lies_ahead(cell, other, direction)
@@ -84,12 +85,16 @@ pub fn way_under(water: Water, course: Course, start: Cell) -> Path? {
   surface = depth(start, course.down)
   var paths: List<Path> = [[start]], outlets = List<Path>(), done = 0
   while done < paths.size {
+    decreases grid.cell_count - done
+    invariant done >= 0 and paths.all_distinct(path => end(path))
     invariant all_start_at(course, paths, start) and all_start_at(course, outlets, start)
     invariant every path in paths { is_submerged(water, course, path) }
     invariant every leg in outlets {
       descends(water, course, leg) and flies_past(water, course, leg)
     }
 
+    // No two paths end in the same cell, so there can't be more of them than cells.
+    proof pigeonhole_in_range(paths, path => end(path), 0, grid.cell_count)
     path = copy paths[done]
     done += 1
     for direction in [course.down, course.left(), course.right(), opposite(course.down)] {
@@ -162,6 +167,7 @@ fn way_to_dry(water: Water, course: Course, cell: Cell, direction: Direction) ->
 
   var path: Path = [cell]
   while water.has(end(path)) {
+    decreases grid.way_to_go(end(path), direction)
     invariant every passed in path { course.lies_ahead(cell, passed, direction) }
     invariant every other: Cell {
       if course.lies_ahead(cell, other, direction)

@@ -17,10 +17,14 @@ pub fn puddle_at(water: Water, course: Course, start: Cell) -> List<Cell> {
   if not is_awash(water, course, start) { return [] }
   var cells: List<Cell> = [start], done = 0
   while done < cells.size {
+    decreases grid.cell_count - done
+
     // The prover can find these for itself, but only by its longest search.
     invariant 0 <= done <= cells.size and is_joined_up(water, course, start, cells)
     invariant leaves_none_out(water, course, cells[..done], cells)
 
+    // No cell is listed twice, so the list can't grow for ever.
+    proof pigeonhole_in_range(cells, cell => cell, 0, grid.cell_count)
     for direction in Direction.all {
       next = course.ear.beyond(cells[done], direction) else continue
       if not cells.has(next) and is_awash(water, course, next) { cells.push(next) }

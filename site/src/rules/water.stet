@@ -1,7 +1,8 @@
 // Where the drops are. A cell holds one drop or none.
 import ./course { Course, Path, end }
 import ./ear { Ear }
-import ./grid { Cell, cell_count }
+import ./grid { Cell, Direction, cell_count, way_to_go }
+import ./moves { has_passed }
 
 pub type Water { wet: [Bool; cell_count], pub readonly drained: Int, pub readonly total: Int }
   // The drops inside and the drops that have drained always make up the starting amount.
@@ -26,6 +27,9 @@ pub fn Water.send(edit self, course: Course, path: Path) {
   claim @total == old @total
   claim @drained == old @drained + (if course.is_way_out(end(path)) { 1 } else { 0 })
   claim is_moved(old self, course, path, self)
+  claim if has_passed(course, path, path[0]) {
+    height(self, course.down) < height(old self, course.down)
+  }
 
   @wet[path[0]] = false
   if course.is_way_out(end(path)) { @drained += 1 } else { @wet[end(path)] = true }
@@ -41,4 +45,11 @@ pub spec fn is_moved(before: Water, course: Course, path: Path, after: Water) ->
         before.has(cell) and cell != path[0]
       }
   }
+}
+
+// How high all the drops are, added up. Every rush lowers it, so the water has to come to rest.
+pub spec fn height(water: Water, down: Direction) -> Int {
+  claim result >= 0
+
+  range_list(0, cell_count).sum(cell => if water.has(cell) { way_to_go(cell, down) } else { 0 })
 }
