@@ -45,6 +45,9 @@ code, such as which cell is next to which, and that and the reading of a sketch 
   page's figures lag behind the game while the water runs, and are only tested.
 - A drop only moves from a cell to its neighbor, never through a wall or a shut flap, and never
   stops in a cell that's taken. In a rush, each drop that moves ends lower than it began, or drains.
+- While the head turns, each level stretch keeps as many drops as it had, unless it has a way out.
+  Apart from that slide, water moves only in the rushes that these claims are about. That it slides
+  to the low end is only tested.
 - No flap is open unless the puddle on top of it had at least its number of drops as that rush
   began, and between tips they're all shut. That puddle is all the wet cells that are joined to the
   flap's, each counted once, and a cell is wet just when its level stretch holds a drop. That a
@@ -53,9 +56,8 @@ code, such as which cell is next to which, and that and the reading of a sketch 
   both sides have room. It sends as many each way, or one more along its arrow. This is counted from
   the paths that the drops really take.
 - A tip tickles him just when a drop runs through the ticklish spot in a rush, or water lies on the
-  spot after one. Nothing else does. That leaves out the water that an ear starts with, and the
-  slide as the head turns. It's tested that each level starts with its spots dry, and that the slide
-  only covers cells that were already wet.
+  spot after one. Nothing else does. That leaves out the water that an ear starts with, and it's
+  tested that each level starts with its spots dry.
 - A game is won just when every drop has drained and he hasn't been tickled.
 - Only a game that's won can earn a record, and a win never loses or worsens one. The page saves
   nothing else but the sound's switch. That a win does get saved, for the right ear, is only tested.
@@ -88,7 +90,7 @@ shape of the canal.
 
 | In site/src | |
 |-|-|
-| rules/ | The ear, the water, a game and the solver, with their claims. Start at game.stet. moves.stet and splitting.stet are only for the proofs. |
+| rules/ | The ear, the water, a game and the solver, with their claims. Start at game.stet. moves.stet, sliding.stet and splitting.stet are only for the proofs. |
 | levels.stet | The ears, as sketches. To add one, draw it and run the tests, which check its par, its fairness and its picture. |
 | shapes/, motion/ | Plain functions that turn the rules' cells and paths into outlines and moving water. |
 | paint/ | The strokes on the canvas. |

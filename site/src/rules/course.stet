@@ -75,7 +75,7 @@ pub fn Course.step(self, cell: Cell, direction: Direction) -> Cell? {
 // The path from this cell straight to the next thing that's solid.
 pub fn Course.line(self, start: Cell, direction: Direction) -> Path {
   claim @allows(result) and result[0] == start
-  claim @step(end(result), direction) is none
+  claim @step(end(result), direction) is none and is_straight(result, direction)
   claim if @is_level(direction) {
     every cell: Cell { result.has(cell) == @lies_ahead(start, cell, direction) }
   }
@@ -144,6 +144,10 @@ pub proof fn flaps_leave_troughs_alone(course: Course, other: Course) {
   claim every a: Cell {
     every b: Cell { course.share_a_trough(a, b) == other.share_a_trough(a, b) }
   }
+}
+
+pub spec fn is_straight(path: [Cell], direction: Direction) -> Bool {
+  every i in 1..path.size { neighbor(path[i - 1], direction) == path[i] }
 }
 
 // The path goes from neighbor to neighbor, and never through a wall or a shut flap.

@@ -5,6 +5,7 @@ import ./grid { Cell, Direction, cell_count, depth, opposite }
 import ./legs { descends, flies_past, lands_at, shorter, way_over_edge, way_to_room, way_under }
 import ./moves { Move, has_passed, is_true_record, lead_to, runs_downhill }
 import ./ridge { Split, arrow_at }
+import ./sliding { has_slid, slides }
 import ./splitting {
   counts_moves, counts_path, has_both_edges, is_sent, join_legs, obeys_ridges, splits_evenly,
 }
@@ -23,11 +24,20 @@ pub data Pour {
 pub fn slosh(edit water: Water, course: Course) {
   proved require course.open_flaps.is_empty()
   claim water.total == old water.total
+  claim has_slid(old water, course, water)
 
+  spec before = water
   for start in lowest_first(water, course) {
+    invariant has_slid(before, course, water)
+
     line = course.line(start, course.down)
     length = (line[1..].find_where(cell => water.has(cell)) else line.size - 1) + 1
-    if length > 1 and water.has(start) { water.send(course, copy line[..length]) }
+    if length > 1 and water.has(start) {
+      spec found = water
+      path: Path = copy line[..length]
+      water.send(course, path)
+      proof slides(found, course, path, water)
+    }
   }
 }
 

@@ -5,6 +5,7 @@ import ./flow { Pour, follow_on, is_fair, settle, slosh }
 import ./grid { Cell, Direction }
 import ./puddle { is_awash }
 import ./ridge { Split }
+import ./sliding { has_slid }
 import ./water { Water }
 
 // The way that the top of the head goes.
@@ -51,7 +52,10 @@ pub fn Game.tip(edit self, way: Tip) -> List<Pour> {
   claim if was_playing { @course.down == down_after(old @course, way) }
   claim @course.ear == old @course.ear
   claim every rush in result { is_fair(rush, @course) }
+
+  // The pours are all that happens to the water, apart from its slide as the head turns.
   claim if was_playing { follow_on(result, @water) }
+  claim if was_playing { has_slid(old @water, @course, result[0].before) }
 
   // A drop that so much as passes through the ticklish spot ends the game.
   claim every rush in result {
