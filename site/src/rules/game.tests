@@ -77,6 +77,20 @@ test "in any ear, a tip leaves no flap under enough water to open it, with room 
   }
 }
 
+test "in any ear, a flap waits for still water, and lets through all that can reach it" (
+  numbers: [u8; 81],
+  tips: [Tip; 6],
+) {
+  var game = after(any_sketch(numbers, 5), [])
+  for way in tips {
+    for rush in game.tip(way).filter(rush => not rush.course.open_flaps.is_empty()) {
+      var before = copy rush.before, left_over = copy rush.after
+      expect flow.pour(edit before, game.course).paths.is_empty()
+      expect flow.pour(edit left_over, rush.course).paths.is_empty()
+    }
+  }
+}
+
 // The pours don't record this slide. It can't wet a spot, since it only covers cells that were wet.
 test "in any ear, water stays in its own trough while the head turns" (
   numbers: [u8; 81],
