@@ -26,10 +26,7 @@ pub fn slosh(edit water: Water, course: Course) {
   claim water.total == old water.total
   claim has_slid(old water, course, water)
 
-  spec before = water
   for start in lowest_first(water, course) {
-    invariant has_slid(before, course, water)
-
     line = course.line(start, course.down)
     length = (line[1..].find_where(cell => water.has(cell)) else line.size - 1) + 1
     if length > 1 and water.has(start) {

@@ -91,7 +91,7 @@ test "in any ear, a flap waits for still water, and lets through all that can re
   }
 }
 
-// The pours don't record this slide. It can't wet a spot, since it only covers cells that were wet.
+// The pours don't record this slide. Water that's been poured never shares a trough with a way out.
 test "in any ear, water stays in its own trough while the head turns" (
   numbers: [u8; 81],
   tips: [Tip; 3],

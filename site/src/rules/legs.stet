@@ -86,14 +86,15 @@ pub fn way_under(water: Water, course: Course, start: Cell) -> Path? {
   var paths: List<Path> = [[start]], outlets = List<Path>(), done = 0
   while done < paths.size {
     decreases grid.cell_count - done
-    invariant done >= 0 and paths.all_distinct(path => end(path))
+
+    // No two paths end in the same cell, so there can't be more of them than cells.
+    invariant paths.all_distinct(path => end(path))
     invariant all_start_at(course, paths, start) and all_start_at(course, outlets, start)
     invariant every path in paths { is_submerged(water, course, path) }
     invariant every leg in outlets {
       descends(water, course, leg) and flies_past(water, course, leg)
     }
 
-    // No two paths end in the same cell, so there can't be more of them than cells.
     proof pigeonhole_in_range(paths, path => end(path), 0, grid.cell_count)
     path = copy paths[done]
     done += 1

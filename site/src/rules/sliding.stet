@@ -56,10 +56,7 @@ proof fn was_one_trough(course: Course, path: [Cell], lying: Course) {
   require course.open_flaps.is_empty() and lying.ear == course.ear and lying.is_level(course.down)
   claim lying.share_a_trough(path[0], path[path.size - 1])
 
-  if path.size > 1 {
-    was_one_trough(course, path[..path.size - 1], lying)
-    prove lying.step(path[path.size - 2], course.down) == path[path.size - 1]
-  }
+  if path.size > 1 { was_one_trough(course, path[..path.size - 1], lying) }
 }
 
 // The count in a trough loses the drop where it starts, and gains it where it stops.
