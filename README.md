@@ -16,6 +16,21 @@ needs Node 22.15 or later, and the page's tests need Chromium.
     stet prove          # proves the claims
     stet release        # writes the site to site/dist
 
+## Questions for the owner
+
+1. **May a drop go against the arrow when that side is full?** SPEC.md says, with no exception, that
+   an odd drop follows the arrow. Here a ridge sends everything the other way once the cup on one
+   side is full, and the ridge's proof leaves that case out. In Odd One Out, tip left, right, right:
+   both drops go against the arrow. The only other such position is in An Earful, after left, left,
+   left, right. Water could instead pile up on the arrow's side, which might change the pars.
+2. **Should water beside a flap press on it?** Here it has to lie on top. The Labyrinth starts with
+   six drops standing against a flap marked 3, which stays shut. Changing this would mean redrawing
+   many of the ears.
+3. **Should a game in progress be kept?** A reload, or choosing another ear, loses it with no Undo.
+   Only wins are saved.
+4. **Should Next ear pass over ears that are dry?** It goes in order, and only after ear 18 does it
+   go back to the first that was skipped.
+
 ## The rules
 
 1. Water is counted in whole drops. The drops inside and the drops drained always add up to the
@@ -50,8 +65,8 @@ code, such as which cell is next to which, and that and the reading of a sketch 
   to the low end is only tested.
 - No flap is open unless the puddle on top of it had at least its number of drops as that rush
   began, and between tips they're all shut. That puddle is all the wet cells that are joined to the
-  flap's, each counted once, and a cell is wet just when its level stretch holds a drop. That a
-  heavy enough puddle really does pour through is only tested.
+  flap's, each counted once, and a cell is wet just when its level stretch holds a drop. That a flap
+  waits for still water, and that a heavy enough puddle really does pour through, are only tested.
 - Over a whole rush, a ridge that's on the floor sends on every moving drop that lands on it while
   both sides have room. It sends as many each way, or one more along its arrow. This is counted from
   the paths that the drops really take.
@@ -59,8 +74,9 @@ code, such as which cell is next to which, and that and the reading of a sketch 
   spot after one. Nothing else does. That leaves out the water that an ear starts with, and it's
   tested that each level starts with its spots dry.
 - A game is won just when every drop has drained and he hasn't been tickled.
-- Only a game that's won can earn a record, and a win never loses or worsens one. The page saves
-  nothing else but the sound's switch. That a win does get saved, for the right ear, is only tested.
+- Only a game that's won can be added to the records, and adding it never loses or worsens one. The
+  page saves only after a win, or when the sound is switched. That what it then saves is the old
+  records and the new one, for the right ear, is only tested.
 
 No rule relies on a check at run time.
 
@@ -69,20 +85,22 @@ No rule relies on a check at run time.
 - Where the water goes, such as which edge it takes where there's no ridge, and how it finds its
   level: hand-worked cases. On generated ears, it never hangs in the air, or stays on a flap that it
   could open and has room under it.
-- That hints and pars are the fewest tips, and that "Stranded!" is true. The solver is compared with
-  a plain search on small generated ears, with and without ticklish spots. Where it finds no way,
-  that search goes seven tips deep.
+- That hints and pars are the fewest tips, and that "Stranded!" is true. The solver is checked in
+  every position of every level. It's also compared with a plain search on small generated ears,
+  with and without ticklish spots. Where it finds no way, that search goes seven tips deep.
 - That no level's outcome depends on something you can't see. In every position that can be reached,
   the level's mirror image plays the same, and no puddle's number hides an arrow.
 - What's painted. Each level is read back from the canvas's pixels in four positions, one each way
   up: its flaps and their numbers, its arrows, its spots and its puddles' numbers. After random
   play, the height of the painted water and the puddles' numbers are each compared with Inside.
   Reading the digits needs a bold sans-serif font, and has been tried with DejaVu and Liberation.
-- The rest of the page: its figures and messages, the keys, dragging, saving and small screens.
+- The rest of the page: its figures and messages, the keys, dragging, saving, small screens and
+  scrolling.
+- The shapes of running water. A pool doesn't hang in the air, a drop doesn't cross a wall or a shut
+  flap, and water is seen on a ticklish spot in just the tips that tickle him.
 
-The canvas is read back while the water is still. How each tip's film begins and ends is tested, but
-running water and swinging flaps are otherwise checked only by eye. No level has an arrow that
-points left in its sketch, so none has been read back. The sounds run in the tests, but nobody has
+The canvas's pixels are read back only while the water is still. No level has an arrow that points
+left in its sketch, so the tests don't read one. The sounds run in the tests, but nobody has
 listened to them. A screen reader gets the score, the messages and the puddles' sizes, but not the
 shape of the canal.
 
