@@ -24,8 +24,8 @@ needs Node 22.15 or later, and the page's tests need Chromium.
    both drops go against the arrow. The only other such position is in An Earful, after left, left,
    left, right. Water could instead pile up on the arrow's side, which might change the pars.
 2. **Should water beside a flap press on it?** Here it has to lie on top. The Labyrinth starts with
-   six drops standing against a flap marked 3, which stays shut. Changing this would mean redrawing
-   many of the ears.
+   six drops standing against a flap marked 3, which stays shut. If it opened, the ears with flaps
+   would need to be checked again, and some redrawn.
 3. **Should a game in progress be kept?** A reload, or choosing another ear, loses it with no Undo.
    Only wins are saved.
 4. **Should Next ear pass over ears that are dry?** It goes in order, and only after ear 18 does it
@@ -46,7 +46,8 @@ SPEC.md leaves these open, so they were decided here:
 - Water spreads along the whole of a level stretch, and runs over the nearest edge that has room
   under it. It finds its level round a U-bend, to within one cell.
 - A ridge works only while it's on the floor and both its sides have room. Water that lands beside
-  it runs away from it. Each rush of water, such as one from a flap, is split afresh.
+  it runs away from it, unless the only edge is beyond it. Then it runs over, whichever way the
+  arrow points. Each rush of water, such as one from a flap, is split afresh.
 
 ## What's proved
 
@@ -96,8 +97,9 @@ No rule relies on a check at run time.
   Reading the digits needs a bold sans-serif font, and has been tried with DejaVu and Liberation.
 - The rest of the page: its figures and messages, the keys, dragging, saving, small screens and
   scrolling.
-- The shapes of running water. A pool doesn't hang in the air, a drop doesn't cross a wall or a shut
-  flap, and water is seen on a ticklish spot in just the tips that tickle him.
+- The shapes of running water. Once it has slumped after the turn, a pool doesn't hang in the air. A
+  drop doesn't cross a wall or a shut flap, and water is seen on a ticklish spot in just the tips
+  that tickle him.
 
 The canvas's pixels are read back only while the water is still. No level has an arrow that points
 left in its sketch, so the tests don't read one. The sounds run in the tests, but nobody has
