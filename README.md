@@ -16,27 +16,13 @@ needs Node 22.15 or later, and the page's tests need Chromium.
     stet prove          # proves the claims
     stet release        # writes the site to site/dist
 
-## Questions for the owner
-
-1. **May a drop go against the arrow when that side is full?** SPEC.md says, with no exception, that
-   an odd drop follows the arrow. Here a ridge sends everything the other way once the cup on one
-   side is full, and the ridge's proof leaves that case out. In Odd One Out, tip left, right, right:
-   both drops go against the arrow. The only other such position is in An Earful, after left, left,
-   left, right. Water could instead pile up on the arrow's side, which might change the pars.
-2. **Should water beside a flap press on it?** Here it has to lie on top. The Labyrinth starts with
-   six drops standing against a flap marked 3, which stays shut. If it opened, the ears with flaps
-   would need to be checked again, and some redrawn.
-3. **Should a game in progress be kept?** A reload, or choosing another ear, loses it with no Undo.
-   Only wins are saved.
-4. **Should Next ear pass over ears that are dry?** It goes in order, and only after ear 18 does it
-   go back to the first that was skipped.
-
 ## The rules
 
 1. Water is counted in whole drops. The drops inside and the drops drained always add up to the
    starting amount.
 2. A flap opens only when the connected puddle that presses on it reaches its number.
-3. A ridge splits the water that lands on it in half, and an odd drop follows the arrow.
+3. A ridge splits the water that lands on it in half, and an odd drop follows the arrow. A full cup
+   overflows back across its ridge, whichever way the arrow points.
 4. A drop that passes the ticklish spot, or lies on it, loses the game until that's undone.
 
 SPEC.md leaves these open, so they were decided here:
@@ -48,6 +34,51 @@ SPEC.md leaves these open, so they were decided here:
 - A ridge works only while it's on the floor and both its sides have room. Water that lands beside
   it runs away from it, unless the only edge is beyond it. Then it runs over, whichever way the
   arrow points. Each rush of water, such as one from a flap, is split afresh.
+- A level flap is gold and round. An upright one, which no water can lie on, is gray and square.
+- A game in progress isn't kept, and Next ear goes in order.
+
+Ties are broken like this. None of the 18 ears depends on one, but an ear that you make may.
+
+- Water that's midway between two edges, with no ridge, takes the one on the screen's left. So does
+  water that would cross a ridge either way. A way out in a cell's side is an edge at that cell.
+- The drops run one at a time, the lowest first, and then from the screen's left. Each measures from
+  its own cell, although the water is painted along the whole of its level stretch.
+- A drop that lands in a wet cell goes to the nearest dry one in that stretch, or else the left one.
+- Round a U-bend, water comes up at the lowest place with room, and then the nearest. If that's a tie
+  too, it prefers going down, then left, then right, then up.
+- If both tips are as good, the hint is to tip left.
+
+## My ears
+
+The list of ears ends with My ears, where you can make an ear or copy the one that's on the screen.
+
+**Drawing.** An ear is drawn upright, on 7 by 7 cells. A cell is flesh, empty canal, a drop, a ridge
+or a ticklish spot. An opening between two cells of canal is a passage, and one from canal to
+anything else is a way out. Either may have a flap from 1 to 9. So digging the cell just beyond a
+way out makes that a passage. Filling a cell walls it in. Each change can be undone, and a whole
+drag is one change. A name has 1 to 30 characters, counted as Unicode code points, and can't be all
+spaces. It needn't be unique.
+
+**Checking.** After each change the workshop shows the par, or the first of these that's wrong:
+
+1. There must be 1 to 20 drops, and a way out.
+2. A way out's straight line to the rim mustn't meet canal, or another way out or its line.
+3. A ridge needs a wall along its arrow to stand on.
+4. Upright, the water must be at rest, unable to pour through a flap, and off every ticklish spot.
+5. Some sequence of tips must dry the ear.
+
+An ear is too tangled if play can reach **more than 10,000 positions**, on any device. A position is
+which way up he is, which cells hold drops, and whether he's been tickled.
+
+**Playing and keeping.** Only an ear that passes can be played or shared. All of them are kept in the
+browser, but no par is, so each is checked afresh. A best score belongs to the drawing that it was
+won on. It holds through a renaming, doesn't show for a changed drawing, and comes back if the
+change is undone before another is won. My ears play no part in the 54 stars, "That's every ear" or
+Next ear.
+
+**Sharing.** A link holds the name and the drawing, after its `#`, so no server sees them. Opening
+one checks the ear, adds it unless My ears has that name and drawing, and starts it. If the link is
+cut short, or its ear fails, the page says so, adds nothing, and opens the first ear that's still wet.
 
 ## What's proved
 
