@@ -3,7 +3,7 @@ import ./rules/course { Course }
 import ./rules/flow { Pour, pour, settle, slosh }
 import ./rules/game { Game, Tip }
 import ./rules/grid { Direction }
-import ./rules/solver { best_tips }
+import ./rules/helpers { best_tips, chart_of, follow_hints }
 import ./rules/water { Water }
 import ./shapes/point { center_of }
 
@@ -16,11 +16,13 @@ test "each level's par is the fewest tips that win it" {
 test "however a level is played, the solver counts one tip more than from the better next position" {
   set_time_limit(120s)
   level = levels[each(0..levels.size)]
+  chart = chart_of(level.ear())
   for tips in [[]] + ways_to_every_position(level) {
     game = played(level, tips)
     if game.status() != :playing { continue }
-    onward = Tip.all.filter_map(way => best_tips(played(level, tips + [way]))?.size)
-    best = best_tips(game)
+    onward = Tip.all.filter_map(way => chart.tips_left(played(level, tips + [way])))
+    best = follow_hints(chart, game)
+    expect best?.size == chart.tips_left(game)
     expect best?.size == onward.min().map(count => count + 1)
     if best is some(rest) { expect played(level, tips + rest).status() == :dry }
   }

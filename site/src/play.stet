@@ -6,7 +6,7 @@ import ./motion/film { Film }
 import ./motion/show { Show }
 import ./progress { Progress }
 import ./rules/game { Game, Tip }
-import ./rules/solver { best_tips }
+import ./rules/solver { Chart }
 import ./sound
 
 // Letting go of the head beyond this angle tips it.
@@ -27,6 +27,8 @@ pub live next_ear = if @number + 1 < levels.size {
   @progress.first_wet_ear()
 }
 
+live chart = Chart.of(@level.ear()) else panic("a level is too tangled")
+
 pub var game = Game(@level.ear())
 var history = undo.History<Game>.new()
 pub live can_undo = @history.can_undo()
@@ -44,13 +46,12 @@ var wants_hint = false
 var hold: F64? = none
 
 live is_still = not @show.is_busy()
-live way_out = best_tips(@shown)
 
-pub live situation: Situation = match (@shown.status(), @way_out) {
+pub live situation: Situation = match (@shown.status(), @chart.tips_left(@shown)) {
   (:dry, _) => :dry
   (:tickled, _) => :tickled
   (_, none) => :stranded
-  (_, some(tips)) if @wants_hint and @is_still => :hinted(tips[0], tips.size)
+  (_, some(tips)) if @wants_hint and @is_still => :hinted(@chart.best_tip(@shown), tips)
   else => :playing
 }
 
@@ -92,7 +93,7 @@ pub fn take_back() {
 
 // Takes back tips until the ear can be dried again.
 pub fn go_back_to_safety() {
-  while best_tips(@game) is none and @history.can_undo() { @history.undo(edit @game) }
+  while @chart.tips_left(@game) is none and @history.can_undo() { @history.undo(edit @game) }
   cut()
 }
 

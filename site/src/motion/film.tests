@@ -1,8 +1,7 @@
 import /site/src/levels { levels }
 import /site/src/rules/grid { Cell }
 import /site/src/rules/puddle { is_awash }
-import /site/src/rules/solver { best_tips }
-import /site/src/rules/helpers { after, any_sketch }
+import /site/src/rules/helpers { after, any_sketch, best_tips }
 import /site/src/shapes/point { Point, center_of, toward }
 import /site/src/shapes/pool { Polygon, area }
 

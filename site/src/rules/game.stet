@@ -79,6 +79,25 @@ pub fn Game.tip(edit self, way: Tip) -> List<Pour> {
   pours
 }
 
+// All that decides how a game will go on, in a given ear.
+pub data Position { down: Direction, water: Water, is_tickled: Bool }
+
+pub fn Game.position(self) -> Position {
+  Position { down: @course.down, water: @water, is_tickled: @is_tickled }
+}
+
+pub fn Position.is_dry(self) -> Bool { not @is_tickled and @water.inside() == 0 }
+
+// Where a tip leads. The solver uses this, since it needs neither the pours nor the count of tips.
+pub fn Position.after(self, ear: Frozen<Ear>, way: Tip) -> Position {
+  if @is_tickled or @is_dry() { return self }
+  course = Course(ear, down_after(Course(ear, @down), way))
+  var water = copy @water
+  slosh(edit water, course)
+  pours = settle(edit water, course)
+  Position { down: course.down, water, is_tickled: pours.any(tickles) }
+}
+
 fn down_after(course: Course, way: Tip) -> Direction {
   match way {
     :left => course.left()

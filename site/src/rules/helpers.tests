@@ -3,6 +3,7 @@ import ./ear { Ear }
 import ./flow { pour }
 import ./game { Game, Tip }
 import ./grid { Direction }
+import ./solver { Chart }
 import ./water { Water }
 
 pub fn set_up(sketch: Str, down: Direction = :down) -> (Course, Water) {
@@ -36,6 +37,24 @@ pub fn after(sketch: Str, tips: [Tip]) -> Game {
   var game = Game(Ear.from_sketch(sketch) catch _ { panic("the test's sketch has a mistake") })
   for way in tips { _ = game.tip(way) }
   game
+}
+
+pub fn chart_of(ear: Ear) -> Chart { Chart.of(ear) else panic("the test's ear is too tangled") }
+
+pub fn best_tips(start: Game) -> List<Tip>? {
+  follow_hints(chart_of(start.course.ear.value), start)
+}
+
+// The tips that the hints give from here, or none if the water is stranded or the game is lost.
+pub fn follow_hints(chart: Chart, start: Game) -> List<Tip>? {
+  var game = copy start, tips = List<Tip>()
+  for _ in 0..(try chart.tips_left(start)) {
+    way = chart.best_tip(game)
+    tips.push(way)
+    _ = game.tip(way)
+  }
+
+  tips
 }
 
 // Any square ear, with its way out on the right. The numbers choose its marks.

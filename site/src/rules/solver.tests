@@ -1,5 +1,5 @@
 import random
-import ./helpers { after, any_sketch }
+import ./helpers { after, any_sketch, best_tips }
 
 const two_puddles = """
   o-.-.2E
@@ -78,4 +78,26 @@ test "the answer goes round a ticklish spot, or is none if there's no way round"
   }
 
   expect detours >= 5 and dead_ends >= 50
+}
+
+test "an ear is too tangled just when it has more positions than the limit" {
+  ear = after(".-.\n|\no-E", []).course.ear.value
+  size = reachable(Game(ear), 6).size
+  expect Chart.of(ear, most: size)?.par() == 1 and Chart.of(ear, most: size - 1) is none
+}
+
+fn reachable(game: Game, tips: Int) -> Set<Position> {
+  var found = Set.of([game.position()])
+  if tips == 0 { return found }
+  for way in Tip.all {
+    var next = copy game
+    _ = next.tip(way)
+    found.add_all(reachable(next, tips - 1))
+  }
+
+  found
+}
+
+test "if both tips are as good, the hint is to tip left" {
+  expect best_tips(after("E-.-E\n  |\n  o", [])) == [:left]
 }

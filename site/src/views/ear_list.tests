@@ -2,7 +2,7 @@ import random
 import test_tabs { BrowserTab, css, open_blank_tab, wait }
 import /site/src/helpers { choose_ear, message, open_ear, open_game, score, tip, title }
 import /site/src/rules/game { Game }
-import /site/src/rules/solver { best_tips }
+import /site/src/rules/helpers as rule_helpers { best_tips }
 
 with test_tabs
 
