@@ -51,6 +51,7 @@ pub fn Game.tip(edit self, way: Tip) -> List<Pour> {
   claim if was_playing { @tips == old @tips + 1 } else { identical(self, old self) }
   claim if was_playing { @course.down == down_after(old @course, way) }
   claim @course.ear == old @course.ear
+  claim @position() == (old @position()).after(@course.ear, way)
   claim every rush in result { is_fair(rush, @course) }
 
   // The pours are all that happens to the water, apart from its slide as the head turns.
