@@ -194,6 +194,7 @@ dialog ol, dialog ul {
 }
 .token.water { background: #2bb3f0 }
 .token.flap { background: var(--gold) }
+.token.flap.upright { border-radius: 4px; background: #cfd6e4 }
 .token.ridge { background: #a6f56b }
 .token.spot { background: #ff5fa2 }
 

@@ -11,6 +11,7 @@ import ./brush { Pen, circle, fill, ink, inked, inked_line, line, placed, write 
 
 pub const fold_color = "#fbbfa3"
 const flap_color = "#ffc233"
+const upright_flap_color = "#cfd6e4"
 const arrow_color = "#a6f56b"
 const spot_color = "#ff5fa2"
 
@@ -31,21 +32,29 @@ pub fn paint(pen: Pen, ear: Ear, frame: Frame, tilt: F64, seconds: F64) {
   }
 }
 
-// A flap has two leaves, which swing toward `direction`. Its number moves aside as they open.
+// A flap has two leaves, which swing toward `direction`. Its number moves aside as they open. It's
+// gold and round while it's level, and gray and square while it's upright, when nothing can press
+// it.
 fn paint_flap(pen: Pen, middle: Point, direction: Direction, needs: Int, swing: F64, tilt: F64) {
+  across = toward(direction).turned(tilt)
+  is_level = across.y.abs() > across.x.abs()
+  color = if is_level { flap_color } else { upright_flap_color }
   placed(pen, middle, angle: toward(direction).angle(), draw: () => {
     for side in [-1.0, 1.0] {
       hinge = at(0.0, 0.41 * side)
       tip = hinge + at(0.0, -0.38 * side).turned(swing * 1.4 * side)
-      inked_line(pen, "M{hinge.x} {hinge.y}L{tip.x} {tip.y}", flap_color, 0.15, 0.04)
+      inked_line(pen, "M{hinge.x} {hinge.y}L{tip.x} {tip.y}", color, 0.15, 0.04)
       fill(pen, circle(hinge, 0.035), ink)
     }
   })
 
   aside = toward(clockwise(direction)) * (0.6 * (swing * 2.0 - 0.5).clamp(0.0, 1.0))
   place = middle + toward(direction) * (0.4 * min(swing, 0.25)) + aside
-  inked(pen, circle(place, 0.26), flap_color, width: 0.04)
-  placed(pen, place, () => write(pen, "{needs}", ink), angle: -tilt, scale: 0.0044)
+  placed(pen, place, angle: -tilt, draw: () => {
+    plate = if is_level { circle(Point {}, 0.26) } else { "M-.22 -.25h.44v.5h-.44Z" }
+    inked(pen, plate, color, width: 0.04)
+    placed(pen, Point {}, () => write(pen, "{needs}", ink), scale: 0.0044)
+  })
 }
 
 // The ridge stands on whichever wall runs along its arrow.

@@ -5,7 +5,7 @@ import /site/src/levels { Level, levels }
 import /site/src/motion/frame { puddle_labels, sags }
 import /site/src/rules/game { Game, Tip }
 import /site/src/rules/puddle { weight_at }
-import /site/src/views/sight { Sight, is_gold, is_green, is_pink, look, wait_until_facing }
+import /site/src/views/sight { Sight, is_gold, is_gray, is_green, is_pink, look, wait_until_facing }
 
 with test_tabs
 
@@ -37,9 +37,14 @@ fn tour(game: Game, seen: [Direction], most: Int) -> List<Tip>? {
   none
 }
 
-// How many of a flap's two leaves are painted across the passage whose middle this is.
+// How many of a flap's two leaves are painted across the passage whose middle this is. They have to
+// be gold if it's level, and gray if it's upright.
 fn leaves_at(sight: Sight, middle: Point, passage: Direction) -> Int {
-  [-0.33, 0.33].count(aside => is_gold(sight.color(middle + toward(clockwise(passage)) * aside)))
+  is_level = passage == sight.down or passage == grid.opposite(sight.down)
+  [-0.33, 0.33].count(aside => {
+    color = sight.color(middle + toward(clockwise(passage)) * aside)
+    if is_level { is_gold(color) } else { is_gray(color) }
+  })
 }
 
 // An arrow floats over its ridge. It's wide just ahead of its middle, and narrow behind.

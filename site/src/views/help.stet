@@ -20,7 +20,8 @@ pub view Help(on.close) {
         <span class="token water" aria-hidden="true">"3"</span>
         <p>
           <b>"A puddle"</b>
-          " shows how many drops it holds. It runs to the nearest edge, fills a cup, and spills on."
+          " shows how many drops it holds. It runs to the nearest edge, fills a cup, and spills on. "
+          "Midway between two edges, with no ridge, it takes the one on the screen's left."
         </p>
       </li>
       <li>
@@ -32,11 +33,18 @@ pub view Help(on.close) {
         </p>
       </li>
       <li>
+        <span class="token flap upright" aria-hidden="true">"4"</span>
+        <p>
+          <b>"An upright flap"</b>
+          " is gray, and stays shut. Water beside a flap doesn't press on it, so tip it level."
+        </p>
+      </li>
+      <li>
         <span class="token ridge"><Icon name={icons.arrow_right}/></span>
         <p>
           <b>"A ridge"</b>
           " splits the water that lands on it in half, while there's room on both sides. An odd drop "
-          "follows the arrow."
+          "follows the arrow, but a full cup overflows back across the ridge."
         </p>
       </li>
       <li>

@@ -28,3 +28,10 @@ test "every button that Tab reaches has words on it or in a tooltip, in either l
 
   expect reached.size == tab.count(css("button")) and tab.count(css("main [title]")) == 0
 }
+
+test "How to play gives the tie-break, and says why an upright flap stays shut" {
+  tab = open_game()
+  tab.click("How to play")
+  expect tab.has_text(css(".help"), "with no ridge, it takes the one on the screen's left")
+  expect tab.has_text(css(".help"), "Water beside a flap doesn't press on it")
+}

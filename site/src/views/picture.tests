@@ -3,7 +3,7 @@ import random
 import test_tabs { BrowserTab, TestColor, css, wait }
 import /site/src/helpers { open_ear, open_game, tip }
 import /site/src/shapes/point { Point }
-import ./sight { is_gold, is_green, is_pink }
+import ./sight { is_gray, is_green, is_pink }
 
 with test_tabs
 
@@ -64,7 +64,7 @@ test "a ridge's arrow is painted pointing the way that its odd drop goes, and a 
   // This arrow points down, so its wide head is below the middle of its cell.
   expect is_green(color_at(tab, at(0.94, 1.11), 0))
   expect not is_green(color_at(tab, at(0.94, 0.89), 0))
-  expect is_gold(color_at(tab, at(3.5, 0.68), 0)) and not is_gold(color_at(tab, at(3.5, 1.68), 0))
+  expect is_gray(color_at(tab, at(3.5, 0.68), 0)) and not is_gray(color_at(tab, at(3.5, 1.68), 0))
 }
 
 test "the ticklish spot is painted in its own cell" {

@@ -107,3 +107,4 @@ fn is_white(color: TestColor) -> Bool { color.r > 205 and color.g > 205 and colo
 pub fn is_green(color: TestColor) -> Bool { color.g > 200 and color.r < 200 and color.b < 150 }
 pub fn is_pink(color: TestColor) -> Bool { color.r > 240 and color.g < 120 and color.b > 140 }
 pub fn is_gold(color: TestColor) -> Bool { color.r > 240 and 170 < color.g < 210 and color.b < 100 }
+pub fn is_gray(color: TestColor) -> Bool { 195 < color.r < 220 and 200 < color.g < 225 and 215 < color.b < 240 }
