@@ -41,8 +41,8 @@ fn paint_flap(pen: Pen, middle: Point, direction: Direction, needs: Int, swing: 
   color = if is_level { flap_color } else { upright_flap_color }
   placed(pen, middle, angle: toward(direction).angle(), draw: () => {
     for side in [-1.0, 1.0] {
-      hinge = at(0.0, 0.41 * side)
-      tip = hinge + at(0.0, -0.38 * side).turned(swing * 1.4 * side)
+      hinge = at(0.0, 0.43 * side)
+      tip = hinge + at(0.0, -0.4 * side).turned(swing * 1.4 * side)
       inked_line(pen, "M{hinge.x} {hinge.y}L{tip.x} {tip.y}", color, 0.15, 0.04)
       fill(pen, circle(hinge, 0.035), ink)
     }
@@ -51,26 +51,28 @@ fn paint_flap(pen: Pen, middle: Point, direction: Direction, needs: Int, swing: 
   aside = toward(clockwise(direction)) * (0.6 * (swing * 2.0 - 0.5).clamp(0.0, 1.0))
   place = middle + toward(direction) * (0.4 * min(swing, 0.25)) + aside
   placed(pen, place, angle: -tilt, draw: () => {
-    plate = if is_level { circle(Point {}, 0.26) } else { "M-.22 -.25h.44v.5h-.44Z" }
+    plate = if is_level { circle(Point {}, 0.3) } else { "M-.24 -.29h.48v.58h-.48Z" }
     inked(pen, plate, color, width: 0.04)
-    placed(pen, Point {}, () => write(pen, "{needs}", ink), scale: 0.0044)
+    placed(pen, Point {}, () => write(pen, "{needs}", ink), scale: 0.0054)
   })
 }
 
-// The ridge stands on whichever wall runs along its arrow.
+// The ridge stands on whichever walls run along its arrow, and the arrow floats clear of them.
 fn paint_ridge(pen: Pen, ear: Ear, cell: Cell, arrow: Direction) {
+  var place = center_of(cell)
   for floor in [clockwise(arrow), counterclockwise(arrow)] {
     if ear.side(cell, floor) != :wall { continue }
+    place -= toward(floor) * 0.13
     placed(pen, center_of(cell), angle: toward(floor).angle(), draw: () => {
       slopes = "M.37 -.36Q.3 -.12 .06 0Q.3 .12 .37 .36"
       fill(pen, slopes + "L.45 .3V-.3Z", fold_color)
       line(pen, slopes, ink, 0.05)
     })
-
-    placed(pen, center_of(cell) - toward(floor) * 0.15, angle: toward(arrow).angle(), draw: () => {
-      inked(pen, "M-.27 -.06H.05V-.17L.32 0L.05 .17V.06H-.27Z", arrow_color, width: 0.035)
-    })
   }
+
+  placed(pen, place, angle: toward(arrow).angle(), draw: () => {
+    inked(pen, "M-.32 -.09H0V-.25L.37 0L0 .25V.09H-.32Z", arrow_color, width: 0.035)
+  })
 }
 
 fn paint_spot(pen: Pen, seconds: F64) {

@@ -1,11 +1,13 @@
 // Every ear's fittings are read back from the canvas, and compared with the marks in its sketch.
-import test_tabs
+import test_tabs { TestColor, wait }
 import /site/src/helpers { open_ear }
 import /site/src/levels { Level, levels }
 import /site/src/motion/frame { puddle_labels, sags }
 import /site/src/rules/game { Game, Tip }
 import /site/src/rules/puddle { weight_at }
-import /site/src/views/sight { Sight, is_gold, is_gray, is_green, is_pink, look, wait_until_facing }
+import /site/src/views/sight {
+  Sight, glance, is_gold, is_gray, is_green, is_pink, look, wait_until_facing,
+}
 
 with test_tabs
 
@@ -41,21 +43,24 @@ fn tour(game: Game, seen: [Direction], most: Int) -> List<Tip>? {
 // be gold if it's level, and gray if it's upright.
 fn leaves_at(sight: Sight, middle: Point, passage: Direction) -> Int {
   is_level = passage == sight.down or passage == grid.opposite(sight.down)
-  [-0.33, 0.33].count(aside => {
+  [-0.357, 0.357].count(aside => {
     color = sight.color(middle + toward(clockwise(passage)) * aside)
     if is_level { is_gold(color) } else { is_gray(color) }
   })
 }
 
-// An arrow floats over its ridge. It's wide just ahead of its middle, and narrow behind.
+// An arrow floats clear of its ridge. It's wide just ahead of its middle, and narrow behind.
 fn arrows_at(sight: Sight, cell: Cell) -> List<Direction> {
   Direction.all.filter(arrow => {
-    [clockwise(arrow), counterclockwise(arrow)].any(floor => {
-      middle = center_of(cell) - toward(floor) * 0.15
-      sight.ear.side(cell, floor) == :wall
-        and is_green(sight.color(middle - toward(arrow) * 0.18))
-        and is_green(sight.color(middle + toward(arrow) * 0.1 - toward(floor) * 0.09))
-        and not is_green(sight.color(middle - toward(arrow) * 0.1 - toward(floor) * 0.09))
+    var middle = center_of(cell)
+    for floor in [clockwise(arrow), counterclockwise(arrow)] {
+      if sight.ear.side(cell, floor) == :wall { middle -= toward(floor) * 0.13 }
+    }
+
+    is_green(sight.color(middle - toward(arrow) * 0.24)) and [-0.14, 0.14].all(aside => {
+      wing = middle + toward(clockwise(arrow)) * aside
+      is_green(sight.color(wing + toward(arrow) * 0.07))
+        and not is_green(sight.color(wing - toward(arrow) * 0.14))
     })
   })
 }
@@ -147,5 +152,29 @@ test "each ear is painted as it's sketched, with true numbers, whichever way up 
       game.course.down,
       sight => wrong_shapes(sight, level) + wrong_numbers(sight, level, game),
     ) == []
+  }
+}
+
+// How many rows of pixels have a match, in a square of this many cells round the place.
+fn rows_with(sight: Sight, place: Point, size: F64, matches: fn(TestColor) -> Bool) -> Int {
+  reach = (size * sight.cell_size / 2.0).to_int_clamped(0, 99)
+  steps = List.filled_by(2 * reach + 1, i => F64(i - reach) / sight.cell_size)
+  steps.count(y => steps.any(x => matches(sight.color(place, at(x, y)))))
+}
+
+test "at 360 by 640, The Labyrinth's flap numbers and arrows are large enough to read" {
+  set_time_limit(120s)
+  tab = open_ear("The Labyrinth")
+  tab.resize(360, 640)
+  wait(1s)
+  sight = glance(tab, levels[17].ear(), :down)
+
+  // Digits that are 11 pixels high are those of a 16 pixel font.
+  for flap in [at(0.5, 2.0), at(6.5, 5.0), at(3.0, 5.5)] {
+    expect rows_with(sight, flap, 0.42, color => color.r < 165) >= 11
+  }
+
+  for arrow in [at(2.13, 2.0), at(2.87, 2.0)] {
+    expect rows_with(sight, arrow, 0.8, is_green) >= 16
   }
 }

@@ -33,7 +33,8 @@ fn animate(canvas: HTMLCanvasElement) {
     // measured from the window's corner, which isn't the canvas's once the page has scrolled.
     gap = page.rect(".stage") else continue
     whole = canvas.get_bounding_client_rect()
-    lens = camera.fitting(at(gap.x - whole.x, gap.y - whole.y), gap.width, gap.height)
+    corner = at(gap.x - whole.x, gap.y - whole.y)
+    lens = camera.fitting(corner, gap.width, gap.height, play.show.canal.cell_size)
     seconds = if is_calm { 0.0 } else { now / 1000.0 }
     scene.paint(canvas, lens, play.show, Scene { mood: mood(), hour: hour(), seconds })
   }

@@ -11,7 +11,7 @@ with test_tabs
 // cells from the top left one, and `turns` is the number of quarter turns clockwise.
 fn color_at(tab: BrowserTab, place: Point, turns: Int) -> TestColor {
   box = tab.bounding_box(css(".stage"))
-  lens = camera.fitting(at(box.x, box.y), box.width, box.height)
+  lens = camera.fitting(at(box.x, box.y), box.width, box.height, 104.0)
   in_head = camera.ear_offset + (place - at(1.5, 1.5)) * 104.0
   pixel = lens.head + in_head.turned(F64(turns) * pi / 2.0) * lens.zoom
   canvas = tab.bounding_box(css("canvas"))
@@ -62,9 +62,9 @@ test "a ridge's arrow is painted pointing the way that its odd drop goes, and a 
   wait(500ms)
 
   // This arrow points down, so its wide head is below the middle of its cell.
-  expect is_green(color_at(tab, at(0.94, 1.11), 0))
-  expect not is_green(color_at(tab, at(0.94, 0.89), 0))
-  expect is_gray(color_at(tab, at(3.5, 0.68), 0)) and not is_gray(color_at(tab, at(3.5, 1.68), 0))
+  expect is_green(color_at(tab, at(1.01, 1.07), 0))
+  expect not is_green(color_at(tab, at(1.01, 0.86), 0))
+  expect is_gray(color_at(tab, at(3.5, 0.64), 0)) and not is_gray(color_at(tab, at(3.5, 1.64), 0))
 }
 
 test "the ticklish spot is painted in its own cell" {

@@ -18,15 +18,20 @@ pub fn look<T: Owned>(tab: BrowserTab, ear: Ear, down: Direction, inspect: fn(Si
   tab.set_reduced_motion(true)
   tab.resize(1500, 1100)
   wait(300ms)
-  box = tab.bounding_box(css(".stage"))
-  lens = camera.fitting(at(box.x, box.y), box.width, box.height)
-  canal = Canal(ear)
-  in_head = camera.ear_offset - canal.middle * canal.cell_size
-  origin = lens.head + in_head.turned(tilt(down)) * lens.zoom
-  found = inspect(Sight { tab, ear, down, origin, cell_size: canal.cell_size * lens.zoom })
+  found = inspect(glance(tab, ear, down))
   tab.resize(700, 450)
   tab.set_reduced_motion(false)
   found
+}
+
+// The picture at whatever size the window has.
+pub fn glance(tab: BrowserTab, ear: Ear, down: Direction) -> Sight {
+  box = tab.bounding_box(css(".stage"))
+  canal = Canal(ear)
+  lens = camera.fitting(at(box.x, box.y), box.width, box.height, canal.cell_size)
+  in_head = camera.ear_offset - canal.middle * canal.cell_size
+  origin = lens.head + in_head.turned(tilt(down)) * lens.zoom
+  Sight { tab, ear, down, origin, cell_size: canal.cell_size * lens.zoom }
 }
 
 // Which way up he is once the water's still, going by the picture's description. It's none when
@@ -63,7 +68,7 @@ pub fn Sight.color(self, place: Point, shift: Point = Point {}) -> TestColor {
 
 // These read upright digits, in the flaps' dark ink and in the puddles' white.
 pub fn Sight.flap_number(self, place: Point) -> Int? {
-  read_digit(spot => @color(place, spot * 0.44).r < 165)
+  read_digit(spot => @color(place, spot * 0.54).r < 165)
 }
 
 pub fn Sight.puddle_number(self, place: Point) -> Int? {
@@ -107,4 +112,7 @@ fn is_white(color: TestColor) -> Bool { color.r > 205 and color.g > 205 and colo
 pub fn is_green(color: TestColor) -> Bool { color.g > 200 and color.r < 200 and color.b < 150 }
 pub fn is_pink(color: TestColor) -> Bool { color.r > 240 and color.g < 120 and color.b > 140 }
 pub fn is_gold(color: TestColor) -> Bool { color.r > 240 and 170 < color.g < 210 and color.b < 100 }
-pub fn is_gray(color: TestColor) -> Bool { 195 < color.r < 220 and 200 < color.g < 225 and 215 < color.b < 240 }
+
+pub fn is_gray(color: TestColor) -> Bool {
+  195 < color.r < 220 and 200 < color.g < 225 and 215 < color.b < 240
+}

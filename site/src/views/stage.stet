@@ -33,7 +33,7 @@ pub view Stage() {
 
 // How far a motion goes clockwise round the middle of the head.
 fn angle_swept(motion: gestures.Motion, event: PointerEvent) -> F64 {
-  lens = camera.fitting(Point {}, event.width, event.height)
+  lens = camera.fitting(Point {}, event.width, event.height, play.show.canal.cell_size)
   step = at(motion.dx, motion.dy) / lens.zoom
   arm = (at(motion.x, motion.y) - lens.head) / lens.zoom - step / 2.0
   (arm.x * step.y - arm.y * step.x) / max(arm.length(), least_leverage).powi(2)
