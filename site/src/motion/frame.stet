@@ -1,5 +1,5 @@
 // What the inside of the ear looks like at one moment. Places and sizes are in cells.
-import /site/src/rules/course { Course, end }
+import /site/src/rules/course { Course, Path, end }
 import /site/src/rules/grid { Cell, Direction }
 import /site/src/rules/puddle { puddle_at, weight_at }
 import /site/src/rules/water { Water }
@@ -17,8 +17,8 @@ pub data Frame {
   swings: Map<Cell, F64> = Map(),  // For the flap under each cell: 0 is shut, and 1 is wide open.
 }
 
-// The number of drops in a puddle.
-pub data Label { place: Point, drops: Int }
+// The number of drops in a puddle. `size` is that of its font.
+pub data Label { place: Point, drops: Int, size: F64 = 0.5 }
 
 // A round piece of a drop that's running.
 pub data Bead { place: Point, radius: F64 }
@@ -46,19 +46,33 @@ pub fn leaning(water: Water, course: Course, turn: F64) -> Frame {
   Frame { down: course.down, pools, labels, swings }
 }
 
-// One for each puddle, in the middle of its lowest trough.
+// One for each puddle.
 pub fn puddle_labels(water: Water, course: Course) -> List<Label> {
   var found = List<Label>(), labeled = List<Cell>()
   for cell in course.ear.cells().sorted_by(cell => -grid.depth(cell, course.down)) {
     if labeled.has(cell) or not water.has(cell) { continue }
     puddle = puddle_at(water, course, cell)
     labeled.extend(puddle)
-    trough = course.trough(cell)
-    place = center_of(trough[0]).part_way_to(center_of(end(trough)), 0.5)
-    found.push(Label { place, drops: water.count_in(puddle) })
+    found.push(label_for(course, puddle, course.trough(cell), water.count_in(puddle)))
   }
 
   found
+}
+
+// A number goes in the middle of its puddle's lowest trough, unless it would hide an arrow there.
+// Then it takes the nearest cell that has none, or else a corner, which no arrow reaches.
+fn label_for(course: Course, puddle: [Cell], lowest: Path, drops: Int) -> Label {
+  middle = center_of(lowest[0]).part_way_to(center_of(end(lowest)), 0.5)
+  ridges = puddle.filter(cell => course.ear.tile(cell) is :ridge(_)).map(center_of)
+  places = ([middle] + puddle.map(center_of)).filter(
+    place => ridges.all(ridge => (place - ridge).length() > 0.6)
+  )
+  if places.min_by(place => (place - middle).length()) is some(place) {
+    return Label { place, drops }
+  }
+
+  corner = center_of(lowest[0]) + (toward(course.down) + toward(course.left())) * 0.5
+  Label { place: corner, drops, size: if drops < 10 { 0.5 } else { 0.3 } }
 }
 
 pub fn sags(water: Water, course: Course) -> Map<Cell, F64> {

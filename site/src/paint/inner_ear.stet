@@ -28,7 +28,7 @@ pub fn paint(pen: Pen, ear: Ear, canal: Canal, frame: Frame, tilt: F64, seconds:
   line(pen, canal.outline, ink, 0.05)
   fittings.paint(pen, ear, frame, tilt, seconds)
   for label in frame.labels {
-    placed(pen, label.place, angle: -tilt, scale: 0.005, draw: () => {
+    placed(pen, label.place, angle: -tilt, scale: label.size / 100.0, draw: () => {
       write(pen, "{label.drops}", "white", edge: deep_color)
     })
   }
