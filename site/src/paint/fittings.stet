@@ -96,7 +96,7 @@ pub fn paint_spout(pen: Pen, canal: Canal, spout: Spout, seconds: F64) {
     daylight.add_color_stop(0, "#fff2c400")
     daylight.add_color_stop(1, "#fff2c4")
     pen.fill_style = daylight
-    pen.fill_rect(0, -0.5, length + 1.0, 1)
+    pen.fill_rect(0, -0.5, length + 3.0, 1)
     for i in 0..2 {
       part = (seconds * 0.6 + F64(i) / 2.0).floor_mod(1.0)
       pen.global_alpha = (part * math.pi).sin()

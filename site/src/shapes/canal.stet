@@ -11,6 +11,9 @@ const room_radius = 298.0
 pub const rim_radius = 335.0
 const largest_cell = 104.0
 
+// The lobe hangs below the rim, and a spout that goes down has to get through that too.
+pub const lobe_radius = 440.0
+
 pub data Canal {
   outline: Text,   // An SVG path, in cells.
   middle: Point,   // The point, in cells, that goes at the middle of the ear.
@@ -26,8 +29,14 @@ pub fn Canal.new(ear: Ear) -> Canal {
   middle = at(halfway(centers.map(center => center.x)), halfway(centers.map(center => center.y)))
   reach = (centers.map(center => (center - middle).length()).max() else 0.0) + 0.42
   spouts = spouts_of(ear)
-  outline = loops_round(open_patches(ear, spouts)).map(corners => rounded(corners)).join("")
-  Canal { outline, middle, cell_size: min(room_radius / reach, largest_cell), spouts }
+  cell_size = min(room_radius / reach, largest_cell)
+  var patches = open_patches(ear)
+  for spout in spouts {
+    patches.extend(patches_of(spout, middle, lobe_radius / cell_size))
+  }
+
+  outline = loops_round(patches).map(corners => rounded(corners)).join("")
+  Canal { outline, middle, cell_size, spouts }
 }
 
 // Where a spout meets the rim of the ear, in cells.
@@ -40,10 +49,11 @@ pub fn Canal.mouth(self, spout: Spout) -> Point {
 
 fn halfway(numbers: [F64]) -> F64 { ((numbers.min() else 0.0) + (numbers.max() else 0.0)) / 2.0 }
 
+// In an unfinished ear, two ways out may share a cell.
 fn spouts_of(ear: Ear) -> List<Spout> {
-  ear.cells().filter(cell => ear.tile(cell) == :way_out).filter_map(cell => {
-    inward = try Direction.all.first_where(direction => ear.side(cell, direction) != :wall)
-    Spout { cell, direction: grid.opposite(inward) }
+  ear.cells().filter(cell => ear.tile(cell) == :way_out).flat_map(cell => {
+    inlets = Direction.all.filter(direction => ear.side(cell, direction) != :wall)
+    inlets.map(inward => Spout { cell, direction: grid.opposite(inward) })
   })
 }
 
@@ -55,7 +65,7 @@ fn patch_of(cell: Cell, direction: Direction, steps: Int) -> Patch {
   (2 * grid.column(cell) + direction.dx * steps, 2 * grid.row(cell) + direction.dy * steps)
 }
 
-fn open_patches(ear: Ear, spouts: [Spout]) -> Set<Patch> {
+fn open_patches(ear: Ear) -> Set<Patch> {
   var patches = Set<Patch>()
   for cell in ear.cells() {
     for direction in Direction.all {
@@ -71,11 +81,14 @@ fn open_patches(ear: Ear, spouts: [Spout]) -> Set<Patch> {
     if around.all(patch => patches.has(patch)) { patches.add((x + 1, y + 1)) }
   }
 
-  for spout in spouts {
-    for steps in 1..=4 { patches.add(patch_of(spout.cell, spout.direction, steps)) }
-  }
-
   patches
+}
+
+// A spout's patches, until it's this many cells beyond the middle.
+fn patches_of(spout: Spout, middle: Point, reach: F64) -> List<Patch> {
+  length = reach - (center_of(spout.cell) - middle).dot(toward(spout.direction))
+  count = (2.0 * length).ceil().to_int() else panic("an ear's size is finite")
+  List.filled_by(count + 1, steps => patch_of(spout.cell, spout.direction, steps))
 }
 
 // The polygons that bound these patches. A patch's top left corner has the patch's own numbers.

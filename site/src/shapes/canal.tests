@@ -30,3 +30,19 @@ test "in every level, a spout has a clear run to the rim" {
     }
   }
 }
+
+// How far the outline gets from the middle of the ear in this direction, in the head's units.
+fn reach_of(canal: Canal, direction: Direction) -> F64 {
+  pairs = canal.outline.replace("M", "").replace("Z", "").split('Q').list()
+  distances = pairs.map(pair => {
+    numbers = pair.words().list().filter_map(word => word.to_float())
+    (at(numbers[0], numbers[1]) - canal.middle).dot(toward(direction))
+  })
+
+  (distances.max() else 0.0) * canal.cell_size
+}
+
+test "a spout gets out of the ear from its far side, and through the lobe" {
+  expect reach_of(canal_of(".-.-.-.-.-.-.\n|\n.-E"), :right) > lobe_radius
+  expect reach_of(canal_of(".\n|\nE"), :down) > lobe_radius
+}
