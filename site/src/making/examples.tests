@@ -1,0 +1,53 @@
+// Drawings that several tests use.
+import /site/src/levels { levels }
+import /site/src/rules/ear { Ear }
+import /site/src/rules/grid { Direction }
+import ./drawing { Drawing, Fill, Gate, Square, square_at, squares }
+
+pub fn drawn(sketch: Str) -> Drawing {
+  ear = Ear.from_sketch(sketch) catch _ { panic("the test's sketch has a mistake") }
+  Drawing.of(ear) else panic("the test's sketch is too large")
+}
+
+// These count from 0, at the board's top left.
+pub fn square(x: Int, y: Int) -> Square { square_at(x + 1, y + 1) else panic("off the board") }
+
+pub fn copy_of(name: Str) -> Drawing {
+  drawn(levels.first_where(level => level.name == name)?.sketch else panic("no such level"))
+}
+
+// With a flap of 1 its par is 3, and with a flap of 3 it can't be dried.
+pub fn two_cups(flap: Int) -> Drawing { drawn(".-.-.{flap}E\n| |\no o-o") }
+
+// Its par is 1.
+pub const midway = """
+    .-*
+    |
+  .-.
+  | |
+  o .-E
+  """
+
+// Any drawing at all. Each pair of numbers is one change, and they're kept close enough to meet.
+pub fn any_drawing(changes: [(u8, u8)]) -> Drawing {
+  fills: List<Fill> =
+    [Fill.flesh, :canal, :canal, :drop, :drop, :spot] + Direction.all.map(way => Fill.ridge(way))
+  var drawing = Drawing()
+  for (place, pick) in changes {
+    at = if place < 49 { squares[Int(place)] } else { square(Int(place) % 3, Int(place) / 3 % 3) }
+    (kind, rest) = (Int(pick) % 6, Int(pick) / 6)
+    gate: Gate = match rest % 20 {
+      0 => :wall
+      1..=9 => :flap(rest % 20)
+      else => :open
+    }
+
+    if kind < 4 {
+      drawing.set_side(at, Direction.all[kind], gate)
+    } else {
+      drawing.set_fill(at, fills[rest % fills.size])
+    }
+  }
+
+  drawing
+}
