@@ -28,6 +28,39 @@ pub const midway = """
   o .-E
   """
 
+// A search made these as tangled as it could. They have 7,007 and 15,400 positions.
+pub const knotty = """
+  .-.-.-. .-. ^1E
+  | |     2 1 |
+  o . .5v .-. .
+    | 3     2 |
+  <-.-.-. .-.-.
+  | |   | |   |
+  o . o6.-. v o
+    | | 2 | |
+  .-o o <-.-<-.
+  3   |   |   |
+  .-.6o3.-.-. o
+  | | 5 | 3   |
+  o-.-o-o o-o-o
+  """
+
+pub const too_knotty = """
+  .-.-<-. .-. ^1E
+  | | 8   2 1 |
+  o ^ . ^-o-^ .
+    | 3     2 |
+  v-.-.-.9.-.-.
+  | 4 8 | |   |
+  v .4o .-.3v o
+    | |   | |
+  .-o o5<-.-<-.
+  2   |   |   |
+  .-. o3>-.-o o
+  5 |   | | 7 |
+  o-.3o-o o6o-o
+  """
+
 // Any drawing at all. Each pair of numbers is one change, and they're kept close enough to meet.
 pub fn any_drawing(changes: [(u8, u8)]) -> Drawing {
   fills: List<Fill> =
