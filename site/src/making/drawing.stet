@@ -30,6 +30,13 @@ pub type Drawing {
   fills: [Fill; square_count] = [:flesh; square_count],
   sides: [Gate; side_count] = [:wall; side_count],
 }
+  // Nothing is hidden in the flesh, so two drawings that look the same are equal.
+  claim is_tidy(@fills, @sides)
+
+pub Drawing is StandIn {
+  fn stand_in(self) -> Text { @code() }
+  fn from_stand_in(take code: Text) -> Drawing? { Drawing.from_code(code) }
+}
 
 pub fn Drawing.new() -> Drawing { Drawing {} }
 
@@ -110,6 +117,30 @@ pub fn Drawing.ear(self) -> Ear {
   Ear.from_sketch(sketch) catch _ { panic("a drawing's sketch has a mistake") }
 }
 
+// A letter or a digit for each square, and then for each side. It's saved, and sent in links.
+pub fn Drawing.code(self) -> Text {
+  letters = @fills.map(fill_letter) + @sides.map(gate_letter)
+  letters.utf8() else panic("the letters are ASCII")
+}
+
+pub fn Drawing.from_code(code: [u8]) -> Drawing? {
+  if code.size != square_count + side_count { return none }
+  var fills = [Fill.flesh; square_count], sides: [Gate; side_count] = [:wall; side_count]
+  for i in 0..square_count { fills[i] = try fill_for(code[i]) }
+  for i in 0..side_count { sides[i] = try gate_for(code[square_count + i]) }
+  if is_tidy(fills, sides) { Drawing { fills, sides } } else { none }
+}
+
+fn is_tidy(fills: [Fill; square_count], sides: [Gate; side_count]) -> Bool {
+  squares.all(square => {
+    Direction.all.all(way => {
+      fills[fill_index(square)] != :flesh
+        or sides[side_index(square, way)] == :wall
+        or (next_square(square, way) is some(next) and fills[fill_index(next)] != :flesh)
+    })
+  })
+}
+
 fn fill_index(square: Square) -> Int { (row(square) - 1) * board_size + column(square) - 1 }
 
 // The upright sides come first, row by row, and then the level ones, column by column.
@@ -139,5 +170,45 @@ fn side_mark(gate: Gate, direction: Direction) -> u8 {
     :wall => ' '
     :open => if direction.dx == 0 { '|' } else { '-' }
     :flap(needs) => '0' + u8(needs)
+  }
+}
+
+table fill_letter(fill: Fill) -> u8 {
+  :flesh         => 'x'
+  :canal         => 'c'
+  :drop          => 'o'
+  :ridge(:up)    => 'u'
+  :ridge(:right) => 'r'
+  :ridge(:down)  => 'd'
+  :ridge(:left)  => 'l'
+  :spot          => 't'
+}
+
+table fill_for(letter: u8) -> Fill? {
+  'x'  => :flesh
+  'c'  => :canal
+  'o'  => :drop
+  'u'  => :ridge(:up)
+  'r'  => :ridge(:right)
+  'd'  => :ridge(:down)
+  'l'  => :ridge(:left)
+  't'  => :spot
+  else => none
+}
+
+fn gate_letter(gate: Gate) -> u8 {
+  match gate {
+    :wall => 'w'
+    :open => '0'
+    :flap(needs) => '0' + u8(needs)
+  }
+}
+
+fn gate_for(letter: u8) -> Gate? {
+  match letter {
+    'w' => :wall
+    '0' => :open
+    '1'..='9' => :flap(Int(letter - '0'))
+    else => none
   }
 }
