@@ -33,10 +33,11 @@ canvas { position: absolute; inset: 0; z-index: -1; width: 100%; height: 100% }
   outline: none;
 }
 
-.game > header { grid-area: title }
+.game > header { grid-area: title; min-width: 0 }
 .game h1, .game h2, .game p { margin: 0 }
 .game h1 { font-size: 0.7rem; font-weight: 800; letter-spacing: 0.06em; text-transform: uppercase }
 .game > header h2 { font-size: 1.1rem; font-weight: 800; line-height: 1.15 }
+.game > header h2, .ear-list .name, .confirm h2 { white-space: pre-wrap; overflow-wrap: anywhere }
 
 .stage {
   grid-area: stage;
@@ -159,16 +160,16 @@ dialog ol, dialog ul {
 }
 
 .ear-list { width: min(62rem, 100% - 1.5rem); max-width: none }
-.ear-list ol { grid-template-columns: repeat(auto-fill, minmax(8.2rem, 1fr)) }
+.ear-list ol, .ear-list ul { grid-template-columns: repeat(auto-fill, minmax(8.2rem, 1fr)) }
 .ear-list li { display: grid; margin: 0 }
-.game .ear-list li button {
+.game .choice {
   flex-direction: column;
   gap: 0.15rem;
   padding: 0.6rem 0.2rem;
   background: white;
   white-space: normal;
 }
-.game .ear-list li button[aria-current="true"] { background: #ffeab0 }
+.game .choice[aria-current="true"] { background: #ffeab0 }
 .ear-list .name { font-size: 0.8rem; line-height: 1.15 }
 .ear-list small { font-size: 0.75rem; font-weight: 500 }
 .ear-list .thumbnail {
@@ -178,6 +179,14 @@ dialog ol, dialog ul {
   background: #f7b195;
   fill: #6d2440;
 }
+
+.my-ears { margin-top: 1.5rem; outline: none }
+.my-ears header { flex-wrap: wrap; align-items: center; gap: 0.6rem; margin-bottom: 0.8rem }
+.my-ears h3 { flex: auto; margin: 0; font-size: 1.25rem; font-weight: 800 }
+.my-ears li { grid-template: 1fr auto / minmax(0, 1fr); gap: 0.5rem }
+.my-ears .actions { display: flex; gap: 0.25rem }
+.my-ears .actions button { flex: 1; padding: 0 }
+.game button.danger { background: #ffb3c7 }
 
 .help { width: min(36rem, 100% - 1.5rem); max-width: none }
 .help li { display: flex; align-items: center; gap: 0.8rem; margin: 0 }

@@ -1,5 +1,7 @@
 // The page: a canvas, with the words and the controls laid over it.
+import widgets/dialog
 import ./keys
+import ./my_ears
 import ./play
 import ./sound
 import ./views/controls { Score, TipButton, Tools }
@@ -8,15 +10,18 @@ import ./views/message { Message }
 import ./views/picture { Picture }
 import ./views/stage { Stage }
 
-// Nothing is ever saved but a win and the sound's switch.
-claim never uses Storage.set except [play.save_win, sound.toggle]
+// Nothing is ever saved but a win, the player's own ears and the sound's switch.
+claim never uses Storage.set except [play.save_win, my_ears.save, sound.toggle]
+
+// No ear is deleted without a yes.
+claim before my_ears.remove(_) { dialog.confirm returned true }
 
 view Page() {
   <main class="game light" on.keydown={keys.press(event)}>
     <Picture/>
     <header>
       <h1>"Water in the Ear"</h1>
-      <h2>"{play.number + 1}. {play.level.name}"</h2>
+      <h2>if play.number is some(number) { "{number + 1}. {play.name}" } else { "{play.name}" }</h2>
     </header>
     <Menu/>
     <Score/>
@@ -25,5 +30,6 @@ view Page() {
     <TipButton way={:left}/>
     <Tools/>
     <TipButton way={:right}/>
+    <dialog.ConfirmDialog/>
   </main>
 }

@@ -1,11 +1,14 @@
+import json
 import test_tabs { BrowserTab, css, open_blank_tab, wait }
+import ./making/design { Design }
+import ./making/shelf { Shelf }
 
 // Every frame has to be painted, so the tests make do with few, in a small window.
-pub fn open_game() -> BrowserTab {
-  tab = open_blank_tab()
+pub fn open_game(address: Str = "/", browser: Str = "tab") -> BrowserTab {
+  tab = open_blank_tab(browser: browser)
   tab.set_frame_rate(4)
   tab.resize(700, 450)
-  tab.visit("/")
+  tab.visit(address)
   tab
 }
 
@@ -17,7 +20,7 @@ pub fn open_ear(name: Str) -> BrowserTab {
 
 pub fn choose_ear(tab: BrowserTab, name: Str) {
   tab.click("Ears")
-  tab.click(css(".ear-list li button", showing: name))
+  tab.click(css(".ear-list ol button", showing: name))
 }
 
 // Clicks a tip for each L or R, and waits for the water.
@@ -32,3 +35,32 @@ pub fn tip(tab: BrowserTab, ways: Str) {
 pub fn title(tab: BrowserTab) -> Text { tab.texts(css("main > header h2")).join("") }
 pub fn message(tab: BrowserTab) -> Text { tab.texts(css(".message [role=status]")).join("") }
 pub fn score(tab: BrowserTab) -> Text { tab.texts(css(".score > div")).join(", ") }
+
+// Opens the game with these in My ears.
+pub fn open_with(designs: [Design]) -> BrowserTab {
+  var shelf = Shelf()
+  for i, design in designs { shelf.add("{i}", design) }
+  tab = open_game()
+  tab.store(:local, "my-ears", json.encode(shelf))
+  tab.reload()
+  tab
+}
+
+// Opens the list, and waits for its checks.
+pub fn open_list(tab: BrowserTab) {
+  tab.click("Ears")
+  wait(100ms)
+}
+
+pub fn choose_mine(tab: BrowserTab, name: Str) {
+  open_list(tab)
+  tab.click(css(".my-ears .choice", showing: name))
+}
+
+// The words on each card in My ears.
+pub fn my_cards(tab: BrowserTab) -> List<Text> {
+  open_list(tab)
+  cards = tab.texts(css(".my-ears .choice"))
+  tab.click("Close")
+  cards
+}

@@ -2,8 +2,12 @@
 import storage
 import extra/undo
 import ./levels { levels }
+import ./making/check { Puzzle }
+import ./making/design { Design, Name }
+import ./making/drawing { Drawing }
 import ./motion/film { Film }
 import ./motion/show { Show }
+import ./my_ears
 import ./progress { Progress }
 import ./rules/game { Game, Tip }
 import ./rules/solver { Chart }
@@ -12,24 +16,39 @@ import ./sound
 // Letting go of the head beyond this angle tips it.
 const tipping_point = 0.3
 
+// One of the 18, or one of the player's own as it was drawn when its game began.
+pub type Choice = level(number: Int) | mine(id: Text, puzzle: Frozen<Puzzle>)
+
 pub type Situation = playing | hinted(way: Tip, tips_left: Int) | stranded | tickled | dry
 
 live saved = storage.slot("progress", Progress())
 pub live progress = @saved.value
 
-pub var number = @progress.first_wet_ear() else 0
-pub live level = levels[@number]
+pub var choice = Choice.level(@progress.first_wet_ear() else 0)
+pub live number: Int? = if @choice is :level(index) { index } else { none }
+pub live my_id: Text? = if @choice is :mine(id, _) { id } else { none }
 
-// After the last level come any that were skipped.
-pub live next_ear = if @number + 1 < levels.size {
-  some(@number + 1)
-} else {
-  @progress.first_wet_ear()
+// Another tab may have deleted it.
+pub live name: Text = match @choice {
+  :level(index) => levels[index].name
+  :mine(id, _) => my_ears.ears.get(id)?.design.name else "A deleted ear"
 }
 
-live chart = Chart.of(@level.ear()) else panic("a level is too tangled")
+// After the last level come any that were skipped.
+pub live next_ear: Int? = match @choice {
+  :level(index) if index + 1 < levels.size => index + 1
+  :level(_) => @progress.first_wet_ear()
+  :mine(_, _) => none
+}
 
-pub var game = Game(@level.ear())
+live chart: Chart = match @choice {
+  :level(index) => Chart.of(levels[index].ear()) else panic("a level is too tangled")
+  :mine(_, puzzle) => puzzle.chart
+}
+
+pub live par = @chart.par() else panic("an ear that can't be dried is in play")
+
+pub var game = Game(@chart.ear.value)
 var history = undo.History<Game>.new()
 pub live can_undo = @history.can_undo()
 
@@ -64,7 +83,11 @@ pub fn tip(way: Tip) {
   @wants_hint = false
   @hold = none
   @show.add(Film(before, way, pours, @game, @show.canal))
-  if @game.status() == :dry { save_win(@level.name, @game) }
+  if @game.status() != :dry { return }
+  match @choice {
+    :level(index) => save_win(levels[index].name, @game)
+    :mine(id, _) => my_ears.save_win(id, @game)
+  }
 }
 
 pub fn take_hold() {
@@ -99,9 +122,31 @@ pub fn go_back_to_safety() {
 
 pub fn ask_for_hint() { @wants_hint = true }
 
-pub fn open(index: Int) {
-  @number = index
-  @game = Game(levels[index].ear())
+// A copy of the ear that's in play.
+pub fn design() -> Design {
+  drawing = match @choice {
+    :level(_) => Drawing.of(@chart.ear.value) else panic("a level doesn't fit the board")
+    :mine(_, puzzle) => puzzle.drawing
+  }
+
+  Design { name: Name.of(@name) else panic("a level's name is too long"), drawing }
+}
+
+// Choosing the ear that's in play doesn't disturb its game, unless that has been won.
+pub fn choose(chosen: Choice) {
+  is_in_play = match (@choice, chosen) {
+    (:mine(id, puzzle), :mine(other_id, other)) => id == other_id and puzzle.drawing == other.drawing
+    else => @choice == chosen
+  }
+
+  if not is_in_play or @situation == :dry { open(chosen) }
+}
+
+pub fn open_first_wet() { open(:level(@progress.first_wet_ear() else 0)) }
+
+pub fn open(chosen: Choice) {
+  @choice = chosen
+  @game = Game(@chart.ear.value)
   @history.clear()
   cut()
 }
@@ -110,7 +155,7 @@ pub fn open(index: Int) {
 pub fn start_over() {
   if @game.tips == 0 { return }
   @history.record(@game)
-  @game = Game(@level.ear())
+  @game = Game(@chart.ear.value)
   cut()
 }
 

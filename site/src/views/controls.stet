@@ -6,7 +6,7 @@ import /site/src/rules/game { Tip }
 pub view Score() {
   <dl class="score">
     <div><dt>"Tips"</dt><dd>"{play.game.tips}"</dd></div>
-    <div><dt>"Par"</dt><dd>"{play.level.par}"</dd></div>
+    <div><dt>"Par"</dt><dd>"{play.par}"</dd></div>
     <div class="water"><dt>"Inside"</dt><dd>"{play.inside}"</dd></div>
     <div class="water"><dt>"Drained"</dt><dd>"{play.drained}"</dd></div>
   </dl>

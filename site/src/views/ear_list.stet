@@ -1,11 +1,13 @@
 // The dialog in which to choose a level.
 import icons { Icon }
 import widgets/dialog
-import /site/src/levels { Level, levels }
+import /site/src/levels { levels }
 import /site/src/play
 import /site/src/progress { most_stars }
+import /site/src/rules/ear { Ear }
 import /site/src/shapes/canal { Canal }
 import ./message { Stars }
+import ./my_ear_list { MyEarList }
 
 pub view EarList(on.close) {
   <dialog.Dialog class="ear-list" aria-label="Choose an ear" on.close={on.close()}>
@@ -20,32 +22,34 @@ pub view EarList(on.close) {
       for index, level in levels key index {
         <li>
           <button
+            class="choice"
             aria-current={index == play.number}
             autofocus={index == play.number}
             on.click={
-              if index != play.number or play.situation == :dry { play.open(index) }
+              play.choose(:level(index))
               on.close()
             }
           >
-            <Thumbnail level={level}/>
+            <Thumbnail ear={level.ear()}/>
             <span class="name">"{index + 1}. {level.name}"</span>
             <Stars count={play.progress.stars_at(level)}/>
-            <small>
-              if play.progress.bests.get(level.name) is some(best) {
-                "Best {best}, par {level.par}"
-              } else {
-                "Par {level.par}"
-              }
-            </small>
+            <Best best={play.progress.bests.get(level.name)} par={level.par}/>
           </button>
         </li>
       }
     </ol>
+    <MyEarList on.close={on.close()}/>
   </dialog.Dialog>
 }
 
-view Thumbnail(level: Level) {
-  live canal = Canal(level.ear())
+pub view Best(best: Int?, par: Int) {
+  <small>
+    if best is some(tips) { "Best {tips}, par {par}" } else { "Par {par}" }
+  </small>
+}
+
+pub view Thumbnail(ear: Ear) {
+  live canal = Canal(ear)
 
   <svg class="thumbnail" viewBox="-320 -320 640 640" aria-hidden="true">
     <path

@@ -4,6 +4,8 @@ import /site/src/levels { levels }
 import /site/src/play
 import /site/src/progress { most_stars, stars_for }
 
+const made_ear_advice = "This ear is home-made, but it can be dried in its par."
+
 pub view Message() {
   <section
     class="message"
@@ -12,7 +14,7 @@ pub view Message() {
   >
     <div role="status">
       match play.situation {
-        :playing => <p>{play.level.advice}</p>
+        :playing => <p>{play.number.map(number => levels[number].advice) else made_ear_advice}</p>
         :hinted(way, tips_left) => {
           <h3>"Try tipping {way.name}"</h3>
           <p>"From here it can be done in {tips_left.with_noun("tip", "tips")}."</p>
@@ -32,21 +34,21 @@ pub view Message() {
       <button class="next" autofocus on.click={play.go_back_to_safety()}>"Undo the mistake"</button>
     }
     if play.situation == :dry and play.next_ear is some(next) {
-      <button class="next" autofocus on.click={play.open(next)}>"Next ear"</button>
+      <button class="next" autofocus on.click={play.open(:level(next))}>"Next ear"</button>
     }
   </section>
 }
 
 view Praise() {
-  (tips, par) = (play.shown.tips, play.level.par)
+  (tips, par) = (play.shown.tips, play.par)
 
   <h3>"Ahh, he can hear! " <Stars count={stars_for(tips, par)}/></h3>
   if tips == par {
-    <p>"Dry in {tips} tips, the fewest possible."</p>
+    <p>"Dry in {tips.with_noun("tip", "tips")}, the fewest possible."</p>
   } else {
     <p>"Dry in {tips} tips. It can be done in {par}."</p>
   }
-  if play.progress.first_wet_ear() is none {
+  if play.number is not none and play.progress.first_wet_ear() is none {
     <p>
       "That's every ear, with {play.progress.total_stars()} of {most_stars * levels.size} stars."
     </p>

@@ -55,7 +55,7 @@ table posture(down: Direction) -> Str {
 }
 
 // The day wears on as the levels do.
-fn hour() -> Hour { Hour.all[play.number * Hour.all.size / levels.size] }
+fn hour() -> Hour { Hour.all[(play.number else 0) * Hour.all.size / levels.size] }
 
 fn mood() -> Mood {
   match play.situation {

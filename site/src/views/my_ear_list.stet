@@ -1,0 +1,84 @@
+// The part of the list that has the player's own ears.
+import icons { Icon }
+import widgets/dialog
+import /site/src/making/shelf { MyEar }
+import /site/src/my_ears
+import /site/src/play
+import /site/src/progress { stars_for }
+import ./ear_list { Best, Thumbnail }
+import ./message { Stars }
+
+pub view MyEarList(on.close) {
+  <section class="my-ears" aria-label="My ears" tabindex="-1">
+    <header>
+      <h3>"My ears"</h3>
+      <button on.click={_ = my_ears.add(play.design())}>
+        <Icon name={icons.copy_plus}/>"Copy this ear"
+      </button>
+    </header>
+    if my_ears.ears.is_empty() {
+      <p>"The ears that you make, or that a friend sends, are kept here."</p>
+    }
+    <ul>
+      for id, ear in my_ears.ears {
+        <Card id={id} ear={ear} on.close={on.close()}/>
+      }
+    </ul>
+  </section>
+}
+
+view Card(id: Text, ear: MyEar, on.close) {
+  live checking = my_ears.checker(ear.design.drawing)
+  live is_current = play.my_id == id
+
+  fn choose() {
+    :found(:passes(puzzle)) = @checking.finding else return
+    play.choose(:mine(id, puzzle))
+    on.close()
+  }
+
+  <li>
+    <button
+      class="choice"
+      aria-current={@is_current}
+      aria-busy={@checking.finding is :under_way}
+      autofocus={@is_current}
+      on.click={choose()}
+    >
+      <Thumbnail ear={ear.design.drawing.ear()}/>
+      <span class="name">{ear.design.name}</span>
+      match @checking.finding {
+        :found(:passes(puzzle)) => {
+          <Stars count={ear.best().map(best => stars_for(best, puzzle.par)) else 0}/>
+          <Best best={ear.best()} par={puzzle.par}/>
+        }
+        :found(:has(_)) => <small>"Unfinished"</small>
+        :under_way => <small>"Checking…"</small>
+        :unavailable => <small>"Couldn't be checked"</small>
+      }
+    </button>
+    <div class="actions">
+      <button
+        aria-label="Delete {ear.design.name}"
+        data-tip="Delete"
+        on.click={ask_to_delete(id, ear.design.name)}
+      >
+        <Icon name={icons.trash_2}/>
+      </button>
+    </div>
+  </li>
+}
+
+action ask_to_delete(id: Text, name: Text) {
+  skip if running
+
+  is_sure = await dialog.confirm(
+    "Delete “{name}”?",
+    detail: "Its drawing and its best score can't be brought back.",
+    accept: "Delete",
+    is_destructive: true,
+  )
+  if not is_sure { return }
+  my_ears.remove(id)
+  if play.my_id == id { play.open_first_wet() }
+}

@@ -1,0 +1,102 @@
+import test_tabs { css, role }
+import /site/src/helpers {
+  choose_ear, choose_mine, message, my_cards, open_ear, open_game, open_list, open_with, score, tip,
+  title,
+}
+import /site/src/levels { levels }
+import /site/src/making/design { Design }
+import /site/src/making/examples { drawn, midway, two_cups }
+
+with test_tabs
+
+const cups = Design { name: "Cups", drawing: two_cups(1) }
+
+test "a made ear has hints, Undo and stars, and keeps its own best through a reload" {
+  set_time_limit(120s)
+  tab = open_with([Design { ..cups, name: "Mugs" }, cups])
+  choose_mine(tab, "Cups")
+  expect title(tab) == "Cups" and score(tab) == "Tips 0, Par 3, Inside 3, Drained 0"
+  tab.click("Hint")
+  expect message(tab) == "Try tipping right From here it can be done in 3 tips."
+  tip(tab, "RRR")
+  tab.click("Undo")
+  tip(tab, "L")
+  expect message(tab) == "Ahh, he can hear! Dry in 3 tips, the fewest possible."
+  expect tab.is_visible(role(:img, "3 of 3 stars")) and tab.stored(:local, "progress") is none
+  tab.reload()
+  expect title(tab) == "1. A Little Slosh"
+  expect my_cards(tab) == ["Mugs Par 3", "Cups Best 3, par 3"]
+}
+
+test "winning a made ear leads to no next ear, and isn't the end of the game" {
+  set_time_limit(120s)
+  bests = levels[each(0, 1)..].map(level => "\"{level.name}\":{level.par}").join(",")
+  tab = open_with([Design { name: "A Little Slosh", drawing: drawn(midway) }])
+  tab.store(:local, "progress", "\{\"bests\":\{{bests}}}")
+  choose_mine(tab, "A Little Slosh")
+  tip(tab, "R")
+  expect message(tab) == "Ahh, he can hear! Dry in 1 tip, the fewest possible."
+  expect tab.count(css(".message button", text: "Next ear")) == 0
+  expect tab.stored(:local, "progress") == "\{\"bests\":\{{bests}}}"
+}
+
+test "a saved ear that can't be dried can't be played" {
+  tab = open_with([Design { name: "Stuck", drawing: two_cups(3) }])
+  expect my_cards(tab) == ["Stuck Unfinished"]
+  choose_mine(tab, "Stuck")
+  expect title(tab) != "Stuck"
+}
+
+test "choosing the made ear that's in play doesn't disturb its game" {
+  tab = open_with([cups])
+  choose_mine(tab, "Cups")
+  tab.press("right")
+  choose_mine(tab, "Cups")
+  expect score(tab).starts_with("Tips 1, Par 3")
+}
+
+test "deleting asks first, and leaves the ear if it's in play" {
+  tab = open_with([cups, Design { ..cups, name: "Mugs" }])
+  choose_mine(tab, "Cups")
+  open_list(tab)
+  tab.click("Delete Cups")
+  expect tab.is_visible("Delete “Cups”?")
+  tab.click("Cancel")
+  expect tab.count(css(".my-ears li")) == 2
+  tab.click("Delete Cups")
+  tab.click("Delete")
+  tab.click("Close")
+  expect title(tab) == "1. A Little Slosh"
+  tab.reload()
+  expect my_cards(tab) == ["Mugs Par 3"]
+}
+
+test "a copy of an ear is of its start, however far its game has gone" {
+  tab = open_ear("An Earful")
+  tab.press("left")
+  open_list(tab)
+  tab.click("Copy this ear")
+  tab.reload()
+  expect my_cards(tab) == ["An Earful Par 10"]
+}
+
+test "an ear that's deleted in another tab can be finished, and stays deleted" {
+  set_time_limit(120s)
+  first = open_with([cups])
+  choose_mine(first, "Cups")
+  second = open_game()
+  open_list(second)
+  second.click("Delete Cups")
+  second.click("Delete")
+  tip(first, "RRL")
+  expect title(first) == "A deleted ear" and score(first) == "Tips 3, Par 3, Inside 0, Drained 3"
+  expect my_cards(first) == []
+}
+
+test "My ears that can't be read leave the records alone" {
+  tab = open_game()
+  tab.store(:local, "progress", `{"bests":{"A Little Slosh":3}}`)
+  tab.store(:local, "my-ears", `{"ears":{"a":{"design":{"name":"x","drawing":"ooo"}}}}`)
+  tab.reload()
+  expect title(tab) == "2. Brimful" and my_cards(tab) == []
+}
