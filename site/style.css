@@ -86,6 +86,10 @@ canvas { position: absolute; inset: 0; z-index: -1; width: 100%; height: 100% }
   line-height: 1.15;
 }
 
+.game .next.back { background: var(--paper) }
+.steps { display: grid; gap: 0.5rem }
+.steps:empty { display: none }
+
 .stars { display: inline-flex; vertical-align: -0.15em }
 .stars svg {
   display: block;
@@ -181,8 +185,9 @@ dialog ol, dialog ul {
 }
 
 .my-ears { margin-top: 1.5rem; outline: none }
-.my-ears header { flex-wrap: wrap; align-items: center; gap: 0.6rem; margin-bottom: 0.8rem }
-.my-ears h3 { flex: auto; margin: 0; font-size: 1.25rem; font-weight: 800 }
+.my-ears header { flex-wrap: wrap; align-items: center; justify-content: start; gap: 0.5rem; margin-bottom: 0.8rem }
+.my-ears header button { flex: 0 1 auto; gap: 0.3rem; padding: 0 0.4rem; font-size: 0.8rem }
+.my-ears h3 { flex: 1 0 12rem; margin: 0; font-size: 1.25rem; font-weight: 800 }
 .my-ears li { grid-template: 1fr auto / minmax(0, 1fr); gap: 0.5rem }
 .my-ears .actions { display: flex; gap: 0.25rem }
 .my-ears .actions button { flex: 1; padding: 0 }
@@ -206,6 +211,96 @@ dialog ol, dialog ul {
 .token.flap.upright { border-radius: 4px; background: #cfd6e4 }
 .token.ridge { background: #a6f56b }
 .token.spot { background: #ff5fa2 }
+
+/* The workshop puts the board first. On a tall screen, the giant is further down. */
+.game.workshop {
+  grid-template:
+    "title menu" auto
+    "board board" auto
+    "verdict verdict" auto
+    "toolbox toolbox" auto
+    "deeds deeds" auto
+    "stage stage" minmax(19rem, 1fr) / minmax(0, 1fr) auto;
+  gap: 0.45rem;
+  padding-top: 0.4rem;
+}
+.workshop > header { position: absolute; clip-path: inset(50%) }
+.workshop .stage { margin-block: 0 -0.75rem; cursor: auto; touch-action: auto }
+
+.naming { grid-area: title; gap: 0; font-size: 0.7rem; font-weight: 800; line-height: 1.2 }
+.naming .refused { color: #a3002b }
+.naming input, .toolbox select {
+  min-width: 0;
+  border: var(--edge);
+  border-radius: 10px;
+  background-color: white;
+  font-size: 1rem;
+  font-weight: 800;
+}
+
+.board {
+  grid-area: board;
+  position: relative;
+  isolation: isolate;
+  place-self: center;
+  width: min(100%, max(100dvh - 19.5rem, 17rem));
+  aspect-ratio: 1;
+  overflow: hidden;
+  border-radius: var(--radius);
+  background: #f7b195;
+  box-shadow: 0 0 0 3px var(--ink);
+}
+.board svg { display: block; width: 100%; height: 100%; cursor: crosshair; touch-action: none; user-select: none }
+.board .drop { fill: #c9f3ff; stroke: #0b5a96; stroke-width: 0.03 }
+.board .flaw { fill: none; stroke: #ff1744; stroke-width: 0.1; filter: drop-shadow(0 0 0.04px white) }
+
+.verdict {
+  grid-area: verdict;
+  display: grid;
+  place-items: center;
+  min-height: 2.9rem;
+  padding: 0.1rem 0.6rem;
+  border: var(--edge);
+  border-radius: var(--radius);
+  background: var(--paper);
+  font-size: 0.85rem;
+  line-height: 1.2;
+  text-align: center;
+}
+.verdict.wrong { background: #ffe0e8 }
+.verdict.passes { background: #e7fbd9; font-size: 1.3rem }
+
+.toolbox {
+  grid-area: toolbox;
+  display: grid;
+  grid-template-columns: repeat(5, minmax(0, 1fr));
+  align-content: start;
+  gap: 0.4rem 0.2rem;
+}
+.game .toolbox button { flex-direction: column; gap: 0.1rem; padding: 0; font-size: 0.66rem }
+.game .toolbox [aria-pressed="true"] { background: var(--gold) }
+.toolbox select { height: 100%; padding: 0; background-image: none; font-size: 0.7rem; appearance: auto }
+.toolbox p {
+  grid-column: 1 / -1;
+  border-radius: 8px;
+  background: #fff9eed9;
+  font-size: 0.75rem;
+  text-align: center;
+}
+.swatch { width: 1rem; height: 1rem; border: 2px solid var(--ink); border-radius: 30% }
+.tool-canal .swatch { background: #6d2440 }
+.tool-drop .swatch { border-radius: 0 50% 50%; background: #2bb3f0; rotate: 45deg }
+.tool-ridge .swatch { background: #a6f56b }
+.tool-spot .swatch { border-radius: 50%; background: #ff5fa2 }
+.tool-flesh .swatch { background: #f7b195 }
+.tool-passage .swatch { width: 1.6rem; background: #6d2440 }
+.tool-wall .swatch { width: 1.6rem; background: linear-gradient(90deg, #6d2440 35%, #fbbfa3 0 65%, #6d2440 0) }
+.tool-flap .swatch { border-radius: 50%; background: var(--gold) }
+.tool-way_out .swatch { width: 1.6rem; background: linear-gradient(90deg, #6d2440, #fff2c4) }
+
+.deeds { grid-area: deeds; display: flex; flex-wrap: wrap; gap: 0.6rem 0.35rem }
+.deeds button { flex: auto; gap: 0.3rem; padding: 0 0.4rem; font-size: 0.85rem }
+.game .go:enabled { background: #a6f56b }
 
 /* On a wide screen the head has the whole height, with the words and buttons on either side. */
 @media (min-aspect-ratio: 5/4) and (min-width: 40rem) {
@@ -243,6 +338,24 @@ dialog ol, dialog ul {
   .tip-right { justify-self: start }
   .tools { flex-direction: column; justify-content: start; gap: min(0.7rem, 1.8vh) }
   .tools button { flex: none; flex-direction: row; gap: 0.5rem; width: 9rem; font-size: 1rem }
+
+  .game.workshop {
+    grid-template:
+      "title board menu" auto
+      "verdict board toolbox" auto
+      "stage board toolbox" 1fr
+      "stage board deeds" auto / minmax(9rem, 1fr) minmax(0, 86dvh) minmax(12.5rem, 1fr);
+    gap: 2vh 1.5vw;
+    padding: 3vh 1.5vw;
+  }
+
+  .workshop .stage { margin: 0 0 -3vh }
+  .board { width: 100% }
+  .verdict { min-height: 5rem; font-size: clamp(0.85rem, 2.1vh, 1.1rem) }
+  .toolbox { grid-template-columns: repeat(3, minmax(0, 1fr)); gap: 1.6vh 0.35rem }
+  .game .toolbox button { padding: 1vh 0; font-size: clamp(0.66rem, 1vw, 1rem) }
+  .toolbox select { grid-column: 1 / -1; height: 2.2rem; padding-inline: 0.6rem; font-size: 1rem }
+  .toolbox p { padding: 0.5vh; font-size: clamp(0.75rem, 2vh, 1rem) }
 }
 
 @media (prefers-reduced-motion: reduce) {

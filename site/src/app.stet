@@ -4,11 +4,13 @@ import ./keys
 import ./my_ears
 import ./play
 import ./sound
+import ./views/bench { Bench }
 import ./views/controls { Score, TipButton, Tools }
 import ./views/menu { Menu }
 import ./views/message { Message }
 import ./views/picture { Picture }
 import ./views/stage { Stage }
+import ./workshop
 
 // Nothing is ever saved but a win, the player's own ears and the sound's switch.
 claim never uses Storage.set except [play.save_win, my_ears.save, sound.toggle]
@@ -17,19 +19,28 @@ claim never uses Storage.set except [play.save_win, my_ears.save, sound.toggle]
 claim before my_ears.remove(_) { dialog.confirm returned true }
 
 view Page() {
-  <main class="game light" on.keydown={keys.press(event)}>
+  <main class="game light" class.workshop={workshop.is_open} on.keydown={keys.press(event)}>
     <Picture/>
     <header>
       <h1>"Water in the Ear"</h1>
-      <h2>if play.number is some(number) { "{number + 1}. {play.name}" } else { "{play.name}" }</h2>
+      <h2>{title()}</h2>
     </header>
     <Menu/>
-    <Score/>
-    <Stage/>
-    <Message/>
-    <TipButton way={:left}/>
-    <Tools/>
-    <TipButton way={:right}/>
+    if workshop.design is some(design) {
+      <Bench key={workshop.id} design={design}/>
+    } else {
+      <Score/>
+      <Stage/>
+      <Message/>
+      <TipButton way={:left}/>
+      <Tools/>
+      <TipButton way={:right}/>
+    }
     <dialog.ConfirmDialog/>
   </main>
+}
+
+fn title() -> Text {
+  if workshop.is_open { return "Workshop" }
+  if play.number is some(number) { "{number + 1}. {play.name}" } else { play.name }
 }

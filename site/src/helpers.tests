@@ -64,3 +64,28 @@ pub fn my_cards(tab: BrowserTab) -> List<Text> {
   tab.click("Close")
   cards
 }
+
+pub const board = css(".board svg")
+
+pub fn edit_mine(tab: BrowserTab, name: Str) {
+  tab.click("Ears")
+  tab.click("Edit {name}")
+}
+
+// Clicks with a tool, at a place that's in cells from the middle of the top left one.
+pub fn use_tool(tab: BrowserTab, tool: Str, x: F64, y: F64) {
+  tab.click(tool)
+  tab.point_at(board, x + 1.0, y + 1.0)
+  tab.pointer_down()
+  tab.pointer_up()
+}
+
+pub fn verdict(tab: BrowserTab) -> Text {
+  wait(100ms)
+  tab.texts(css(".verdict")).join("")
+}
+
+pub fn saved_designs(tab: BrowserTab) -> List<Design> {
+  shelf = json.try_decode<Shelf>(tab.stored(:local, "my-ears") else "\{}") else panic("it can't be read")
+  shelf.ears.values().map(ear => ear.design)
+}

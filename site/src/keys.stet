@@ -1,6 +1,7 @@
 // The keyboard.
 import widgets/shortcuts { Command }
 import ./play
+import ./workshop
 
 pub type Action = tip_left | tip_right | undo | hint | restart
 
@@ -22,6 +23,7 @@ const aliases: List<Command<Action>> = [
 var listener = shortcuts.Listener()
 
 pub fn press(event: KeyEvent) {
+  if workshop.is_open { return }
   chosen = @listener.press(event, commands + aliases) else return
 
   // Holding an arrow down would spend dozens of tips.

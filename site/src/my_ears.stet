@@ -18,6 +18,7 @@ pub fn add(design: Design) -> Text {
   id
 }
 
+pub fn redesign(id: Text, design: Design) { save(it => it.redesign(id, design)) }
 pub fn remove(id: Text) { save(it => it.remove(id)) }
 
 pub fn save_win(id: Text, won: Game) {

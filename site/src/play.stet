@@ -34,6 +34,9 @@ pub live name: Text = match @choice {
   :mine(id, _) => my_ears.ears.get(id)?.design.name else "A deleted ear"
 }
 
+// Whether the ear in play has been redrawn or deleted since its game began.
+pub live is_out_of_date = @choice is :mine(id, puzzle) and my_ears.ears.get(id)?.design.drawing != puzzle.drawing
+
 // After the last level come any that were skipped.
 pub live next_ear: Int? = match @choice {
   :level(index) if index + 1 < levels.size => index + 1
@@ -135,7 +138,8 @@ pub fn design() -> Design {
 // Choosing the ear that's in play doesn't disturb its game, unless that has been won.
 pub fn choose(chosen: Choice) {
   is_in_play = match (@choice, chosen) {
-    (:mine(id, puzzle), :mine(other_id, other)) => id == other_id and puzzle.drawing == other.drawing
+    (:mine(id, puzzle), :mine(other_id, other)) =>
+      id == other_id and puzzle.drawing == other.drawing
     else => @choice == chosen
   }
 

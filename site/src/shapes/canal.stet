@@ -28,6 +28,11 @@ pub fn Canal.new(ear: Ear) -> Canal {
   centers = ear.cells().filter(cell => ear.tile(cell) != :way_out).map(center_of)
   middle = at(halfway(centers.map(center => center.x)), halfway(centers.map(center => center.y)))
   reach = (centers.map(center => (center - middle).length()).max() else 0.0) + 0.42
+  Canal.fitted(ear, middle, reach)
+}
+
+// `reach` is how many cells there's room for round `middle`.
+pub fn Canal.fitted(ear: Ear, middle: Point, reach: F64) -> Canal {
   spouts = spouts_of(ear)
   cell_size = min(room_radius / reach, largest_cell)
   var patches = open_patches(ear)

@@ -6,6 +6,7 @@ import /site/src/play
 import /site/src/progress { most_stars }
 import /site/src/rules/ear { Ear }
 import /site/src/shapes/canal { Canal }
+import /site/src/workshop
 import ./message { Stars }
 import ./my_ear_list { MyEarList }
 
@@ -23,10 +24,11 @@ pub view EarList(on.close) {
         <li>
           <button
             class="choice"
-            aria-current={index == play.number}
-            autofocus={index == play.number}
+            aria-current={index == play.number and not workshop.is_open}
+            autofocus={index == play.number and not workshop.is_open}
             on.click={
               play.choose(:level(index))
+              workshop.close()
               on.close()
             }
           >

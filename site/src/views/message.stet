@@ -1,8 +1,10 @@
 // The card that says how things stand, and offers the next step.
 import icons { Icon }
 import /site/src/levels { levels }
+import /site/src/my_ears
 import /site/src/play
 import /site/src/progress { most_stars, stars_for }
+import /site/src/workshop
 
 const made_ear_advice = "This ear is home-made, but it can be dried in its par."
 
@@ -30,12 +32,19 @@ pub view Message() {
         :dry => <Praise/>
       }
     </div>
-    if play.situation is :stranded | :tickled {
-      <button class="next" autofocus on.click={play.go_back_to_safety()}>"Undo the mistake"</button>
-    }
-    if play.situation == :dry and play.next_ear is some(next) {
-      <button class="next" autofocus on.click={play.open(:level(next))}>"Next ear"</button>
-    }
+    <div class="steps">
+      if play.situation is :stranded | :tickled {
+        <button class="next" autofocus on.click={play.go_back_to_safety()}>
+          "Undo the mistake"
+        </button>
+      }
+      if play.situation == :dry and play.next_ear is some(next) {
+        <button class="next" autofocus on.click={play.open(:level(next))}>"Next ear"</button>
+      }
+      if play.my_id is some(id) and my_ears.ears.has(id) {
+        <button class="next back" on.click={workshop.open(id)}>"Back to drawing"</button>
+      }
+    </div>
   </section>
 }
 

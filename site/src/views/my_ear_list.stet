@@ -5,6 +5,7 @@ import /site/src/making/shelf { MyEar }
 import /site/src/my_ears
 import /site/src/play
 import /site/src/progress { stars_for }
+import /site/src/workshop
 import ./ear_list { Best, Thumbnail }
 import ./message { Stars }
 
@@ -12,7 +13,20 @@ pub view MyEarList(on.close) {
   <section class="my-ears" aria-label="My ears" tabindex="-1">
     <header>
       <h3>"My ears"</h3>
-      <button on.click={_ = my_ears.add(play.design())}>
+      <button
+        on.click={
+          workshop.make_an_ear()
+          on.close()
+        }
+      >
+        <Icon name={icons.plus}/>"Make an ear"
+      </button>
+      <button
+        on.click={
+          workshop.copy_this_ear()
+          on.close()
+        }
+      >
         <Icon name={icons.copy_plus}/>"Copy this ear"
       </button>
     </header>
@@ -29,11 +43,19 @@ pub view MyEarList(on.close) {
 
 view Card(id: Text, ear: MyEar, on.close) {
   live checking = my_ears.checker(ear.design.drawing)
-  live is_current = play.my_id == id
+  live is_current = if workshop.is_open { workshop.id == id } else { play.my_id == id }
 
+  // An ear that can't be played opens in the workshop, which says why.
   fn choose() {
-    :found(:passes(puzzle)) = @checking.finding else return
-    play.choose(:mine(id, puzzle))
+    match @checking.finding {
+      :under_way => return
+      :found(:passes(puzzle)) => {
+        play.choose(:mine(id, puzzle))
+        workshop.close()
+      }
+      else => workshop.open(id)
+    }
+
     on.close()
   }
 
@@ -59,6 +81,16 @@ view Card(id: Text, ear: MyEar, on.close) {
     </button>
     <div class="actions">
       <button
+        aria-label="Edit {ear.design.name}"
+        data-tip="Edit"
+        on.click={
+          workshop.open(id)
+          on.close()
+        }
+      >
+        <Icon name={icons.pencil}/>
+      </button>
+      <button
         aria-label="Delete {ear.design.name}"
         data-tip="Delete"
         on.click={ask_to_delete(id, ear.design.name)}
@@ -80,5 +112,5 @@ action ask_to_delete(id: Text, name: Text) {
   )
   if not is_sure { return }
   my_ears.remove(id)
-  if play.my_id == id { play.open_first_wet() }
+  if play.is_out_of_date { play.open_first_wet() }
 }

@@ -11,12 +11,13 @@ import /site/src/rules/game { Game }
 import /site/src/rules/grid { Direction }
 import /site/src/shapes/camera
 import /site/src/shapes/point { at }
+import /site/src/workshop
 
 // A hidden tab gets no frames, so a long gap counts as a short one.
 const longest_frame_ms = 250.0
 
 pub view Picture() {
-  live description = described(play.shown)
+  live description = described(workshop.preview?.game else play.shown)
 
   <canvas role="img" aria-label={@description} on.mount={await animate(element)}></canvas>
 }
@@ -33,10 +34,11 @@ fn animate(canvas: HTMLCanvasElement) {
     // measured from the window's corner, which isn't the canvas's once the page has scrolled.
     gap = page.rect(".stage") else continue
     whole = canvas.get_bounding_client_rect()
+    show = workshop.preview else play.show
     corner = at(gap.x - whole.x, gap.y - whole.y)
-    lens = camera.fitting(corner, gap.width, gap.height, play.show.canal.cell_size)
+    lens = camera.fitting(corner, gap.width, gap.height, show.canal.cell_size)
     seconds = if is_calm { 0.0 } else { now / 1000.0 }
-    scene.paint(canvas, lens, play.show, Scene { mood: mood(), hour: hour(), seconds })
+    scene.paint(canvas, lens, show, Scene { mood: mood(), hour: hour(), seconds })
   }
 }
 
@@ -59,6 +61,7 @@ fn hour() -> Hour { Hour.all[(play.number else 0) * Hour.all.size / levels.size]
 
 fn mood() -> Mood {
   match play.situation {
+    _ if workshop.is_open => :bothered
     _ if play.show.is_giggling => :giggling
     :tickled => :giggling
     :dry => :relieved

@@ -43,7 +43,7 @@ pub fn described_down(tab: BrowserTab) -> Direction? {
     (:up, "upside down"),
     (:left, "face up"),
   ]
-  description = tab.name_of(css("canvas"))
+  description = tab.name_of(css("main > canvas"))
   postures.first_where(((_, words)) => description.contains(words))?.0
 }
 
@@ -63,7 +63,7 @@ fn tilt(down: Direction) -> F64 {
 // Both are in cells. `place` turns with the head, and `shift` is across and down the screen.
 pub fn Sight.color(self, place: Point, shift: Point = Point {}) -> TestColor {
   pixel = @origin + (place.turned(tilt(@down)) + shift) * @cell_size
-  @tab.color_at(css("canvas"), pixel.x, pixel.y)
+  @tab.color_at(css("main > canvas"), pixel.x, pixel.y)
 }
 
 // These read upright digits, in the flaps' dark ink and in the puddles' white.

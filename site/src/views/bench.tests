@@ -1,0 +1,185 @@
+import test_tabs { BrowserTab, css, wait }
+import /site/src/helpers {
+  choose_ear, choose_mine, edit_mine, my_cards, open_ear, open_game, open_list, open_with,
+  saved_designs, score, tip, title, use_tool, verdict,
+}
+import /site/src/making/examples { drawn, midway, too_knotty, two_cups }
+import ./sight { is_green, look }
+
+with test_tabs
+
+fn open_cups() -> BrowserTab {
+  tab = open_with([Design { name: "Cups", drawing: two_cups(1) }])
+  edit_mine(tab, "Cups")
+  tab
+}
+
+// The marked place, in cells from the top left one.
+fn marked(tab: BrowserTab) -> List<F64> {
+  ["cx", "cy"].filter_map(name => tab.attribute(css(".flaw"), name)?.to_float()).map(n => n - 1.0)
+}
+
+test "each slip is named and marked, stops play, and can be undone" {
+  set_time_limit(120s)
+  tab = open_cups()
+  use_tool(tab, "Canal", 0.0, 1.0)
+  use_tool(tab, "Drop", 0.0, 0.0)
+  expect verdict(tab).starts_with("The water isn't at rest.") and marked(tab) == [0.0, 0.0]
+  tab.click("Undo")
+
+  tab.click("Ridge")
+  tab.type("Arrow", "up")
+  slips = [
+    ("Spot", 2.0, 1.0, "Water lies on a ticklish spot."),
+    ("Ridge", 1.0, 0.0, "A ridge has no wall along its arrow to stand on."),
+    ("Canal", 4.0, 0.0, "A way out's straight line to the rim meets canal."),
+  ]
+  for (tool, x, y, words) in slips {
+    tab.click("Undo")
+    expect verdict(tab) == "Par 3" and tab.count(css(".flaw")) == 0
+    use_tool(tab, tool, x, y)
+    expect verdict(tab).starts_with(words) and marked(tab) == [x, y] and tab.is_disabled("Play")
+  }
+}
+
+test "a flap that would pour is marked" {
+  tab = open_cups()
+  use_tool(tab, "Flap", 2.0, 1.4)
+  expect verdict(tab).starts_with("The water would pour") and marked(tab) == [2.0, 1.5]
+}
+
+test "the last drawing's par isn't shown, or played, while the next is checked" {
+  tab = open_cups()
+  expect verdict(tab) == "Par 3" and tab.is_enabled("Play")
+  use_tool(tab, "Flap", 2.4, 0.0)
+  expect tab.texts(css(".verdict")) == ["Checking…"] and tab.is_disabled("Play")
+}
+
+test "an ear that's too tangled is refused" {
+  set_time_limit(120s)
+  tab = open_with([Design { name: "Knot", drawing: drawn(too_knotty) }])
+  edit_mine(tab, "Knot")
+  expect verdict(tab) == "This ear is too tangled, with over 10,000 positions."
+  expect tab.is_disabled("Play")
+}
+
+test "a copy of An Earful, with its arrow turned, is painted so and has its own par" {
+  set_time_limit(120s)
+  tab = open_ear("An Earful")
+  tab.click("Ears")
+  tab.click("Copy this ear")
+  expect verdict(tab) == "Par 10"
+  tab.click("Ridge")
+  tab.type("Arrow", "left")
+  use_tool(tab, "Ridge", 3.0, 1.0)
+  expect verdict(tab) == "Par 12"
+
+  // The arrow hangs from its roof. Its wide head is to the left, on the board and in his ear.
+  (head, tail) = (at(3.93, 2.27), at(4.14, 2.27))
+  cell = tab.bounding_box(css("#board")).width / 8.0
+  expect [head, tail].map(
+    place => is_green(tab.color_at(css("#board"), place.x * cell, place.y * cell))
+  ) == [true, false]
+  ear = saved_designs(tab)[0].drawing.ear()
+  for is_in_play in [false, true] {
+    if is_in_play { tab.click("Play") }
+    expect look(tab, ear, :down, sight => [head, tail].map(place => is_green(sight.color(place))))
+      == [true, false]
+  }
+
+  tip(tab, "RLLLLLRRLRLR")
+  expect score(tab) == "Tips 12, Par 12, Inside 0, Drained 7"
+  choose_ear(tab, "An Earful")
+  expect title(tab) == "12. An Earful" and score(tab) == "Tips 0, Par 10, Inside 7, Drained 0"
+}
+
+// Ear 2's card, the total, and the cards in My ears.
+fn records(tab: BrowserTab) -> List<Text> {
+  open_list(tab)
+  found = tab.texts(css(".ear-list hgroup p, ol li:nth-child(2) small, .my-ears .choice"))
+  tab.click("Close")
+  found
+}
+
+test "a made ear that's named Brimful has its own best, which only its drawing keeps" {
+  set_time_limit(120s)
+  tab = open_cups()
+  choose_ear(tab, "Brimful")
+  tip(tab, "RLRR")
+  edit_mine(tab, "Cups")
+  tab.type("Name", "Brimful")
+  expect verdict(tab) == "Par 3"
+  tab.click("Play")
+  tip(tab, "RRL")
+  theirs: List<Text> = ["3 of 54 stars", "Best 4, par 4"]
+  expect records(tab) == theirs + ["Brimful Best 3, par 3"]
+
+  tab.click("Back to drawing")
+  tab.type("Name", "Mugs")
+  expect records(tab) == theirs + ["Mugs Best 3, par 3"]
+
+  for (x, y) in [(0.0, 0.0), (2.0, 0.0), (2.0, 1.0)] { use_tool(tab, "Flesh", x, y) }
+  for (x, y) in [(1.4, 0.0), (0.4, 1.0), (0.0, 1.4), (1.0, 1.4)] { use_tool(tab, "Passage", x, y) }
+  strokes = [
+    ("Canal", 0.0, 1.0), ("Canal", 1.0, 1.0), ("Drop", 0.0, 2.0), ("Spot", 2.0, 0.0),
+    ("Way out", 1.4, 2.0),
+  ]
+  for (tool, x, y) in strokes { use_tool(tab, tool, x, y) }
+  expect saved_designs(tab)[0].drawing == drawn(midway)
+  expect records(tab) == theirs + ["Mugs Par 1"]
+
+  open_list(tab)
+  tab.click("Delete Mugs")
+  tab.click("Delete")
+  tab.click("Close")
+  expect records(tab) == theirs and title(tab) == "1. A Little Slosh"
+}
+
+test "a name needs 1 to 30 characters, and a burst of typing is one change" {
+  tab = open_cups()
+  tab.type("Name", "é".repeat(30))
+  expect saved_designs(tab)[0].name == "é".repeat(30)
+  for wrong in ["", "é".repeat(31), "  "] {
+    tab.type(css(".naming input"), wrong)
+    expect tab.is_visible("Use 1 to 30 characters") and tab.value(css(".naming input")) == wrong
+    expect saved_designs(tab)[0].name == "é".repeat(30)
+  }
+
+  tab.click("Undo")
+  expect tab.value("Name") == "Cups" and tab.is_disabled("Undo")
+}
+
+test "two tabs that draw at once keep each other's work, and Undo doesn't erase it" {
+  set_time_limit(120s)
+  first = open_cups()
+  second = open_game()
+  use_tool(first, "Canal", 6.0, 6.0)
+  second.click("Ears")
+  second.click("Make an ear")
+  use_tool(second, "Drop", 0.0, 0.0)
+  first.click("Undo")
+  expect saved_designs(first).map(design => design.drawing) == [two_cups(1), drawn("o")]
+
+  use_tool(first, "Canal", 6.0, 6.0)
+  edit_mine(second, "Cups")
+  second.type("Name", "Mugs")
+  expect first.value("Name") == "Mugs" and first.is_disabled("Undo")
+}
+
+test "the workshop and the list fit any width from 320 pixels, with the longest name" {
+  set_time_limit(120s)
+  tab = open_with([
+    Design { name: Name.of("W".repeat(30)) else panic("too long"), drawing: two_cups(1) },
+  ])
+  fits = css("html, button, dialog, .verdict, .message, main > header:not(.workshop > *)")
+  for step in ["Ears", "Edit {"W".repeat(30)}", "Play"] {
+    tab.click(step)
+    wait(100ms)
+    for width in 320..=900 by 58 {
+      for height in [360, 640] {
+        tab.resize(width, height)
+        expect not tab.overflows_horizontally(fits)
+      }
+    }
+  }
+}

@@ -1,0 +1,96 @@
+// The squares that an ear is drawn on. The canvas has the ear, and the marks are laid over it.
+import browser
+import extra/gestures
+import /site/src/making/drawing { Drawing, Square, board_size, square_at, squares }
+import /site/src/paint/board as painting { span }
+import /site/src/rules/grid { Direction }
+import /site/src/shapes/point { Point, at, center_of, toward }
+import /site/src/workshop
+
+// `flaw` is the place that's wrong, in cells.
+pub view Board(drawing: Drawing, flaw: Point?) {
+  var pointers = gestures.Pointers.new()
+  var stroke: Stroke? = none
+
+  task repaint {
+    restart on drawing
+
+    await next_draw()
+    painting.paint(document.element("canvas#board"), drawing)
+  }
+
+  fn press(event: PointerEvent) {
+    if event.button != 0 or @stroke is not none { return }
+    @pointers.press(event)
+    @stroke = Stroke { pointer: event.id }
+    workshop.end_gesture()
+    workshop.point_at(nearest_square(place_of(event)))
+  }
+
+  fn move(event: PointerEvent) {
+    held = @stroke else return
+    if held.pointer != event.id or @pointers.move(event) is none or not workshop.brush.travels() {
+      return
+    }
+
+    // A quick drag skips squares, so this goes through those that lie between.
+    target = nearest_square(place_of(event))
+    while workshop.cursor != target {
+      @stroke = Stroke { ..held, has_traveled: true }
+      workshop.drag(side_toward(workshop.cursor, center_of(target)))
+    }
+  }
+
+  fn lift(event: PointerEvent, is_canceled: Bool) {
+    held = @stroke else return
+    if held.pointer != event.id { return }
+    @pointers.cancel(event)
+    @stroke = none
+    workshop.end_gesture()
+    if not held.has_traveled and not is_canceled {
+      workshop.touch(side_toward(workshop.cursor, place_of(event)))
+    }
+  }
+
+  <div class="board">
+    <canvas id="board" width="1024" height="1024" aria-hidden="true"></canvas>
+    <svg
+      viewBox="0 0 {span} {span}"
+      aria-hidden="true"
+      on.pointerdown={press(event)}
+      on.pointermove={move(event)}
+      on.pointerup={lift(event, false)}
+      on.pointercancel={lift(event, true)}
+    >
+      <Drops drawing={drawing}/>
+      if flaw is some(place) {
+        <circle class="flaw" cx={place.x} cy={place.y} r="0.55"/>
+      }
+    </svg>
+  </div>
+}
+
+data Stroke { pointer: Int, has_traveled: Bool = false }
+
+// Water is painted along the whole of a floor, so this says which squares hold the drops.
+view Drops(drawing: Drawing) {
+  for square in squares if drawing.fill(square) == :drop {
+    tip = center_of(square) - at(0.27, 0.48)
+    <path class="drop" d="M{tip.x} {tip.y}l.08 .13a.092 .092 0 1 1 -.16 0Z"/>
+  }
+}
+
+fn place_of(event: PointerEvent) -> Point {
+  at(event.x / event.width, event.y / event.height) * span
+}
+
+fn nearest_square(place: Point) -> Square {
+  (x, y) =
+    (place.x.round().to_int_clamped(1, board_size), place.y.round().to_int_clamped(1, board_size))
+  square_at(x, y) else panic("those are on the board")
+}
+
+fn side_toward(square: Square, place: Point) -> Direction {
+  offset = place - center_of(square)
+  Direction.all.max_by(side => toward(side).dot(offset)) else panic("a square has sides")
+}

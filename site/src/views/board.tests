@@ -1,0 +1,116 @@
+import test_tabs { BrowserTab, css, open_blank_tab }
+import /site/src/helpers {
+  board, edit_mine, my_cards, open_game, saved_designs, message, tip, use_tool, verdict,
+}
+import /site/src/making/examples { drawn, two_cups }
+
+with test_tabs
+
+fn make_an_ear(tab: BrowserTab) {
+  tab.click("Ears")
+  tab.click("Make an ear")
+}
+
+fn drawing_in(tab: BrowserTab) -> Drawing { saved_designs(tab)[0].drawing }
+
+// Drags the mouse through these cells, in one move each.
+fn drag(tab: BrowserTab, cells: [(Int, Int)]) {
+  for i, (x, y) in cells {
+    tab.point_at(board, F64(x + 1), F64(y + 1))
+    if i == 0 { tab.pointer_down() }
+  }
+
+  tab.pointer_up()
+}
+
+test "an ear that's drawn with a mouse is checked, kept unfinished, mended and won" {
+  set_time_limit(120s)
+  tab = open_game()
+  make_an_ear(tab)
+  expect verdict(tab) == "There's no water. An ear needs 1 to 20 drops."
+  drag(tab, [(0, 1), (0, 0), (2, 0)])
+  drag(tab, [(1, 0), (1, 1), (2, 1)])
+  for x in [0.0, 1.0, 2.0] { use_tool(tab, "Drop", x, 1.0) }
+  expect verdict(tab) == "There's no way out for the water."
+  tab.click("Flap")
+  tab.type("Drops to open it", "3")
+  use_tool(tab, "Flap", 2.4, 0.0)
+  expect verdict(tab) == "This ear can't be dried, however he's tipped."
+  expect drawing_in(tab) == two_cups(3) and tab.is_disabled("Play")
+
+  tab.reload()
+  expect my_cards(tab) == ["My ear Unfinished"]
+  edit_mine(tab, "My ear")
+  tab.click("Flap")
+  tab.type("Drops to open it", "1")
+  use_tool(tab, "Flap", 2.6, 0.0)
+  expect verdict(tab) == "Par 3"
+  tab.click("Play")
+  tip(tab, "RRL")
+  expect message(tab) == "Ahh, he can hear! Dry in 3 tips, the fewest possible."
+  expect tab.count(css(".message .earned")) == 3
+
+  tab.click("Back to drawing")
+  tab.click("Undo")
+  expect drawing_in(tab) == two_cups(3)
+}
+
+test "the same ear can be drawn by touch at 360 by 640, with no scrolling" {
+  set_time_limit(120s)
+  tab = open_blank_tab()
+  tab.add_touch_screen()
+  tab.set_frame_rate(4)
+  tab.resize(360, 640)
+  tab.visit("/")
+  tab.tap("Ears")
+  tab.tap("Make an ear")
+  for path in [[(1.0, 2.0), (1.0, 1.0), (3.0, 1.0)], [(2.0, 1.0), (2.0, 2.0), (3.0, 2.0)]] {
+    tab.finger_down(board, path[0].0, path[0].1)
+    for (x, y) in path[1..] { tab.finger_move(board, x, y) }
+    tab.finger_up()
+  }
+
+  tab.tap("Drop")
+  for x in [1.0, 2.0, 3.0] {
+    tab.finger_down(board, x, 2.0)
+    tab.finger_up()
+  }
+
+  tab.tap("Flap")
+  tab.type("Drops to open it", "1")
+  tab.finger_down(board, 3.0, 1.0)
+  tab.finger_move(board, 4.0, 1.0)
+  tab.finger_up()
+  expect drawing_in(tab) == two_cups(1) and verdict(tab) == "Par 3"
+  for box in tab.bounding_boxes(css("button, input, select, .board, .verdict")) {
+    expect box.y >= 0.0 and box.y + box.height <= 640.0
+  }
+}
+
+test "a whole drag is one change, and a quick one leaves no gaps" {
+  tab = open_game()
+  make_an_ear(tab)
+  drag(tab, [(0, 0), (6, 0)])
+  drag(tab, [(6, 0), (6, 1), (5, 1)])
+  expect drawing_in(tab) == drawn(".-.-.-.-.-.-.\n            |\n          .-.")
+  tab.click("Undo")
+  expect drawing_in(tab) == drawn(".-.-.-.-.-.-.")
+  tab.click("Undo")
+  expect drawing_in(tab) == Drawing() and tab.is_disabled("Undo")
+}
+
+test "a second finger, or a touch that's interrupted, draws nothing" {
+  tab = open_game()
+  make_an_ear(tab)
+  tab.finger_down(board, 1.0, 1.0)
+  tab.cancel_touch()
+  expect drawing_in(tab) == Drawing()
+
+  tab.finger_down(board, 1.0, 1.0)
+  tab.finger_down(board, 5.0, 5.0, finger: 2)
+  tab.finger_move(board, 6.0, 5.0, finger: 2)
+  tab.finger_up(finger: 2)
+  tab.finger_move(board, 2.0, 1.0)
+  tab.finger_up()
+  expect drawing_in(tab) == drawn(".-.")
+}
