@@ -195,6 +195,7 @@ dialog ol, dialog ul {
 
 .help { width: min(36rem, 100% - 1.5rem); max-width: none }
 .help li { display: flex; align-items: center; gap: 0.8rem; margin: 0 }
+.help h3 { margin: 1rem 0 0.4rem }
 .token {
   display: grid;
   flex: none;
@@ -252,6 +253,11 @@ dialog ol, dialog ul {
 }
 .board svg { display: block; width: 100%; height: 100%; cursor: crosshair; touch-action: none; user-select: none }
 .board .drop { fill: #c9f3ff; stroke: #0b5a96; stroke-width: 0.03 }
+.board .cursor { display: none; fill: none; stroke: #0b72b8; stroke-width: 0.08; filter: drop-shadow(0 0 0.04px white) }
+.board:focus-visible { outline: 3px solid var(--ink); outline-offset: 5px }
+.board:focus-visible .cursor { display: inline }
+.by-keys, .board:focus-visible ~ * .by-pointer { display: none }
+.board:focus-visible ~ * .by-keys { display: block }
 .board .flaw { fill: none; stroke: #ff1744; stroke-width: 0.1; filter: drop-shadow(0 0 0.04px white) }
 
 .verdict {

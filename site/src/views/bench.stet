@@ -107,7 +107,8 @@ view Palette() {
         for needs in 1..=9 { <option value="{needs}">"{needs}"</option> }
       </select>
     }
-    <p>{advice_for(@brush.tool)}</p>
+    <p class="by-pointer">{advice_for(@brush.tool)}</p>
+    <p class="by-keys" id="board-keys">{key_advice_for(@brush.tool)}</p>
   </div>
 }
 
@@ -121,6 +122,12 @@ table advice_for(tool: Tool) -> Str {
   :wall    => "Tap a passage, flap or way out to shut it."
   :flap    => "Choose its number, and tap a cell's side."
   :way_out => "Tap a cell's side with no canal beyond it."
+}
+
+table key_advice_for(tool: Tool) -> Str {
+  :canal or :passage         => "Arrows move, and Shift with an arrow digs."
+  :wall or :flap or :way_out => "Arrows move. Shift and an arrow sets that side."
+  else                       => "Arrows move, and Space fills the cell."
 }
 
 fn words_for(fault: Fault) -> Text {

@@ -76,9 +76,9 @@ test "a copy of An Earful, with its arrow turned, is painted so and has its own 
 
   // The arrow hangs from its roof. Its wide head is to the left, on the board and in his ear.
   (head, tail) = (at(3.93, 2.27), at(4.14, 2.27))
-  cell = tab.bounding_box(css("#board")).width / 8.0
+  cell = tab.bounding_box(css("#drawing")).width / 8.0
   expect [head, tail].map(
-    place => is_green(tab.color_at(css("#board"), place.x * cell, place.y * cell))
+    place => is_green(tab.color_at(css("#drawing"), place.x * cell, place.y * cell))
   ) == [true, false]
   ear = saved_designs(tab)[0].drawing.ear()
   for is_in_play in [false, true] {

@@ -1,9 +1,10 @@
 // The squares that an ear is drawn on. The canvas has the ear, and the marks are laid over it.
 import browser
 import extra/gestures
-import /site/src/making/drawing { Drawing, Square, board_size, square_at, squares }
+import /site/src/keys
+import /site/src/making/drawing { Drawing, Fill, Square, board_size, square_at, squares }
 import /site/src/paint/board as painting { span }
-import /site/src/rules/grid { Direction }
+import /site/src/rules/grid { Direction, column, row }
 import /site/src/shapes/point { Point, at, center_of, toward }
 import /site/src/workshop
 
@@ -16,7 +17,7 @@ pub view Board(drawing: Drawing, flaw: Point?) {
     restart on drawing
 
     await next_draw()
-    painting.paint(document.element("canvas#board"), drawing)
+    painting.paint(document.element("canvas#drawing"), drawing)
   }
 
   fn press(event: PointerEvent) {
@@ -52,8 +53,17 @@ pub view Board(drawing: Drawing, flaw: Point?) {
     }
   }
 
-  <div class="board">
-    <canvas id="board" width="1024" height="1024" aria-hidden="true"></canvas>
+  <div
+    id="board"
+    class="board"
+    role="application"
+    aria-label="The drawing"
+    aria-describedby="board-keys"
+    tabindex="0"
+    autofocus
+    on.keydown={keys.press_on_board(event)}
+  >
+    <canvas id="drawing" width="1024" height="1024" aria-hidden="true"></canvas>
     <svg
       viewBox="0 0 {span} {span}"
       aria-hidden="true"
@@ -66,7 +76,10 @@ pub view Board(drawing: Drawing, flaw: Point?) {
       if flaw is some(place) {
         <circle class="flaw" cx={place.x} cy={place.y} r="0.55"/>
       }
+      corner = center_of(workshop.cursor) - at(0.5, 0.5)
+      <rect class="cursor" x={corner.x} y={corner.y} width="1" height="1" rx="0.15"/>
     </svg>
+    <span class="sr-only" aria-live="polite">{described(drawing, workshop.cursor)}</span>
   </div>
 }
 
@@ -77,6 +90,30 @@ view Drops(drawing: Drawing) {
   for square in squares if drawing.fill(square) == :drop {
     tip = center_of(square) - at(0.27, 0.48)
     <path class="drop" d="M{tip.x} {tip.y}l.08 .13a.092 .092 0 1 1 -.16 0Z"/>
+  }
+}
+
+fn described(drawing: Drawing, square: Square) -> Text {
+  var words = "Row {row(square)}, column {column(square)}: {words_for(drawing.fill(square))}"
+  for way in Direction.all {
+    opening = if drawing.canals_at(square, way) == 2 { "passage" } else { "way out" }
+    match drawing.side(square, way) {
+      :wall => {}
+      :open => words.add(", {opening} {way.name}")
+      :flap(needs) => words.add(", {opening} {way.name} with a flap of {needs}")
+    }
+  }
+
+  words
+}
+
+fn words_for(fill: Fill) -> Text {
+  match fill {
+    :flesh => "flesh"
+    :canal => "canal"
+    :drop => "a drop"
+    :ridge(arrow) => "a ridge pointing {arrow.name}"
+    :spot => "a ticklish spot"
   }
 }
 

@@ -3,6 +3,7 @@ import icons { Icon }
 import widgets/dialog
 import widgets/shortcuts
 import /site/src/keys
+import /site/src/workshop
 
 pub view Help(on.close) {
   <dialog.Dialog class="help" aria-label="How to play" on.close={on.close()}>
@@ -52,6 +53,16 @@ pub view Help(on.close) {
         <p><b>"The ticklish spot"</b> " must stay dry. Not one drop may pass it or lie on it."</p>
       </li>
     </ul>
-    <shortcuts.Sheet commands={keys.commands}/>
+    if workshop.is_open {
+      <h3>"Drawing with the keys"</h3>
+      <p>
+        "On the board, the arrows move, and Space uses a tool on the cell. Shift and an arrow digs "
+        "that way, or puts a wall, a flap or a way out on that side. 1 to 9 take up a flap, and "
+        "these take up the other tools."
+      </p>
+      <shortcuts.Sheet commands={keys.workshop_commands}/>
+    } else {
+      <shortcuts.Sheet commands={keys.commands}/>
+    }
   </dialog.Dialog>
 }
