@@ -193,6 +193,11 @@ dialog ol, dialog ul {
 .my-ears .actions button { flex: 1; padding: 0 }
 .game button.danger { background: #ffb3c7 }
 
+/* At the bottom, a toast would cover the buttons. */
+.toasts { --toasts-inset: 4rem 0.75rem auto auto }
+.toast { border: var(--edge); background: var(--paper); color: var(--ink) }
+.by-hand textarea { margin-bottom: 0.8rem; word-break: break-all }
+
 .help { width: min(36rem, 100% - 1.5rem); max-width: none }
 .help li { display: flex; align-items: center; gap: 0.8rem; margin: 0 }
 .help h3 { margin: 1rem 0 0.4rem }

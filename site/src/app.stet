@@ -8,6 +8,7 @@ import ./views/bench { Bench }
 import ./views/controls { Score, TipButton, Tools }
 import ./views/menu { Menu }
 import ./views/message { Message }
+import ./views/notices { Notices }
 import ./views/picture { Picture }
 import ./views/stage { Stage }
 import ./workshop
@@ -36,6 +37,7 @@ view Page() {
       <Tools/>
       <TipButton way={:right}/>
     }
+    <Notices/>
     <dialog.ConfirmDialog/>
   </main>
 }

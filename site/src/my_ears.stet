@@ -11,11 +11,16 @@ import ./rules/game { Game }
 live saved = storage.slot("my-ears", Shelf())
 pub live ears = @saved.value.ears
 
-// Returns the new ear's id.
+// These two return the ear's id.
 pub fn add(design: Design) -> Text {
   id = page.uuid()
   save(it => it.add(id, design))
   id
+}
+
+pub fn add_once(design: Design) -> Text {
+  id = page.uuid()
+  save(it => it.add_once(id, design))
 }
 
 pub fn redesign(id: Text, design: Design) { save(it => it.redesign(id, design)) }

@@ -8,6 +8,7 @@ import /site/src/play
 import /site/src/rules/grid { Direction }
 import /site/src/rules/solver { most_positions }
 import /site/src/shapes/point { Point, at, center_of }
+import /site/src/sharing
 import /site/src/workshop
 import ./board { Board }
 
@@ -43,6 +44,12 @@ pub view Bench(design: Design) {
   <div class="deeds">
     <button disabled={not workshop.can_undo} on.click={workshop.take_back()}>
       <Icon name={icons.undo_2}/>"Undo"
+    </button>
+    <button
+      disabled={@puzzle is none}
+      on.click={if @puzzle is some(passed) { sharing.copy_link(design.name, passed) }}
+    >
+      <Icon name={icons.link}/>"Copy link"
     </button>
     <button class="go" disabled={@puzzle is none} on.click={try_out()}>
       <Icon name={icons.play}/>"Play"

@@ -5,6 +5,7 @@ import /site/src/making/shelf { MyEar }
 import /site/src/my_ears
 import /site/src/play
 import /site/src/progress { stars_for }
+import /site/src/sharing
 import /site/src/workshop
 import ./ear_list { Best, Thumbnail }
 import ./message { Stars }
@@ -89,6 +90,16 @@ view Card(id: Text, ear: MyEar, on.close) {
         }
       >
         <Icon name={icons.pencil}/>
+      </button>
+      <button
+        aria-label="Copy link to {ear.design.name}"
+        data-tip="Copy link"
+        disabled={@checking.finding is not :found(:passes(_))}
+        on.click={
+          if @checking.finding is :found(:passes(puzzle)) { sharing.copy_link(ear.design.name, puzzle) }
+        }
+      >
+        <Icon name={icons.link}/>
       </button>
       <button
         aria-label="Delete {ear.design.name}"

@@ -1,0 +1,116 @@
+import test_tabs { BrowserTab, css, wait }
+import ./helpers {
+  edit_mine, my_cards, open_game, open_list, open_with, saved_designs, score, tip, title, verdict,
+}
+import ./making/examples { copy_of, drawn, square, two_cups }
+
+with test_tabs
+
+const odd_name = "Zoë's <b>ear</b> & #1 100%"
+
+fn turned_earful() -> Design {
+  var drawing = copy_of("An Earful")
+  drawing.set_fill(square(3, 1), :ridge(:left))
+  Design { name: odd_name, drawing }
+}
+
+fn link_to(design: Design) -> Text { "/#{design.fragment()}" }
+
+// The copied link, without the site's name.
+fn copied_link(tab: BrowserTab) -> Text {
+  link = tab.copied() else panic("nothing was copied")
+  expect link.starts_with("http")
+  "/" + (link.cut_text("://").1?.cut('/').1 else panic("it has no path"))
+}
+
+fn toasts_in(tab: BrowserTab) -> Text {
+  wait(100ms)
+  tab.texts(css(".toast")).join(" ")
+}
+
+test "a link starts its ear in another browser, with its name and no score, and adds it once" {
+  set_time_limit(120s)
+  maker = open_with([Design { ..turned_earful(), name: "Copy" }])
+  edit_mine(maker, "Copy")
+  maker.type("Name", odd_name)
+  expect verdict(maker) == "Par 12"
+  maker.click("Copy link")
+  link = copied_link(maker)
+  expect toasts_in(maker).starts_with("The link is copied.")
+  maker.close()
+
+  friend = open_game(address: link, browser: "friend")
+  expect toasts_in(friend) == "" and title(friend) == odd_name
+  expect score(friend) == "Tips 0, Par 12, Inside 7, Drained 0"
+  expect my_cards(friend) == ["{odd_name} Par 12"] and saved_designs(friend) == [turned_earful()]
+
+  tip(friend, "RLLLLLRRLRLR")
+  friend.visit(link)
+  expect toasts_in(friend) == "" and score(friend) == "Tips 0, Par 12, Inside 7, Drained 0"
+  expect my_cards(friend) == ["{odd_name} Best 12, par 12"]
+
+  // The best isn't in the link.
+  open_list(friend)
+  friend.click("Copy link to {odd_name}")
+  expect copied_link(friend) == link
+}
+
+test "a link that's cut short, or whose ear fails, adds nothing and opens the first wet ear" {
+  set_time_limit(120s)
+  whole = link_to(turned_earful())
+  link = each(
+    whole[..whole.size - 1],
+    whole[..whole.size - 10],
+    link_to(Design { name: "Stuck", drawing: two_cups(3) }),
+    link_to(Design { name: "Loose", drawing: drawn("o-E") }),
+  )
+  tab = open_with([turned_earful()])
+  tab.store(:local, "progress", `{"bests":{"A Little Slosh":3}}`)
+  kept = tab.stored(:local, "my-ears")
+
+  // It's the same in a new tab, and pasted over a page that's open.
+  edit_mine(tab, odd_name)
+  tab.visit(link)
+  for opened in [tab, open_game(address: link)] {
+    expect toasts_in(opened).starts_with("This link is no good.") and title(opened) == "2. Brimful"
+    expect opened.stored(:local, "my-ears") == kept
+  }
+}
+
+test "an ear that doesn't pass can't be shared" {
+  tab = open_with([Design { name: "Stuck", drawing: two_cups(3) }])
+  open_list(tab)
+  expect tab.is_disabled("Copy link to Stuck")
+  tab.click("Edit Stuck")
+  expect verdict(tab).contains("can't be dried") and tab.is_disabled("Copy link")
+}
+
+test "a reload doesn't bring back a linked ear that has been deleted" {
+  tab = open_game(address: link_to(Design { name: "Cups", drawing: two_cups(1) }))
+  expect toasts_in(tab) == "" and title(tab) == "Cups" and tab.address() == "/"
+  open_list(tab)
+  tab.click("Delete Cups")
+  tab.click("Delete")
+  tab.reload()
+  expect my_cards(tab) == []
+}
+
+test "two tabs that open one link at once add its ear once" {
+  link = link_to(Design { name: "Cups", drawing: two_cups(1) })
+  tabs = [open_game(address: link), open_game(address: link)]
+  wait(100ms)
+  expect tabs.map(title) == ["Cups", "Cups"] and saved_designs(tabs[0]).size == 1
+}
+
+test "a link's ear can be played even if there's no room to keep it" {
+  tab = open_game()
+  tab.set_storage_full(true)
+  tab.visit(link_to(Design { name: "Cups", drawing: two_cups(1) }))
+  wait(100ms)
+  expect title(tab) == "Cups" and tab.screen().contains("save")
+}
+
+test "an address that isn't an ear's opens the game as it did" {
+  tab = open_game(address: "/#top")
+  expect toasts_in(tab) == "" and title(tab) == "1. A Little Slosh"
+}
