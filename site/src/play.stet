@@ -110,6 +110,9 @@ pub fn let_go() {
 fn save_win(name: Text, won: Game) {
   proved require won.status() == :dry
 
+  // A made ear never earns a record among the 18, even if it has the same name.
+  proved require @choice is :level(_)
+
   @saved.change(it => it.record_win(name, won))
 }
 

@@ -25,3 +25,17 @@ pub fn Design.from_fragment(fragment: [u8]) -> Design? {
 pub fn is_for_an_ear(fragment: Str) -> Bool {
   not fragment.is_empty() and (fragment.starts_with(opening) or opening.starts_with(fragment))
 }
+
+// A link opens exactly the ear that it came from.
+pub proof fn reads_back(design: Design) {
+  claim Design.from_fragment(design.fragment()) == design
+
+  codec.base64_round_trip(design.name, codec.base64_url_safe)
+}
+
+// A link that's cut short opens no ear at all.
+pub proof fn needs_every_character(design: Design, size: Size) {
+  claim if size < design.fragment().size {
+    Design.from_fragment(design.fragment().bytes[..size]) is none
+  }
+}

@@ -9,6 +9,8 @@ pub const board_size = 7
 const square_count = board_size * board_size
 const side_count = 2 * board_size * (board_size + 1)
 
+pub const code_size = square_count + side_count
+
 pub fn is_on_board(cell: Cell) -> Bool {
   1 <= column(cell) <= board_size and 1 <= row(cell) <= board_size
 }
@@ -44,7 +46,7 @@ pub fn Drawing.new() -> Drawing { Drawing {} }
 pub fn Drawing.of(ear: Ear) -> Drawing? {
   cells = ear.cells().filter(cell => ear.tile(cell) != :way_out)
   (left, top) = (cells.map(column).min() else 0, cells.map(row).min() else 0)
-  var drawing = Drawing {}
+  var drawing = Drawing()
   for cell in cells {
     square = try square_at(column(cell) - left + 1, row(cell) - top + 1)
     drawing.set_fill(square, match ear.tile(cell) {
@@ -119,16 +121,29 @@ pub fn Drawing.ear(self) -> Ear {
 
 // A letter or a digit for each square, and then for each side. It's saved, and sent in links.
 pub fn Drawing.code(self) -> Text {
+  claim @has_code(result)
+
   letters = @fills.map(fill_letter) + @sides.map(gate_letter)
   letters.utf8() else panic("the letters are ASCII")
 }
 
 pub fn Drawing.from_code(code: [u8]) -> Drawing? {
-  if code.size != square_count + side_count { return none }
+  claim if result is not none { code.size == code_size }
+  claim every drawing: Drawing {
+    if drawing.has_code(code) { result == drawing }
+  }
+
+  if code.size != code_size { return none }
   var fills = [Fill.flesh; square_count], sides: [Gate; side_count] = [:wall; side_count]
   for i in 0..square_count { fills[i] = try fill_for(code[i]) }
   for i in 0..side_count { sides[i] = try gate_for(code[square_count + i]) }
   if is_tidy(fills, sides) { Drawing { fills, sides } } else { none }
+}
+
+pub spec fn Drawing.has_code(self, code: [u8]) -> Bool {
+  code.size == code_size
+    and (every i in 0..square_count { code[i] == fill_letter(@fills[i]) })
+    and every i in 0..side_count { code[square_count + i] == gate_letter(@sides[i]) }
 }
 
 fn is_tidy(fills: [Fill; square_count], sides: [Gate; side_count]) -> Bool {
