@@ -196,6 +196,7 @@ dialog ol, dialog ul {
 /* At the bottom, a toast would cover the buttons. */
 .toasts { --toasts-inset: 4rem 0.75rem auto auto }
 .toast { border: var(--edge); background: var(--paper); color: var(--ink) }
+.game .toast button { min-width: 2.75rem }
 .by-hand textarea { margin-bottom: 0.8rem; word-break: break-all }
 
 .help { width: min(36rem, 100% - 1.5rem); max-width: none }

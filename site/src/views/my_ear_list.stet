@@ -10,7 +10,21 @@ import /site/src/workshop
 import ./ear_list { Best, Thumbnail }
 import ./message { Stars }
 
+// Hundreds of cards at once would freeze the page.
+const cards_a_frame = 20
+
 pub view MyEarList(on.close) {
+  var most_cards = cards_a_frame
+
+  task deal {
+    run while @most_cards < my_ears.ears.size
+
+    loop {
+      _ = await Window.next_frame()
+      @most_cards += cards_a_frame
+    }
+  }
+
   <section class="my-ears" aria-label="My ears" tabindex="-1">
     <header>
       <h3>"My ears"</h3>
@@ -35,7 +49,8 @@ pub view MyEarList(on.close) {
       <p>"The ears that you make, or that a friend sends, are kept here."</p>
     }
     <ul>
-      for id, ear in my_ears.ears {
+      for id in my_ears.ears.keys()[..min(@most_cards, my_ears.ears.size)] {
+        ear = my_ears.ears.get(id) else continue
         <Card id={id} ear={ear} on.close={on.close()}/>
       }
     </ul>
@@ -96,7 +111,9 @@ view Card(id: Text, ear: MyEar, on.close) {
         data-tip="Copy link"
         disabled={@checking.finding is not :found(:passes(_))}
         on.click={
-          if @checking.finding is :found(:passes(puzzle)) { sharing.copy_link(ear.design.name, puzzle) }
+          if @checking.finding is :found(:passes(puzzle)) {
+            sharing.copy_link(ear.design.name, puzzle)
+          }
         }
       >
         <Icon name={icons.link}/>

@@ -1,4 +1,4 @@
-import test_tabs { css, role }
+import test_tabs { css, role, wait }
 import /site/src/helpers {
   choose_ear, choose_mine, message, my_cards, open_ear, open_game, open_list, open_with, score, tip,
   title,
@@ -99,4 +99,12 @@ test "My ears that can't be read leave the records alone" {
   tab.store(:local, "my-ears", `{"ears":{"a":{"design":{"name":"x","drawing":"ooo"}}}}`)
   tab.reload()
   expect title(tab) == "2. Brimful" and my_cards(tab) == []
+}
+
+test "a list that's too long for one frame ends up with every card" {
+  set_time_limit(120s)
+  tab = open_with(List.filled(45, cups))
+  tab.click("Ears")
+  wait(2s)
+  expect tab.texts(css(".my-ears .choice")) == List.filled(45, "Cups Par 3")
 }
