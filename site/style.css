@@ -362,12 +362,20 @@ dialog ol, dialog ul {
   }
 
   .workshop .stage { margin: 0 0 -3vh }
-  .board { width: 100% }
+  .board { align-self: start; width: 100% }
   .verdict { min-height: 5rem; font-size: clamp(0.85rem, 2.1vh, 1.1rem) }
   .toolbox { grid-template-columns: repeat(3, minmax(0, 1fr)); gap: 1.6vh 0.35rem }
   .game .toolbox button { padding: 1vh 0; font-size: clamp(0.66rem, 1vw, 1rem) }
   .toolbox select { grid-column: 1 / -1; height: 2.2rem; padding-inline: 0.6rem; font-size: 1rem }
   .toolbox p { padding: 0.5vh; font-size: clamp(0.75rem, 2vh, 1rem) }
+}
+
+/* On a phone that's on its side, the workshop's buttons have to stay in one row. */
+@media (min-width: 40rem) and (max-height: 28rem) {
+  .deeds svg { display: none }
+  .deeds button { padding: 0 0.2rem; font-size: 0.75rem }
+  .game.workshop .toolbox { row-gap: 0.3rem }
+  .game.workshop .toolbox button { min-height: 2.4rem; padding: 0 }
 }
 
 @media (prefers-reduced-motion: reduce) {

@@ -1,6 +1,8 @@
 import /site/src/levels { levels }
 import /site/src/rules/game { Tip }
-import ./examples { any_drawing, copy_of, drawn, knotty, midway, square, too_knotty, two_cups }
+import ./examples {
+  any_drawing, copy_of, drawn, knotty, midway, some_puzzles, square, too_knotty, two_cups,
+}
 
 fn par_of(drawing: Drawing) -> Int? {
   if check(drawing) is :passes(puzzle) { puzzle.par } else { none }
@@ -108,4 +110,26 @@ test "any drawing gets a verdict, and no tip is needed to settle one that passes
     expect flow.settle(edit water, start.course)
       .all(rush => rush.paths.is_empty() and not game.tickles(rush))
   }
+}
+
+// Tries every sequence of tips, with no memory of where it has been.
+fn can_win_within(game: Game, tips: Int) -> Bool {
+  if game.status() != :playing or tips == 0 { return game.status() == :dry }
+  Tip.all.any(way => {
+    var next = copy game
+    _ = next.tip(way)
+    can_win_within(next, tips - 1)
+  })
+}
+
+test "a drawing that passes can be dried in its par, and in no fewer tips" {
+  set_time_limit(120s)
+  puzzles = some_puzzles(3000)
+  for puzzle in puzzles {
+    start = Game(puzzle.drawing.ear())
+    expect can_win_within(start, puzzle.par) and not can_win_within(start, puzzle.par - 1)
+  }
+
+  ways_out = puzzles.flat_map(puzzle => puzzle.drawing.ways_out().map(((_, way)) => way))
+  expect puzzles.size >= 50 and Set.of(ways_out).size == 4
 }

@@ -1,7 +1,9 @@
 // Drawings that several tests use.
+import random
 import /site/src/levels { levels }
 import /site/src/rules/ear { Ear }
 import /site/src/rules/grid { Direction }
+import ./check { Puzzle, check }
 import ./drawing { Drawing, Fill, Gate, Square, square_at, squares }
 
 pub fn drawn(sketch: Str) -> Drawing {
@@ -83,4 +85,29 @@ pub fn any_drawing(changes: [(u8, u8)]) -> Drawing {
   }
 
   drawing
+}
+
+// Small drawings that pass, out of this many tries. Their ways out go in all four directions.
+pub fn some_puzzles(tries: Int) -> List<Puzzle> {
+  var rng = random.new(1), found = List<Puzzle>()
+  for _ in 0..tries {
+    var drawing = Drawing()
+    cells = List.filled_by(9, i => square(i % 3, i / 3))
+    for i, at in cells {
+      marks: List<Fill> = [:canal, :canal, :canal, :spot, :ridge(Direction.all[rng.below(4)])]
+      is_wet = rng.below(10) < [0, 2, 6][i / 3]
+      drawing.set_fill(at, if is_wet { :drop } else { marks[rng.below(marks.size)] })
+    }
+
+    for at in cells {
+      for way in Direction.all {
+        if rng.below(10) >= (if drawing.canals_at(at, way) == 2 { 4 } else { 1 }) { continue }
+        drawing.set_side(at, way, if rng.below(4) == 0 { :flap(1 + rng.below(3)) } else { :open })
+      }
+    }
+
+    if check(drawing) is :passes(puzzle) { found.push(puzzle.value) }
+  }
+
+  found
 }

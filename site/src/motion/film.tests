@@ -1,4 +1,5 @@
 import /site/src/levels { levels }
+import /site/src/making/examples { some_puzzles }
 import /site/src/rules/grid { Cell }
 import /site/src/rules/puddle { is_awash }
 import /site/src/rules/helpers { after, any_sketch, best_tips }
@@ -153,5 +154,15 @@ test "in any ear, water is seen on a ticklish spot in just the tips that tickle 
     })
 
     expect is_seen == (film.after.status() == :tickled)
+  }
+}
+
+test "in a made ear, every drop is seen to leave, whichever way its way out goes" {
+  set_time_limit(120s)
+  for puzzle in some_puzzles(3000) {
+    start = Game(puzzle.drawing.ear())
+    shown = films(start, best_tips(start) else panic("it can't be won"))
+    expect shown.sum(film => film.cues.count(((_, cue)) => cue is :drip(_))) == start.water.total
+    for film in shown { expect times_out_of_place(film) == [] }
   }
 }

@@ -102,7 +102,9 @@ view Palette() {
         value={@brush.arrow}
         on.change={workshop.take_up(Brush { ..@brush, arrow: value })}
       >
-        for arrow in Direction.all { <option value={arrow.name}>{arrow.name}</option> }
+        for arrow in Direction.all {
+          <option value={arrow.name}>"{sign_for(arrow)} {arrow.name}"</option>
+        }
       </select>
     }
     if @brush.tool == :flap {
@@ -117,6 +119,13 @@ view Palette() {
     <p class="by-pointer">{advice_for(@brush.tool)}</p>
     <p class="by-keys" id="board-keys">{key_advice_for(@brush.tool)}</p>
   </div>
+}
+
+table sign_for(arrow: Direction) -> Str {
+  :up    => "↑"
+  :right => "→"
+  :down  => "↓"
+  :left  => "←"
 }
 
 table advice_for(tool: Tool) -> Str {

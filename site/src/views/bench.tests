@@ -183,3 +183,25 @@ test "the workshop and the list fit any width from 320 pixels, with the longest 
     }
   }
 }
+
+test "on a phone either way up, every control is on the screen, and the board stays put" {
+  set_time_limit(120s)
+  (width, height) = each((320, 568), (360, 640), (740, 360))
+  tab = open_cups()
+  tab.resize(width, height)
+  place = tab.bounding_box(css(".board"))
+  for tool in ["Ridge", "Flap", "Way out"] {
+    tab.click(tool)
+    expect tab.bounding_box(css(".board")) == place
+    for box in tab.bounding_boxes(css("button, input, select, .board, .verdict")) {
+      expect box.y >= 0.0 and box.y + box.height <= F64(height)
+    }
+  }
+}
+
+test "clicking and pressing at random never breaks the workshop, or touches the records" {
+  set_time_limit(120s)
+  tab = open_cups()
+  tab.run_random_steps(40)
+  expect tab.stored(:local, "progress") is none
+}
