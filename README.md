@@ -2,7 +2,8 @@
 
 A giant has come back from swimming with water in his absurdly complicated ear. Tip his head a
 quarter turn at a time, gather the puddles until they're heavy enough to open the flaps, and get
-every drop out without splashing his ticklish spot. There are 18 ears, each with a par.
+every drop out without splashing his ticklish spot. There are 18 ears, each with a par, and a
+workshop in which to make your own and send them to a friend.
 
 To tip him, use the two yellow buttons or the arrow keys, or drag his head round. H gives a hint, R
 restarts, and Z undoes a tip or a restart. Undo and hints cost nothing. Par earns three stars, and
@@ -15,6 +16,14 @@ needs Node 22.15 or later, and the page's tests need Chromium.
     stet test           # runs the tests
     stet prove          # proves the claims
     stet release        # writes the site to site/dist
+
+## Questions for the owner
+
+1. **Should two ways out be allowed to cross?** The ticket says that a way out's line mustn't meet
+   "another way out". Here that includes the other's line, since the two would be painted as joined.
+2. **Should a made ear be refused if it turns on something you can't see in play?** Water is painted
+   along a whole floor, but each drop runs from its own cell, and under a flap that can decide which
+   way it goes. None of the 18 depends on it. A made ear may, and its par and hints are still right.
 
 ## The rules
 
@@ -59,6 +68,11 @@ way out makes that a passage. Filling a cell walls it in. Each change can be und
 drag is one change. A name has 1 to 30 characters, counted as Unicode code points, and can't be all
 spaces. It needn't be unique.
 
+Choose a tool, and tap a cell or its side. A drag digs a passage, except that Flesh fills cells in,
+and Wall, Flap and Way out set the one side that it leaves by. With the keys, the arrows move, Space
+is a tap, and Shift with an arrow is a drag of one cell. How to play lists the tools' keys. To leave
+the workshop, press Play or choose an ear from the list.
+
 **Checking.** After each change the workshop shows the par, or the first of these that's wrong:
 
 1. There must be 1 to 20 drops, and a way out.
@@ -68,7 +82,8 @@ spaces. It needn't be unique.
 5. Some sequence of tips must dry the ear.
 
 An ear is too tangled if play can reach **more than 10,000 positions**, on any device. A position is
-which way up he is, which cells hold drops, and whether he's been tickled.
+which way up he is, which cells hold drops, and whether he's been tickled. The Labyrinth has about 300.
+The search runs in a worker, and leaves a chart of every position, so that play needs no search.
 
 **Playing and keeping.** Only an ear that passes can be played or shared. All of them are kept in the
 browser, but no par is, so each is checked afresh. A best score belongs to the drawing that it was
@@ -86,8 +101,8 @@ These hold for every ear and every sequence of tips. The claims share the grid's
 code, such as which cell is next to which, and that and the reading of a sketch are only tested.
 
 - The rules always finish working out a tip. That they don't panic is proved too, apart from the
-  lines of `Game.tip` and `Split.send` themselves, where only a count could overflow. The solver and
-  the animation aren't covered.
+  lines of `Game.tip` and `Split.send` themselves, where only a count could overflow. Charting an
+  ear, the workshop and the animation aren't covered.
 - No drop is made or lost: rule 1 holds in every game, including those that Undo brings back. The
   page's figures lag behind the game while the water runs, and are only tested.
 - A drop only moves from a cell to its neighbor, never through a wall or a shut flap, and never
@@ -106,20 +121,36 @@ code, such as which cell is next to which, and that and the reading of a sketch 
   spot after one. Nothing else does. That leaves out the water that an ear starts with, and it's
   tested that each level starts with its spots dry.
 - A game is won just when every drop has drained and he hasn't been tickled.
+- Following the hints dries an ear in just its par, and no tips do it in fewer. If it's given no par
+  and isn't too tangled, no tips dry it at all. A drawing that passes has the par of its own ear.
+  That the page plays that ear and shows that par is only tested.
 - Only a game that's won can be added to the records, and adding it never loses or worsens one. The
-  page saves only after a win, or when the sound is switched. That what it then saves is the old
-  records and the new one, for the right ear, is only tested.
+  records are saved only while one of the 18 is in play. The page saves nothing else but My ears and
+  the sound's switch. That what it saves is the old records and the new one, for the right ear, and
+  that My ears are saved under another key, are only tested.
+- A made ear's best holds through a renaming. It shows only for the drawing that it was won on, and
+  a win in any other drawing leaves it alone. Adding, changing, winning or deleting one made ear
+  leaves the others alone, and none is deleted without a yes.
+- What follows a link's `#` reads back as just the name and the drawing that it was made from, and
+  reads as no ear if it's cut short anywhere. It isn't added if My ears has that name and drawing.
+  Copying the link, and its trip through the address, are only tested.
 
-No rule relies on a check at run time.
+Each of a drawing's five checks is made whenever it's about to be played or shared. No other rule
+relies on a check at run time.
 
 ## What's only tested
 
 - Where the water goes, such as which edge it takes where there's no ridge, and how it finds its
   level: hand-worked cases. On generated ears, it never hangs in the air, or stays on a flap that it
   could open and has room under it.
-- That hints and pars are the fewest tips, and that "Stranded!" is true. The solver is checked in
+- That "Stranded!" and the hints' counts are true in the middle of a game. The solver is checked in
   every position of every level. It's also compared with a plain search on small generated ears,
   with and without ticklish spots. Where it finds no way, that search goes seven tips deep.
+- The first four checks, their order, their words and their marks: hand-worked cases. What the tools
+  do, copying an ear, and turning a drawing into one. The limit on positions.
+- The workshop's page, by mouse, finger and keyboard, and with two tabs at once. The ticket's eight
+  cases are all tests.
+- That no puddle's number hides an arrow, in generated ears. It moves to another cell, or a corner.
 - That no level's outcome depends on something you can't see. In every position that can be reached,
   the level's mirror image plays the same, and no puddle's number hides an arrow.
 - What's painted. Each level is read back from the canvas's pixels in four positions, one each way
@@ -132,20 +163,26 @@ No rule relies on a check at run time.
   drop doesn't cross a wall or a shut flap, and water is seen on a ticklish spot in just the tips
   that tickle him.
 
-The canvas's pixels are read back only while the water is still. No level has an arrow that points
-left in its sketch, so the tests don't read one. The sounds run in the tests, but nobody has
-listened to them. A screen reader gets the score, the messages and the puddles' sizes, but not the
-shape of the canal.
+The canvas's pixels are read back only while the water is still. The sounds run in the tests, but
+nobody has listened to them. A screen reader gets the score, the messages and the puddles' sizes, but
+not the shape of the canal, except a cell at a time in the workshop. No test has a browser that
+refuses to copy a link, or to start a worker.
+
+That the page doesn't freeze was measured by hand, in Chromium. Its longest pause was about 0.3
+seconds, both with an ear of 7,007 positions and with 800 ears in the list. With that ear and the
+page slowed four times, it was 0.5. A check that reaches the limit takes about 1.5 seconds.
 
 ## The code
 
 | In site/src | |
 |-|-|
-| rules/ | The ear, the water, a game and the solver, with their claims. Start at game.stet. moves.stet, sliding.stet and splitting.stet are only for the proofs. |
+| rules/ | The ear, the water, a game and the solver, with their claims. Start at game.stet. moves.stet, sliding.stet, splitting.stet and par.stet are only for the proofs. |
+| making/ | A drawing, its tools, its checks and its link, and the shelf that My ears are kept on, with their claims. |
 | levels.stet | The ears, as sketches. To add one, draw it and run the tests, which check its par, its fairness and its picture. |
 | shapes/, motion/ | Plain functions that turn the rules' cells and paths into outlines and moving water. |
 | paint/ | The strokes on the canvas. |
-| play.stet, views/ | The state, and the page round the canvas. views/sight.tests reads the canvas for the tests. |
+| play.stet, workshop.stet, my_ears.stet, sharing.stet, views/ | The state, and the page round the canvas. views/sight.tests reads the canvas for the tests. |
 
-It uses Stet's look, icons, dialog, shortcuts, tooltips, undo and gestures. It leaves out toasts,
-since a message here has to stay until it's acted on.
+It uses Stet's look, icons, dialog, shortcuts, tooltips, toasts, undo and gestures. Toasts are only
+for links, since a message about the game has to stay until it's acted on. It leaves out list_keys,
+which moves along one axis where the board has two.
