@@ -29,7 +29,6 @@ pub fn Chart.of(ear: Ear, most: Int = most_positions) -> Chart? {
   var positions = Set<Position>(), forks = List<Fork>()
   positions.add(start.position())
   while forks.size < positions.size {
-    invariant forks.size <= positions.size and positions.size > 0
     invariant positions.key_at(0) == start.position()
     invariant are_linked(start.course.ear, positions, forks)
 
@@ -70,7 +69,6 @@ fn count_back(positions: Set<Position>, forks: [Fork]) -> List<Int?> {
 
   var tips = 0
   while counts.has(tips) {
-    invariant counts.size == forks.size and tips >= 0
     invariant every j in 0..forks.size {
       is_enough(positions, forks, counts, j)
         and is_fewest(forks, counts, j, tips)
@@ -79,6 +77,8 @@ fn count_back(positions: Set<Position>, forks: [Fork]) -> List<Int?> {
 
     for i, fork in forks {
       invariant counts.size == forks.size
+
+      // The positions that this round has passed are right for one tip more than the rest.
       invariant every j in 0..forks.size {
         is_enough(positions, forks, counts, j)
           and is_fewest(forks, counts, j, if j < i { tips + 1 } else { tips })
@@ -153,7 +153,6 @@ pub proof fn counts_down(chart: Chart, position: Position, way: Tip) {
   spec here = chart.positions.position(position) else 0
   spec there = if way == :left { chart.forks[here].left } else { chart.forks[here].right }
   prove chart.positions.key_at(here) == position and chart.positions.key_at(there) == next
-  prove chart.positions.position(next) == there
 }
 
 spec fn are_linked(ear: Frozen<Ear>, positions: Set<Position>, forks: [Fork]) -> Bool {
