@@ -17,13 +17,10 @@ needs Node 22.15 or later, and the page's tests need Chromium.
     stet prove          # proves the claims
     stet release        # writes the site to site/dist
 
-## Questions for the owner
+## A question for the owner
 
-1. **Should two ways out be allowed to cross?** The ticket says that a way out's line mustn't meet
-   "another way out". Here that includes the other's line, since the two would be painted as joined.
-2. **Should a made ear be refused if it turns on something you can't see in play?** Water is painted
-   along a whole floor, but each drop runs from its own cell, and under a flap that can decide which
-   way it goes. None of the 18 depends on it. A made ear may, and its par and hints are still right.
+**Should two ways out be allowed to cross?** The ticket says that a way out's line mustn't meet
+"another way out". Here that includes the other's line, since the two would be painted as joined.
 
 ## The rules
 
@@ -82,7 +79,7 @@ the workshop, press Play or choose an ear from the list.
 5. Some sequence of tips must dry the ear.
 
 An ear is too tangled if play can reach **more than 10,000 positions**, on any device. A position is
-which way up he is, which cells hold drops, and whether he's been tickled. The Labyrinth has about 300.
+which way up he is, which cells hold drops, and whether he's been tickled.
 The search runs in a worker, and leaves a chart of every position, so that play needs no search.
 
 **Playing and keeping.** Only an ear that passes can be played or shared. All of them are kept in the

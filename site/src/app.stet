@@ -1,6 +1,7 @@
 // The page: a canvas, with the words and the controls laid over it.
 import widgets/dialog
 import ./keys
+import ./making/shelf
 import ./my_ears
 import ./play
 import ./sound
@@ -18,6 +19,7 @@ claim never uses Storage.set except [play.save_win, my_ears.save, sound.toggle]
 
 // No ear is deleted without a yes.
 claim before my_ears.remove(_) { dialog.confirm returned true }
+claim never uses shelf.Shelf.remove except [my_ears.remove]
 
 view Page() {
   <main class="game light" class.workshop={workshop.is_open} on.keydown={keys.press(event)}>

@@ -86,6 +86,7 @@ pub fn verdict(tab: BrowserTab) -> Text {
 }
 
 pub fn saved_designs(tab: BrowserTab) -> List<Design> {
-  shelf = json.try_decode<Shelf>(tab.stored(:local, "my-ears") else "\{}") else panic("it can't be read")
+  shelf =
+    json.try_decode<Shelf>(tab.stored(:local, "my-ears") else "\{}") else panic("it can't be read")
   shelf.ears.values().map(ear => ear.design)
 }

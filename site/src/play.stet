@@ -35,7 +35,8 @@ pub live name: Text = match @choice {
 }
 
 // Whether the ear in play has been redrawn or deleted since its game began.
-pub live is_out_of_date = @choice is :mine(id, puzzle) and my_ears.ears.get(id)?.design.drawing != puzzle.drawing
+pub live is_out_of_date =
+  @choice is :mine(id, puzzle) and my_ears.ears.get(id)?.design.drawing != puzzle.drawing
 
 // After the last level come any that were skipped.
 pub live next_ear: Int? = match @choice {
