@@ -179,6 +179,14 @@ test "clicking and pressing at random never breaks the page, or loses a drop" {
   tab = open_game()
   tab.run_random_steps(40)
   tab.press("escape")
+
+  // The workshop has no score, so a session that has wandered in there is led out, and goes on.
+  while helpers.title(tab) == "Workshop" {
+    helpers.choose_ear(tab, "Wait for Me")
+    tab.run_random_steps(20)
+    tab.press("escape")
+  }
+
   wait(10s)
   [_, par, inside, drained] =
     tab.texts(css(".score dd")).filter_map(text => text.to_int()) else panic("no score")
