@@ -264,7 +264,7 @@ dialog ol, dialog ul {
 .board:focus-visible .cursor { display: inline }
 .by-keys, .board:focus-visible ~ * .by-pointer { display: none }
 .board:focus-visible ~ * .by-keys { display: block }
-.board .flaw { fill: none; stroke: #ff1744; stroke-width: 0.1; filter: drop-shadow(0 0 0.04px white) }
+.board .flaw { fill: none; stroke: #ff1744; stroke-width: 0.13; filter: drop-shadow(0 0 0.04px white) }
 
 .verdict {
   grid-area: verdict;

@@ -73,11 +73,11 @@ pub view Board(drawing: Drawing, flaw: Point?) {
       on.pointercancel={lift(event, true)}
     >
       <Drops drawing={drawing}/>
-      if flaw is some(place) {
-        <circle class="flaw" cx={place.x} cy={place.y} r="0.55"/>
-      }
       corner = center_of(workshop.cursor) - at(0.5, 0.5)
       <rect class="cursor" x={corner.x} y={corner.y} width="1" height="1" rx="0.15"/>
+      if flaw is some(place) {
+        <circle class="flaw" cx={place.x} cy={place.y} r="0.68"/>
+      }
     </svg>
     <span class="sr-only" aria-live="polite">{described(drawing, workshop.cursor)}</span>
   </div>
