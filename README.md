@@ -7,7 +7,7 @@ workshop in which to make your own and send them to a friend.
 
 To tip him, use the two yellow buttons or the arrow keys, or drag his head round. H gives a hint, R
 restarts, and Z undoes a tip or a restart. Undo and hints cost nothing. Par earns three stars, and
-up to four tips more earns two. Your best scores are kept in the browser.
+up to four tips more earns two. Your best scores, and your game, are kept in the browser.
 
 It's written in Stet, whose web pages are experimental, and has only been tried in Chromium. It
 needs Node 22.15 or later, and the page's tests need Chromium.
@@ -19,8 +19,8 @@ needs Node 22.15 or later, and the page's tests need Chromium.
 
 ## A question for the owner
 
-**Should two ways out be allowed to cross?** The ticket says that a way out's line mustn't meet
-"another way out". Here that includes the other's line, since the two would be painted as joined.
+**Should a game come back if its ear has since been redrawn?** Here it doesn't, and the first wet ear
+opens. It would show a drawing that My ears no longer has, and a win in it wouldn't count.
 
 ## The rules
 
@@ -41,7 +41,7 @@ SPEC.md leaves these open, so they were decided here:
   it runs away from it, unless the only edge is beyond it. Then it runs over, whichever way the
   arrow points. Each rush of water, such as one from a flap, is split afresh.
 - A level flap is gold and round. An upright one, which no water can lie on, is gray and square.
-- A game in progress isn't kept, and Next ear goes in order.
+- Next ear goes in order.
 
 Ties are broken like this. None of the 18 ears depends on one, but an ear that you make may.
 
@@ -54,9 +54,31 @@ Ties are broken like this. None of the 18 ears depends on one, but an ear that y
   too, it prefers going down, then left, then right, then up.
 - If both tips are as good, the hint is to tip left.
 
+## Picking up where you left off
+
+A reload, or a later visit, opens the ear that you were last playing, just as you left it, even if
+it's stranded or tickled. The old tips aren't shown or heard again, and a hint doesn't come back.
+These must always hold:
+
+- A game that comes back plays on exactly as it would have. That includes Undo, which goes back
+  through the last 1,000 tips and restarts.
+- A tip counts once, even if you reload while its water is running.
+
+One game is kept: the one in which you last tipped, undid, restarted or chose an ear, in any tab.
+Next ear, the workshop's Play and a good link all choose an ear, and so does picking the one that's
+already in play. Opening the page, a hint, and drawing or deleting an ear don't. An open tab's game
+never changes because of another's.
+
+There's no game to go back to once it's won, unless you then undo or restart. Nor is there while its
+ear is deleted or drawn differently, though a renaming does no harm. Then the first ear that's still
+wet opens. A reload never opens the workshop.
+
+A game in one of My ears shows at once, but can't be played until its ear has been checked afresh.
+
 ## My ears
 
 The list of ears ends with My ears, where you can make an ear or copy the one that's on the screen.
+Its Close button stays on the screen however far it's scrolled.
 
 **Drawing.** An ear is drawn upright, on 7 by 7 cells. A cell is flesh, empty canal, a drop, a ridge
 or a ticklish spot. An opening between two cells of canal is a passage, and one from canal to
@@ -89,8 +111,9 @@ change is undone before another is won. My ears play no part in the 54 stars, "T
 Next ear.
 
 **Sharing.** A link holds the name and the drawing, after its `#`, so no server sees them. Opening
-one checks the ear, adds it unless My ears has that name and drawing, and starts it. If the link is
-cut short, or its ear fails, the page says so, adds nothing, and opens the first ear that's still wet.
+one checks the ear, adds it unless My ears has that name and drawing, and starts it afresh. If the
+link is cut short, or its ear fails, the page says so, adds nothing, and leaves you in your game. If
+there's none to go back to, it opens the first ear that's still wet.
 
 ## What's proved
 
