@@ -163,7 +163,21 @@ dialog ol, dialog ul {
   list-style: none;
 }
 
-.ear-list { width: min(62rem, 100% - 1.5rem); max-width: none }
+/* The header stays put, and a card that's scrolled to stops short of it. */
+.ear-list {
+  width: min(62rem, 100% - 1.5rem);
+  max-width: none;
+  padding: 0 1.5rem 1.5rem;
+  scroll-padding-top: 6rem;
+}
+.ear-list > header {
+  position: sticky;
+  top: 0;
+  z-index: 1;
+  margin: 0 -1.5rem;
+  padding: 1rem 1.5rem 0.5rem;
+  background: var(--paper);
+}
 .ear-list ol, .ear-list ul { grid-template-columns: repeat(auto-fill, minmax(8.2rem, 1fr)) }
 .ear-list li { display: grid; margin: 0 }
 .game .choice {

@@ -1,4 +1,4 @@
-import test_tabs { css, role, wait }
+import test_tabs { BrowserTab, css, role, wait }
 import /site/src/helpers {
   choose_ear, choose_mine, message, my_cards, open_ear, open_game, open_list, open_with, score, tip,
   title,
@@ -107,4 +107,42 @@ test "a list that's too long for one frame ends up with every card" {
   tab.click("Ears")
   wait(2s)
   expect tab.texts(css(".my-ears .choice")) == List.filled(45, "Cups Par 3")
+}
+
+// Whether all of the target is inside the list's frame, and below `top`.
+fn is_in_sight(tab: BrowserTab, target: Str, top: F64 = 0.0) -> Bool {
+  (box, frame) = (tab.bounding_box(target), tab.bounding_box(css(".ear-list")))
+  box.y >= max(top, frame.y) and box.y + box.height <= frame.y + frame.height
+}
+
+test "on a phone, the list opens with both Close and the made ear that's in play in sight" {
+  set_time_limit(120s)
+  (width, height) = each((360, 640), (320, 568), (740, 360))
+  tab = open_with(List.filled(each(0, 25), Design { ..cups, name: "Mugs" }))
+  tab.resize(width, height)
+  tab.visit("/#{cups.fragment()}")
+  wait(100ms)
+  open_list(tab)
+  wait(1s)
+  header = tab.bounding_box(css(".ear-list > header"))
+  expect is_in_sight(tab, css(".choice", showing: "Cups"), top: header.y + header.height)
+  expect is_in_sight(tab, "Close")
+  tab.click("Close")
+  expect tab.count(css(".ear-list")) == 0
+}
+
+test "Close stays where it is, and on top, however far the list is scrolled" {
+  tab = open_with([cups])
+  tab.resize(360, 640)
+  open_list(tab)
+  (close, first_card) = (tab.bounding_box("Close"), css(".choice", showing: "Slosh"))
+  for pixels in [200.0, 5000.0, -700.0] {
+    card = tab.bounding_box(first_card)
+    tab.scroll_by(css(".ear-list"), 0.0, pixels)
+    wait(500ms)
+    expect tab.bounding_box(first_card) != card and tab.bounding_box("Close") == close
+
+    // This fails if a card is in the way.
+    tab.point_at("Close", close.width / 2.0, close.height / 2.0)
+  }
 }
