@@ -1,6 +1,5 @@
 // The game that's being played, and all that the player can do to it.
 import storage
-import extra/undo
 import ./levels { levels }
 import ./making/check { Puzzle }
 import ./making/design { Design, Name }
@@ -9,6 +8,7 @@ import ./motion/film { Film }
 import ./motion/show { Show }
 import ./my_ears
 import ./progress { Progress }
+import ./rules/attempt { Attempt }
 import ./rules/game { Game, Tip }
 import ./rules/solver { Chart }
 import ./sound
@@ -52,9 +52,9 @@ live chart: Chart = match @choice {
 
 pub live par = @chart.par() else panic("an ear that can't be dried is in play")
 
-pub var game = Game(@chart.ear.value)
-var history = undo.History<Game>.new()
-pub live can_undo = @history.can_undo()
+var attempt = Attempt(@chart.ear.value)
+pub live game = @attempt.game
+pub live can_undo = @attempt.can_undo()
 
 // The screen lags behind the game while the water runs. What the page says follows the screen, so
 // that it doesn't give away how a tip will end.
@@ -80,10 +80,9 @@ pub live situation: Situation = match (@shown.status(), @chart.tips_left(@shown)
 
 pub fn tip(way: Tip) {
   before = copy @game
-  pours = @game.tip(way)
+  pours = @attempt.tip(way)
   if pours.is_empty() { return }
   sound.wake()
-  @history.record(before)
   @wants_hint = false
   @hold = none
   @show.add(Film(before, way, pours, @game, @show.canal))
@@ -118,12 +117,12 @@ fn save_win(name: Text, won: Game) {
 }
 
 pub fn take_back() {
-  if @history.undo(edit @game) { cut() }
+  if @attempt.undo() { cut() }
 }
 
 // Takes back tips until the ear can be dried again.
 pub fn go_back_to_safety() {
-  while @chart.tips_left(@game) is none and @history.can_undo() { @history.undo(edit @game) }
+  while @chart.tips_left(@game) is none and @can_undo { @attempt.undo() }
   cut()
 }
 
@@ -154,17 +153,12 @@ pub fn open_first_wet() { open(:level(@progress.first_wet_ear() else 0)) }
 
 pub fn open(chosen: Choice) {
   @choice = chosen
-  @game = Game(@chart.ear.value)
-  @history.clear()
+  @attempt = Attempt(@chart.ear.value)
   cut()
 }
 
-// This can be undone, since one stray key shouldn't cost a long game.
 pub fn start_over() {
-  if @game.tips == 0 { return }
-  @history.record(@game)
-  @game = Game(@chart.ear.value)
-  cut()
+  if @attempt.restart() { cut() }
 }
 
 fn cut() {
