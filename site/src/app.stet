@@ -14,8 +14,8 @@ import ./views/picture { Picture }
 import ./views/stage { Stage }
 import ./workshop
 
-// Nothing is ever saved but a win, the player's own ears and the sound's switch.
-claim never uses Storage.set except [play.save_win, my_ears.save, sound.toggle]
+// Nothing is ever saved but a win, the game in play, the player's own ears and the sound's switch.
+claim never uses Storage.set except [play.save_win, play.keep, my_ears.save, sound.toggle]
 
 // No ear is deleted without a yes.
 claim before my_ears.remove(_) { dialog.confirm returned true }

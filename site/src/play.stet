@@ -1,7 +1,8 @@
 // The game that's being played, and all that the player can do to it.
 import storage
+import widgets/toasts
+import ./choice { Choice, KeptGame }
 import ./levels { levels }
-import ./making/check { Puzzle }
 import ./making/design { Design, Name }
 import ./making/drawing { Drawing }
 import ./motion/film { Film }
@@ -16,15 +17,18 @@ import ./sound
 // Letting go of the head beyond this angle tips it.
 const tipping_point = 0.3
 
-// One of the 18, or one of the player's own as it was drawn when its game began.
-pub type Choice = level(number: Int) | mine(id: Text, puzzle: Frozen<Puzzle>)
-
 pub type Situation = playing | hinted(way: Tip, tips_left: Int) | stranded | tickled | dry
 
 live saved = storage.slot("progress", Progress())
 pub live progress = @saved.value
 
-pub var choice = Choice.level(@progress.first_wet_ear() else 0)
+// Every tab saves its game here, but reads it only as it opens.
+live saved_game = storage.slot<KeptGame?>("game", none, shows_notice: false)
+
+// This tab's game, as it was found or last saved. It's none if there's no game to go back to.
+var kept: KeptGame? = if @saved_game.value?.ear.find() is none { none } else { @saved_game.value }
+
+pub var choice: Choice = @kept?.ear.find() else first_wet()
 pub live number: Int? = if @choice is :level(index) { index } else { none }
 pub live my_id: Text? = if @choice is :mine(id, _) { id } else { none }
 
@@ -52,7 +56,11 @@ live chart: Chart = match @choice {
 
 pub live par = @chart.par() else panic("an ear that can't be dried is in play")
 
-var attempt = Attempt(@chart.ear.value)
+var attempt = match @kept {
+  some(last) => Attempt.resume(@chart.ear.value, last.trail)
+  none => Attempt(@chart.ear.value)
+}
+
 pub live game = @attempt.game
 pub live can_undo = @attempt.can_undo()
 
@@ -82,6 +90,7 @@ pub fn tip(way: Tip) {
   before = copy @game
   pours = @attempt.tip(way)
   if pours.is_empty() { return }
+  keep()
   sound.wake()
   @wants_hint = false
   @hold = none
@@ -116,13 +125,33 @@ fn save_win(name: Text, won: Game) {
   @saved.change(it => it.record_win(name, won))
 }
 
+// Only the player's own moves and choices call this, so that an idle tab never replaces a game.
+fn keep() {
+  @kept = match (@choice, @attempt.trail()) {
+    (:level(index), some(trail)) => KeptGame { ear: :level(levels[index].name), trail }
+    else => none
+  }
+
+  @saved_game.set(@kept)
+}
+
+// The slot's own notice would come back at every tip, and cover a phone's buttons.
+task warn_if_not_kept {
+  run while @saved_game.has_failed
+
+  toasts.show("This browser wouldn't keep your game.", kind: :error, duration: 0s)
+}
+
 pub fn take_back() {
-  if @attempt.undo() { cut() }
+  if not @attempt.undo() { return }
+  keep()
+  cut()
 }
 
 // Takes back tips until the ear can be dried again.
 pub fn go_back_to_safety() {
   while @chart.tips_left(@game) is none and @can_undo { @attempt.undo() }
+  keep()
   cut()
 }
 
@@ -146,19 +175,32 @@ pub fn choose(chosen: Choice) {
     else => @choice == chosen
   }
 
-  if not is_in_play or @situation == :dry { open(chosen) }
+  if not is_in_play or @situation == :dry { open(chosen) } else { keep() }
 }
 
-pub fn open_first_wet() { open(:level(@progress.first_wet_ear() else 0)) }
-
 pub fn open(chosen: Choice) {
+  begin(chosen)
+  keep()
+}
+
+// The player didn't choose this ear, so it doesn't replace a game that another tab has saved.
+pub fn open_first_wet() {
+  begin(first_wet())
+  @kept = none
+}
+
+fn first_wet() -> Choice { :level(@progress.first_wet_ear() else 0) }
+
+fn begin(chosen: Choice) {
   @choice = chosen
   @attempt = Attempt(@chart.ear.value)
   cut()
 }
 
 pub fn start_over() {
-  if @attempt.restart() { cut() }
+  if not @attempt.restart() { return }
+  keep()
+  cut()
 }
 
 fn cut() {

@@ -1,4 +1,4 @@
-// What the page says about links.
+// What the page says about links, and about a game that it can't keep.
 import widgets/dialog
 import widgets/toasts
 import /site/src/sharing
