@@ -1,13 +1,22 @@
 // Picking up a game after a reload.
 import test_tabs { BrowserTab, css, role, wait }
-import ./helpers { choose_ear, message, open_ear, open_game, score, tip, title }
+import ./helpers {
+  choose_ear, choose_mine, edit_mine, message, my_cards, open_ear, open_game, open_list, open_with,
+  score, tip, title, use_tool,
+}
+import ./making/design { Design }
+import ./making/examples { two_cups }
 import ./views/sight { described_down, look }
-import ./rules/ear { Ear }
 
 with test_tabs
 
 const first_ten = "LLLRRLRLLR"
 const after_ten = "Tips 10, Par 19, Inside 6, Drained 5"
+const first_ear = "1. A Little Slosh: Tips 0, Par 3, Inside 3, Drained 0"
+
+const cups = Design { name: "Cups", drawing: two_cups(1) }
+const cups_link = "/#{cups.fragment()}"
+const cups_after_two = "Cups: Tips 2, Par 3, Inside 1, Drained 2"
 
 fn state(tab: BrowserTab) -> Text { "{title(tab)}: {score(tab)}" }
 
@@ -37,7 +46,7 @@ test "a game comes back as it was left, and plays on to a win, which isn't kept"
   tip(tab, "RLRRRRLLR")
   expect message(tab) == "Ahh, he can hear! Dry in 19 tips, the fewest possible."
   expect tab.is_visible(role(:img, "3 of 3 stars"))
-  expect reloaded(tab) == "1. A Little Slosh: Tips 0, Par 3, Inside 3, Drained 0"
+  expect reloaded(tab) == first_ear
   tab.click("Ears")
   expect tab.texts(css(".choice", showing: "Labyrinth")) == ["18. The Labyrinth Best 19, par 19"]
 }
@@ -179,4 +188,100 @@ test "if there's no room to keep a game, the page says so once, and covers no bu
   }
 
   expect score(tab) == "Tips 2, Par 3, Inside 2, Drained 1"
+}
+
+fn two_tips_into_cups() -> BrowserTab {
+  tab = open_game(address: cups_link)
+  wait(100ms)
+  tip(tab, "RR")
+  tab
+}
+
+test "a game in a friend's ear comes back, and its win is that ear's alone" {
+  set_time_limit(120s)
+  tab = two_tips_into_cups()
+  expect reloaded(tab) == cups_after_two
+  tip(tab, "L")
+  expect message(tab) == "Ahh, he can hear! Dry in 3 tips, the fewest possible."
+  expect my_cards(tab) == ["Cups Best 3, par 3"]
+  tab.click("Ears")
+  expect tab.is_visible("0 of 54 stars") and reloaded(tab) == first_ear
+}
+
+test "a made ear's game shows at once, and takes no move until it has been checked" {
+  set_time_limit(120s)
+  tab = two_tips_into_cups()
+  kept = tab.stored(:local, "game")
+  tab.reload()
+  expect state(tab) == "Cups: Tips 2, Par …, Inside 1, Drained 2"
+  expect message(tab) == "Checking this ear…"
+    and tab.count(css(".tip:enabled, .tools :enabled")) == 0
+  for key in ["left", "z", "r"] { tab.press(key) }
+  wait(100ms)
+  expect state(tab) == cups_after_two and tab.stored(:local, "game") == kept
+  tab.click("Undo")
+  expect reloaded(tab).starts_with("Cups: Tips 1, Par 3")
+}
+
+test "a link starts its ear afresh, even if that's the kept one" {
+  set_time_limit(120s)
+  first = two_tips_into_cups()
+  first.close()
+  tab = open_game(address: cups_link)
+  wait(100ms)
+  expect state(tab) == "Cups: Tips 0, Par 3, Inside 3, Drained 0" and state(tab) == reloaded(tab)
+  expect tab.is_disabled("Undo")
+}
+
+test "a reload in the workshop goes back to the game, unless its ear is drawn differently" {
+  set_time_limit(120s)
+  (is_undone, expected) =
+    each((true, "Mugs: Tips 2, Par 3, Inside 1, Drained 2"), (false, first_ear))
+  tab = two_tips_into_cups()
+  tab.click("Back to drawing")
+  tab.type("Name", "Mugs")
+  use_tool(tab, "Canal", 0.0, 1.0)
+  if is_undone { tab.click("Undo") }
+  expect title(tab) == "Workshop" and reloaded(tab) == expected
+}
+
+test "drawing another ear leaves the game alone, until that ear is played" {
+  set_time_limit(120s)
+  tab = open_with([cups])
+  choose_ear(tab, "Brimful")
+  tip(tab, "RL")
+  edit_mine(tab, "Cups")
+  expect reloaded(tab) == "2. Brimful: Tips 2, Par 4, Inside 2, Drained 3"
+  edit_mine(tab, "Cups")
+  wait(100ms)
+  tab.click("Play")
+  expect reloaded(tab) == "Cups: Tips 0, Par 3, Inside 3, Drained 0"
+}
+
+test "a deleted ear's game doesn't come back, and deleting it doesn't replace another tab's" {
+  set_time_limit(120s)
+  has_other_tab = each(false, true)
+  tab = two_tips_into_cups()
+  if has_other_tab { open_ear("Brimful").close() }
+  open_list(tab)
+  tab.click("Delete Cups")
+  tab.click("Delete")
+  expect state(tab) == first_ear
+  expect reloaded(tab)
+    == (if has_other_tab { "2. Brimful: Tips 0, Par 4, Inside 5, Drained 0" } else { first_ear })
+}
+
+test "the game comes back in the right one of two ears that look the same" {
+  tab = open_with([Design { ..cups, name: "Mugs" }, cups])
+  choose_mine(tab, "Cups")
+  tab.press("right")
+  expect reloaded(tab).starts_with("Cups: Tips 1,")
+}
+
+test "a saved game in an ear that doesn't pass isn't played" {
+  stuck = Design { name: "Stuck", drawing: two_cups(3) }
+  tab = open_with([stuck])
+  trail = Trail { moves: [:right], undos_left: 1 }
+  tab.store(:local, "game", json.encode(KeptGame { ear: :mine("0", stuck.drawing), trail }))
+  expect reloaded(tab) == first_ear
 }

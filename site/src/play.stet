@@ -17,7 +17,14 @@ import ./sound
 // Letting go of the head beyond this angle tips it.
 const tipping_point = 0.3
 
-pub type Situation = playing | hinted(way: Tip, tips_left: Int) | stranded | tickled | dry
+pub type Situation =
+  | checking
+  | cannot_check
+  | playing
+  | hinted(way: Tip, tips_left: Int)
+  | stranded
+  | tickled
+  | dry
 
 live saved = storage.slot("progress", Progress())
 pub live progress = @saved.value
@@ -26,48 +33,65 @@ pub live progress = @saved.value
 live saved_game = storage.slot<KeptGame?>("game", none, shows_notice: false)
 
 // This tab's game, as it was found or last saved. It's none if there's no game to go back to.
-var kept: KeptGame? = if @saved_game.value?.ear.find() is none { none } else { @saved_game.value }
+var kept: KeptGame? = if @saved_game.value?.ear.find(my_ears.ears) is none { none } else { @saved_game.value }
 
-pub var choice: Choice = @kept?.ear.find() else first_wet()
+pub var choice: Choice = @kept?.ear.find(my_ears.ears) else first_wet()
 pub live number: Int? = if @choice is :level(index) { index } else { none }
-pub live my_id: Text? = if @choice is :mine(id, _) { id } else { none }
+pub live my_id: Text? = if @choice is :mine(id, _) | :unchecked(id, _) { id } else { none }
 
 // Another tab may have deleted it.
 pub live name: Text = match @choice {
   :level(index) => levels[index].name
-  :mine(id, _) => my_ears.ears.get(id)?.design.name else "A deleted ear"
+  :mine(id, _) | :unchecked(id, _) => my_ears.ears.get(id)?.design.name else "A deleted ear"
 }
 
 // Whether the ear in play has been redrawn or deleted since its game began.
-pub live is_out_of_date =
-  @choice is :mine(id, puzzle) and my_ears.ears.get(id)?.design.drawing != puzzle.drawing
+pub live is_out_of_date = @choice.kept().find(my_ears.ears) is none
 
 // After the last level come any that were skipped.
 pub live next_ear: Int? = match @choice {
   :level(index) if index + 1 < levels.size => index + 1
   :level(_) => @progress.first_wet_ear()
-  :mine(_, _) => none
+  :mine(_, _) | :unchecked(_, _) => none
 }
 
-live chart: Chart = match @choice {
+live chart: Chart? = match @choice {
   :level(index) => Chart.of(levels[index].ear()) else panic("a level is too tangled")
   :mine(_, puzzle) => puzzle.chart
+  :unchecked(_, _) => none
 }
 
-pub live par = @chart.par() else panic("an ear that can't be dried is in play")
+pub live par = @chart.map(known => known.par() else panic("an ear that can't be dried is in play"))
+
+// A game can be seen before its ear has been checked, but no move can be made in it.
+live is_checked = @choice is not :unchecked(_, _)
+var has_check_failed = false
+
+task check_kept_ear {
+  run while not @is_checked
+
+  :unchecked(id, drawing) = copy @choice else return
+  match await my_ears.checked(drawing) {
+    some(:passes(puzzle)) => @choice = :mine(id, puzzle)
+    some(:has(_)) => open_first_wet()
+    none => @has_check_failed = true
+  }
+}
 
 var attempt = match @kept {
-  some(last) => Attempt.resume(@chart.ear.value, last.trail)
-  none => Attempt(@chart.ear.value)
+  some(last) => Attempt.resume(@choice.ear(), last.trail)
+  none => Attempt(@choice.ear())
 }
 
 pub live game = @attempt.game
-pub live can_undo = @attempt.can_undo()
+pub live can_undo = @is_checked and @attempt.can_undo()
+pub live can_restart = @is_checked and @game.tips > 0
 
 // The screen lags behind the game while the water runs. What the page says follows the screen, so
 // that it doesn't give away how a tip will end.
 pub var show = Show(@game)
 pub live shown = @show.game
+pub live can_tip = @is_checked and @shown.status() == :playing
 pub live drained = @show.drained
 pub live inside = @game.water.total - @drained
 
@@ -78,15 +102,19 @@ var hold: F64? = none
 
 live is_still = not @show.is_busy()
 
-pub live situation: Situation = match (@shown.status(), @chart.tips_left(@shown)) {
-  (:dry, _) => :dry
-  (:tickled, _) => :tickled
-  (_, none) => :stranded
-  (_, some(tips)) if @wants_hint and @is_still => :hinted(@chart.best_tip(@shown), tips)
-  else => :playing
+pub live situation: Situation = match @chart {
+  none => if @has_check_failed { :cannot_check } else { :checking }
+  some(known) => match (@shown.status(), known.tips_left(@shown)) {
+    (:dry, _) => :dry
+    (:tickled, _) => :tickled
+    (_, none) => :stranded
+    (_, some(tips)) if @wants_hint and @is_still => :hinted(known.best_tip(@shown), tips)
+    else => :playing
+  }
 }
 
 pub fn tip(way: Tip) {
+  if not @is_checked { return }
   before = copy @game
   pours = @attempt.tip(way)
   if pours.is_empty() { return }
@@ -99,11 +127,12 @@ pub fn tip(way: Tip) {
   match @choice {
     :level(index) => save_win(levels[index].name, @game)
     :mine(id, _) => my_ears.save_win(id, @game)
+    :unchecked(_, _) => never
   }
 }
 
 pub fn take_hold() {
-  if @shown.status() == :playing { @hold = 0.0 }
+  if @can_tip { @hold = 0.0 }
 }
 
 pub fn pull(angle: F64) { @hold = @hold.map(so_far => so_far + angle) }
@@ -127,11 +156,7 @@ fn save_win(name: Text, won: Game) {
 
 // Only the player's own moves and choices call this, so that an idle tab never replaces a game.
 fn keep() {
-  @kept = match (@choice, @attempt.trail()) {
-    (:level(index), some(trail)) => KeptGame { ear: :level(levels[index].name), trail }
-    else => none
-  }
-
+  @kept = @attempt.trail().map(trail => KeptGame { ear: @choice.kept(), trail })
   @saved_game.set(@kept)
 }
 
@@ -143,14 +168,15 @@ task warn_if_not_kept {
 }
 
 pub fn take_back() {
-  if not @attempt.undo() { return }
+  if not @can_undo { return }
+  @attempt.undo()
   keep()
   cut()
 }
 
 // Takes back tips until the ear can be dried again.
 pub fn go_back_to_safety() {
-  while @chart.tips_left(@game) is none and @can_undo { @attempt.undo() }
+  while @chart?.tips_left(@game) is none and @can_undo { @attempt.undo() }
   keep()
   cut()
 }
@@ -160,8 +186,9 @@ pub fn ask_for_hint() { @wants_hint = true }
 // A copy of the ear that's in play.
 pub fn design() -> Design {
   drawing = match @choice {
-    :level(_) => Drawing.of(@chart.ear.value) else panic("a level doesn't fit the board")
+    :level(_) => Drawing.of(@choice.ear()) else panic("a level doesn't fit the board")
     :mine(_, puzzle) => puzzle.drawing
+    :unchecked(_, unchecked) => unchecked
   }
 
   Design { name: Name.of(@name) else panic("a level's name is too long"), drawing }
@@ -169,13 +196,11 @@ pub fn design() -> Design {
 
 // Choosing the ear that's in play doesn't disturb its game, unless that has been won.
 pub fn choose(chosen: Choice) {
-  is_in_play = match (@choice, chosen) {
-    (:mine(id, puzzle), :mine(other_id, other)) =>
-      id == other_id and puzzle.drawing == other.drawing
-    else => @choice == chosen
-  }
+  if chosen.kept() != @choice.kept() or @situation == :dry { return open(chosen) }
 
-  if not is_in_play or @situation == :dry { open(chosen) } else { keep() }
+  // It may have been unchecked until now.
+  @choice = chosen
+  keep()
 }
 
 pub fn open(chosen: Choice) {
@@ -193,12 +218,13 @@ fn first_wet() -> Choice { :level(@progress.first_wet_ear() else 0) }
 
 fn begin(chosen: Choice) {
   @choice = chosen
-  @attempt = Attempt(@chart.ear.value)
+  @attempt = Attempt(@choice.ear())
   cut()
 }
 
 pub fn start_over() {
-  if not @attempt.restart() { return }
+  if not @can_restart { return }
+  @attempt.restart()
   keep()
   cut()
 }

@@ -51,7 +51,7 @@ pub fn Attempt.tip(edit self, way: Tip) -> List<Pour> {
 }
 
 // This can be undone, since one stray key shouldn't cost a long game.
-pub fn Attempt.restart(edit self) -> Bool {
+pub fn Attempt.restart(edit self) -> ignorable Bool {
   if @game.tips == 0 { return false }
   @add(:restart, copy @start)
   true

@@ -6,7 +6,7 @@ import /site/src/rules/game { Tip }
 pub view Score() {
   <dl class="score">
     <div><dt>"Tips"</dt><dd>"{play.game.tips}"</dd></div>
-    <div><dt>"Par"</dt><dd>"{play.par}"</dd></div>
+    <div><dt>"Par"</dt><dd>if play.par is some(par) { "{par}" } else { "…" }</dd></div>
     <div class="water"><dt>"Inside"</dt><dd>"{play.inside}"</dd></div>
     <div class="water"><dt>"Drained"</dt><dd>"{play.drained}"</dd></div>
   </dl>
@@ -16,7 +16,7 @@ pub view TipButton(way: Tip) {
   <button
     class="tip tip-{way.name}"
     class.hinted={play.situation is :hinted(hint, _) and hint == way}
-    disabled={play.shown.status() != :playing}
+    disabled={not play.can_tip}
     on.click={play.tip(way)}
   >
     <Icon name={if way == :left { icons.rotate_ccw } else { icons.rotate_cw }}/>
@@ -35,7 +35,7 @@ pub view Tools() {
     >
       <Icon name={icons.lightbulb}/>"Hint"
     </button>
-    <button disabled={play.game.tips == 0} on.click={play.start_over()}>
+    <button disabled={not play.can_restart} on.click={play.start_over()}>
       <Icon name={icons.skip_back}/>"Restart"
     </button>
   </div>

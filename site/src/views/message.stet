@@ -16,6 +16,8 @@ pub view Message() {
   >
     <div role="status">
       match play.situation {
+        :checking => <p>"Checking this ear…"</p>
+        :cannot_check => <p>"This ear couldn't be checked. Reload to try again."</p>
         :playing => <p>{play.number.map(number => levels[number].advice) else made_ear_advice}</p>
         :hinted(way, tips_left) => {
           <h3>"Try tipping {way.name}"</h3>
@@ -49,7 +51,8 @@ pub view Message() {
 }
 
 view Praise() {
-  (tips, par) = (play.shown.tips, play.par)
+  tips = play.shown.tips
+  par = play.par else return
 
   <h3>"Ahh, he can hear! " <Stars count={stars_for(tips, par)}/></h3>
   if tips == par {
