@@ -49,7 +49,9 @@ task follow_link {
 
 fn refuse(reason: Str) {
   toasts.show("This link is no good. {reason}", kind: :error, duration: 0s)
-  play.open_first_wet()
+
+  // Leaving the workshop mustn't uncover a game in a drawing that has been changed there.
+  if not play.has_game or (workshop.is_open and play.is_out_of_date) { play.open_first_wet() }
   finish()
 }
 

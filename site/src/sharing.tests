@@ -1,6 +1,7 @@
 import test_tabs { BrowserTab, css, wait }
 import ./helpers {
-  edit_mine, my_cards, open_game, open_list, open_with, saved_designs, score, tip, title, verdict,
+  choose_mine, edit_mine, my_cards, open_ear, open_game, open_list, open_with, saved_designs, score,
+  tip, title, use_tool, verdict,
 }
 import ./making/examples { copy_of, drawn, square, two_cups }
 
@@ -55,7 +56,7 @@ test "a link starts its ear in another browser, with its name and no score, and 
   expect copied_link(friend) == link
 }
 
-test "a link that's cut short, or whose ear fails, adds nothing and opens the first wet ear" {
+test "a link that's cut short, or whose ear fails, adds nothing, and with no game opens a wet ear" {
   set_time_limit(120s)
   whole = link_to(turned_earful())
   link = each(
@@ -75,6 +76,55 @@ test "a link that's cut short, or whose ear fails, adds nothing and opens the fi
     expect toasts_in(opened).starts_with("This link is no good.") and title(opened) == "2. Brimful"
     expect opened.stored(:local, "my-ears") == kept
   }
+}
+
+test "a bad link doesn't cost the game that's in play, and a good one replaces it" {
+  set_time_limit(120s)
+  whole = link_to(Design { name: "Cups", drawing: two_cups(1) })
+  link = each(whole[..whole.size - 1], link_to(Design { name: "Stuck", drawing: two_cups(3) }))
+  tab = open_ear("Brimful")
+  tip(tab, "RL")
+  tab.visit(link)
+  for opened in [tab, open_game(address: link)] {
+    expect toasts_in(opened).starts_with("This link is no good.") and title(opened) == "2. Brimful"
+    expect score(opened) == "Tips 2, Par 4, Inside 2, Drained 3" and opened.is_enabled("Undo")
+  }
+
+  tab.visit(whole)
+  wait(100ms)
+  tab.reload()
+  expect toasts_in(tab) == "" and title(tab) == "Cups"
+  expect score(tab) == "Tips 0, Par 3, Inside 3, Drained 0"
+}
+
+test "a link that's opened while a made ear's game is being checked wins only if it's good" {
+  set_time_limit(120s)
+  (link, name, tips) = each(
+    ("/#ear=", "Cups", "Tips 1,"),
+    (link_to(Design { name: "Stuck", drawing: two_cups(3) }), "Cups", "Tips 1,"),
+    (link_to(turned_earful()), odd_name, "Tips 0,"),
+  )
+  first = open_with([Design { name: "Cups", drawing: two_cups(1) }])
+  choose_mine(first, "Cups")
+  first.press("right")
+  first.close()
+  tab = open_game(address: link)
+  wait(100ms)
+  expect title(tab) == name and score(tab).starts_with(tips) and tab.is_enabled("Tip left")
+}
+
+test "a bad link leads from the workshop back to the game, unless its ear has been redrawn" {
+  set_time_limit(120s)
+  is_redrawn = each(false, true)
+  tab = open_with([Design { name: "Cups", drawing: two_cups(1) }])
+  choose_mine(tab, "Cups")
+  tab.press("right")
+  tab.click("Back to drawing")
+  if is_redrawn { use_tool(tab, "Canal", 0.0, 1.0) }
+  tab.visit("/#ear=")
+  expect toasts_in(tab).starts_with("This link is no good.")
+  expect title(tab) == (if is_redrawn { "1. A Little Slosh" } else { "Cups" })
+  expect score(tab).starts_with(if is_redrawn { "Tips 0," } else { "Tips 1," })
 }
 
 test "an ear that doesn't pass can't be shared" {
