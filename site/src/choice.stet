@@ -38,6 +38,20 @@ pub data KeptGame is Json { ear: KeptEar, trail: Trail }
 
 // It's none if the ear has been deleted or redrawn.
 pub fn KeptEar.find(self, my_ears: Map<Text, MyEar>) -> Choice? {
+  claim if result is some(choice) { choice.kept() == self }
+  claim if self is :level(name) {
+    (result is not none) == levels.any(level => level.name == name)
+  }
+
+  // Old moves are never made in another drawing, and a deleted ear never comes back.
+  claim if self is :mine(id, drawing) {
+    if my_ears.get(id) is some(ear) and ear.design.drawing == drawing {
+      result is some(:unchecked(found, same)) and found == id and same == drawing
+    } else {
+      result is none
+    }
+  }
+
   match self {
     :level(name) => :level(try levels.find_where(level => level.name == name))
     :mine(id, drawing) if my_ears.get(id)?.design.drawing == drawing => :unchecked(id, drawing)

@@ -33,7 +33,12 @@ pub live progress = @saved.value
 live saved_game = storage.slot<KeptGame?>("game", none, shows_notice: false)
 
 // This tab's game, as it was found or last saved. It's none if there's no game to go back to.
-var kept: KeptGame? = if @saved_game.value?.ear.find(my_ears.ears) is none { none } else { @saved_game.value }
+var kept: KeptGame? = if @saved_game.value?.ear.find(my_ears.ears) is none {
+  none
+} else {
+  @saved_game.value
+}
+
 pub live has_game = @kept is not none
 
 pub var choice: Choice = @kept?.ear.find(my_ears.ears) else first_wet()

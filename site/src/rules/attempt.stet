@@ -19,13 +19,30 @@ pub type Attempt {
   moves: List<Move> = [],    // Those that haven't been undone.
   earlier: List<Game> = [],  // The game before each of the last of those.
 }
+  claim @game.course.ear == @start.course.ear and @start == Game(@start.course.ear.value)
+  claim every game in @earlier { game.course.ear == @start.course.ear }
+  // The moves lead to this game, and to each one that Undo can bring back.
+  claim @game == played(@start, @moves) and @earlier.size <= @moves.size
+  claim every i in 0..@earlier.size {
+    @earlier[i] == played(@start, @moves[..@moves.size - @earlier.size + i])
+  }
 
 pub fn Attempt.new(ear: Ear) -> Attempt { Attempt { game: Game(ear), start: Game(ear) } }
 
 pub fn Attempt.resume(ear: Ear, trail: Trail) -> Attempt {
+  claim result.start == Game(ear) and result.moves == trail.moves
+  claim result.earlier.size == trail.undos_left
+
   start = Game(ear)
   var game = copy start, earlier = List<Game>()
   for i, move in trail.moves {
+    invariant game == played(start, trail.moves[..i]) and game.course.ear == start.course.ear
+    invariant every past in earlier { past.course.ear == start.course.ear }
+    invariant earlier.size == max(0, i - (trail.moves.size - trail.undos_left))
+    invariant every j in 0..earlier.size {
+      earlier[j] == played(start, trail.moves[..trail.moves.size - trail.undos_left + j])
+    }
+
     if i >= trail.moves.size - trail.undos_left { earlier.push(game) }
     game = after(start, game, move)
   }
@@ -35,12 +52,21 @@ pub fn Attempt.resume(ear: Ear, trail: Trail) -> Attempt {
 
 // A game that's won leaves nothing to come back to.
 pub fn Attempt.trail(self) -> Trail? {
+  claim (result is none) == (@game.status() == :dry)
+
   if @game.status() == :dry { return none }
   Trail { moves: @moves, undos_left: @earlier.size }
 }
 
 // Once the game is over, this does nothing, and returns no pours.
 pub fn Attempt.tip(edit self, way: Tip) -> List<Pour> {
+  // A tip counts once, and can be undone.
+  claim if old @game.status() == :playing {
+    @game.tips == old @game.tips + 1 and @earlier.last() == old @game
+  } else {
+    identical(self, old self)
+  }
+
   var game = copy @game
   pours = game.tip(way)
   if not pours.is_empty() {
@@ -52,6 +78,9 @@ pub fn Attempt.tip(edit self, way: Tip) -> List<Pour> {
 
 // This can be undone, since one stray key shouldn't cost a long game.
 pub fn Attempt.restart(edit self) -> ignorable Bool {
+  claim result == (old @game.tips != 0)
+  claim if result { @game == @start and @earlier.last() == old @game }
+
   if @game.tips == 0 { return false }
   @add(:restart, copy @start)
   true
@@ -60,12 +89,17 @@ pub fn Attempt.restart(edit self) -> ignorable Bool {
 pub fn Attempt.can_undo(self) -> Bool { not @earlier.is_empty() }
 
 pub fn Attempt.undo(edit self) -> ignorable Bool {
+  claim result == old @can_undo()
+  claim if result { (old @earlier).last() == @game }
+
   @game = @earlier.pop() else return false
   _ = @moves.pop()
   true
 }
 
 fn Attempt.add(edit self, move: Move, take next: Game) {
+  proved require next == after(@start, @game, move) and next.course.ear == @start.course.ear
+
   @moves.push(move)
   @earlier.push(replace(edit @game, next))
   if @earlier.size > most_undos { _ = @earlier.remove(0) }
@@ -76,4 +110,16 @@ fn after(start: Game, game: Game, move: Move) -> Game {
   var next = copy game
   _ = next.tip(if move == :left { :left } else { :right })
   next
+}
+
+spec fn played(start: Game, moves: [Move]) -> Game {
+  move = moves.last() else return start
+  after(start, played(start, moves[..moves.size - 1]), move)
+}
+
+// What comes back is the very same attempt, so every later tip, undo and restart is the same too.
+pub proof fn comes_back(attempt: Attempt) {
+  claim if attempt.trail() is some(trail) {
+    Attempt.resume(attempt.game.course.ear.value, trail) == attempt
+  }
 }

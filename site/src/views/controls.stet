@@ -6,7 +6,12 @@ import /site/src/rules/game { Tip }
 pub view Score() {
   <dl class="score">
     <div><dt>"Tips"</dt><dd>"{play.game.tips}"</dd></div>
-    <div><dt>"Par"</dt><dd>if play.par is some(par) { "{par}" } else { "…" }</dd></div>
+    <div>
+      <dt>"Par"</dt>
+      <dd>
+        if play.par is some(par) { "{par}" } else { "…" }
+      </dd>
+    </div>
     <div class="water"><dt>"Inside"</dt><dd>"{play.inside}"</dd></div>
     <div class="water"><dt>"Drained"</dt><dd>"{play.drained}"</dd></div>
   </dl>
