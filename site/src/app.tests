@@ -228,6 +228,25 @@ test "after any keys, the score and the painted water are those of a plain list 
   }
 }
 
+test "a reload after any key, in running water or not, leaves the same plain list of games" {
+  set_time_limit(120s)
+  number = each(3, 17)
+  level = levels[number]
+  var rng = random.new(u64(number)), games: List<Game> = [Game(level.ear())]
+  tab = open_ear(level.name)
+  for _ in 0..20 {
+    key = ["left", "right", "left", "right", "left", "right", "z", "z", "r"][rng.below(9)]
+    tab.press(key)
+    follow(edit games, key)
+    wait(250ms * rng.below(3))
+    tab.reload()
+    game = games[games.size - 1]
+    (inside, drained) = (game.water.inside(), game.water.drained)
+    expect score(tab) == "Tips {game.tips}, Par {level.par}, Inside {inside}, Drained {drained}"
+    expect tab.is_enabled("Undo") == (games.size > 1)
+  }
+}
+
 // The last game is the one in play, and Undo goes back through the others.
 fn follow(edit games: List<Game>, key: Str) {
   var game = copy games[games.size - 1]

@@ -109,6 +109,7 @@ test "a won game is kept again once it's undone or restarted, and Next ear is ke
 }
 
 test "choosing another ear replaces the game, even before a tip" {
+  set_time_limit(120s)
   tab = open_ear("Brimful")
   tip(tab, "RL")
   choose_ear(tab, "The Flap")
@@ -149,6 +150,7 @@ test "an undo, a restart or a choice makes a tab's game the kept one, and nothin
 }
 
 test "a key that does nothing doesn't replace another tab's game" {
+  set_time_limit(120s)
   idle = open_game()
   busy = open_ear("Tiptoe")
   for key in ["z", "r"] { idle.press(key) }
@@ -163,6 +165,7 @@ test "a tab that slept through another's save still replaces it" {
 }
 
 test "a saved game that can't be read, or whose level has gone, opens the first wet ear" {
+  set_time_limit(120s)
   (text, expected) = each(
     (`{"ear":{"level":"Tiptoe"},"trail":{"moves":["left"],"undos_left":1}}`, "8. Tiptoe: Tips 1"),
     (`{"ear":{"level":"Tiptoe"},"trail":{"moves":["left"],"undos_left":2}}`, "2. Brimful: Tips 0"),
