@@ -74,6 +74,7 @@ ear is deleted or drawn differently, though a renaming does no harm. Then the fi
 wet opens. A reload never opens the workshop.
 
 A game in one of My ears shows at once, but can't be played until its ear has been checked afresh.
+If the browser won't save a game, the page says so once, and play goes on.
 
 ## My ears
 
@@ -145,9 +146,14 @@ code, such as which cell is next to which, and that and the reading of a sketch 
   and isn't too tangled, no tips dry it at all. A drawing that passes has the par of its own ear.
   That the page plays that ear and shows that par is only tested.
 - Only a game that's won can be added to the records, and adding it never loses or worsens one. The
-  records are saved only while one of the 18 is in play. The page saves nothing else but My ears and
-  the sound's switch. That what it saves is the old records and the new one, for the right ear, and
-  that My ears are saved under another key, are only tested.
+  records are saved only while one of the 18 is in play. The page saves nothing else but the game,
+  My ears and the sound's switch. That what it saves is the old records and the new one, for the
+  right ear, and that the others are saved under other keys, are only tested.
+- What's kept of a game is its moves, and how many can be undone. Making them again in the same ear
+  gives the very same game, with the same count of tips and the same games for Undo to bring back.
+  Every game has moves to keep, unless it's won. A made ear's game is found again just when My ears
+  still has that ear with that drawing. When the page saves, the trip through storage, and that the
+  page opens the game that's found, are only tested.
 - A made ear's best holds through a renaming. It shows only for the drawing that it was won on, and
   a win in any other drawing leaves it alone. Adding, changing, winning or deleting one made ear
   leaves the others alone, and none is deleted without a yes.
@@ -168,8 +174,9 @@ relies on a check at run time.
   with and without ticklish spots. Where it finds no way, that search goes seven tips deep.
 - The first four checks, their order, their words and their marks: hand-worked cases. What the tools
   do, copying an ear, and turning a drawing into one. The limit on positions.
-- The workshop's page, by mouse, finger and keyboard, and with two tabs at once. The ticket's eight
-  cases are all tests.
+- The workshop's page, by mouse, finger and keyboard, and with two tabs at once.
+- Reloading: after random keys, while the water runs, with two tabs, with good and bad links, and
+  with storage that's full or damaged. That Undo goes back 1,000 moves, with a reload or without.
 - That no puddle's number hides an arrow, in generated ears. It moves to another cell, or a corner.
 - That no level's outcome depends on something you can't see. In every position that can be reached,
   the level's mirror image plays the same, and no puddle's number hides an arrow.
@@ -192,17 +199,22 @@ That the page doesn't freeze was measured by hand, in Chromium. Its longest paus
 seconds, both with an ear of 7,007 positions and with 800 ears in the list. With that ear and the
 page slowed four times, it was 0.5. A check that reaches the limit takes about 1.5 seconds.
 
+A reload makes the kept game's moves again. In that large ear, the pause was under 0.1 seconds for
+1,000 moves, 0.5 for 10,000 and 3.5 for 100,000, and the check took about 0.4 more.
+
 ## The code
 
 | In site/src | |
 |-|-|
-| rules/ | The ear, the water, a game and the solver, with their claims. Start at game.stet. moves.stet, sliding.stet, splitting.stet and par.stet are only for the proofs. |
+| rules/ | The ear, the water, a game, its moves and the solver, with their claims. Start at game.stet. moves.stet, sliding.stet, splitting.stet and par.stet are only for the proofs. |
 | making/ | A drawing, its tools, its checks and its link, and the shelf that My ears are kept on, with their claims. |
 | levels.stet | The ears, as sketches. To add one, draw it and run the tests, which check its par, its fairness and its picture. |
+| choice.stet | Which ear is in play, and what's saved to find its game again. Its tests are those of reloading. |
 | shapes/, motion/ | Plain functions that turn the rules' cells and paths into outlines and moving water. |
 | paint/ | The strokes on the canvas. |
 | play.stet, workshop.stet, my_ears.stet, sharing.stet, views/ | The state, and the page round the canvas. views/sight.tests reads the canvas for the tests. |
 
 It uses Stet's look, icons, dialog, shortcuts, tooltips, toasts, undo and gestures. Toasts are only
-for links, since a message about the game has to stay until it's acted on. It leaves out list_keys,
-which moves along one axis where the board has two.
+for links and a failed save, since a message about the game has to stay until it's acted on. Only the
+workshop uses the undo part, whose history can't be saved as a game's has to be. It leaves
+out list_keys, which moves along one axis where the board has two.
