@@ -118,48 +118,61 @@ there's none to go back to, it opens the first ear that's still wet.
 
 ## What's proved
 
-These hold for every ear and every sequence of tips. The claims share the grid's arithmetic with the
-code, such as which cell is next to which, and that and the reading of a sketch are only tested.
+These hold for every ear and every sequence of tips. Two gaps apply to all of them:
 
-- The rules always finish working out a tip. That they don't panic is proved too, apart from the
-  lines of `Game.tip` and `Split.send` themselves, where only a count could overflow. Charting an
-  ear, the workshop and the animation aren't covered.
-- No drop is made or lost: rule 1 holds in every game, including those that Undo brings back. The
-  page's figures lag behind the game while the water runs, and are only tested.
+- **The page is only tested.** The proofs don't say that it hands the rules the right ear and game,
+  shows their answers, or gets back what it put in storage or in a link.
+- **So is the grid:** which cell is next to which, and how a sketch or a drawing becomes an ear.
+
+A *rush* is one run of the water. A tip has one after the head turns, and more as flaps open. A
+*level stretch* is a row of cells with no wall or flap between them.
+
+**The water**
+
+- Working out a tip always finishes, and can't crash unless a count overflows. That doesn't cover
+  the search for a par, the workshop or the animation.
+- No drop is made or lost, even in a game that Undo brings back.
 - A drop only moves from a cell to its neighbor, never through a wall or a shut flap, and never
   stops in a cell that's taken. In a rush, each drop that moves ends lower than it began, or drains.
-- While the head turns, each level stretch keeps as many drops as it had, unless it has a way out.
-  Apart from that slide, water moves only in the rushes that these claims are about. That it slides
-  to the low end is only tested.
-- No flap is open unless the puddle on top of it had at least its number of drops as that rush
-  began, and between tips they're all shut. That puddle is all the wet cells that are joined to the
-  flap's, each counted once, and a cell is wet just when its level stretch holds a drop. That a flap
-  waits for still water, and that a heavy enough puddle really does pour through, are only tested.
-- Over a whole rush, a ridge that's on the floor sends on every moving drop that lands on it while
-  both sides have room. It sends as many each way, or one more along its arrow. This is counted from
-  the paths that the drops really take.
-- A tip tickles him just when a drop runs through the ticklish spot in a rush, or water lies on the
-  spot after one. Nothing else does. That leaves out the water that an ear starts with, and it's
-  tested that each level starts with its spots dry.
+- While the head turns, each level stretch keeps its drops, unless it has a way out. That they slide
+  to its low end is only tested. Apart from that slide, water moves only in rushes.
+- A flap is open only if the puddle on top of it had enough drops as that rush began, and between
+  tips every flap is shut. The puddle is all the wet cells that are joined to the flap's, and one
+  drop wets its whole level stretch. That a flap waits for still water, and that a heavy enough
+  puddle really does pour through, are only tested.
+- While a ridge is on the floor and both its sides have room, it splits the moving drops that land
+  on it. Over a whole rush, it sends as many each way, or one more along its arrow.
+- A tip tickles him just when a drop runs through a ticklish spot in a rush, or water lies on one
+  after a rush. That an ear starts with its spots dry is only tested.
+
+**Winning and par**
+
 - A game is won just when every drop has drained and he hasn't been tickled.
-- Following the hints dries an ear in just its par, and no tips do it in fewer. If it's given no par
-  and isn't too tangled, no tips dry it at all. A drawing that passes has the par of its own ear.
-  That the page plays that ear and shows that par is only tested.
-- Only a game that's won can be added to the records, and adding it never loses or worsens one. The
-  records are saved only while one of the 18 is in play. The page saves nothing else but the game,
-  My ears and the sound's switch. That what it saves is the old records and the new one, for the
-  right ear, and that the others are saved under other keys, are only tested.
-- What's kept of a game is its moves, and how many can be undone. Making them again in the same ear
-  gives the very same game, with the same count of tips and the same games for Undo to bring back.
-  Every game has moves to keep, unless it's won. A made ear's game is found again just when My ears
-  still has that ear with that drawing. When the page saves, the trip through storage, and that the
-  page opens the game that's found, are only tested.
-- A made ear's best holds through a renaming. It shows only for the drawing that it was won on, and
-  a win in any other drawing leaves it alone. Adding, changing, winning or deleting one made ear
-  leaves the others alone, and none is deleted without a yes.
-- What follows a link's `#` reads back as just the name and the drawing that it was made from, and
-  reads as no ear if it's cut short anywhere. It isn't added if My ears has that name and drawing.
-  Copying the link, and its trip through the address, are only tested.
+- From an ear's start, following the hints dries it in just the par that the search finds, and no
+  tips do it in fewer. If the search finishes and finds no par, no tips dry the ear.
+- A drawing that passes gets that par. That a good drawing does pass, and that the workshop says
+  "can't be dried" only when it's so, are only tested.
+- The 18's pars in the list, and the stars counted from them, aren't proved. Those pars are written
+  by hand, and a test compares each with the search.
+
+**What's kept**
+
+- Only a won game can be added to the records, and adding it never loses or worsens one. A win is
+  added to the 18's records only while one of the 18 is in play.
+- The page saves only for a win, the game in play, My ears or the sound's switch.
+- Every game can be kept as its moves, unless it's won. Making them again in the same ear gives the
+  very same game, with the same count of tips and the same games for Undo to bring back. A made
+  ear's game is found again just when My ears still has that ear with that drawing. When the page
+  keeps a game, and when it drops one, are only tested.
+- A made ear's best holds through a renaming, and shows only for the drawing that it was won on. A
+  win counts only if the ear is still drawn as it was played. An ear has one best, so a win after
+  redrawing it replaces the old drawing's.
+- Changing, winning or deleting one made ear leaves the others' drawings and bests alone, and Delete
+  needs a yes. Adding an ear leaves them alone too if its id is new. Ids are random, and that isn't
+  proved.
+- What follows a link's `#` reads back as just the name and the drawing that it was made from. Cut
+  short anywhere, it reads as no ear, but with a letter changed it may read as another. Its ear
+  isn't added if My ears has that name and drawing.
 
 Each of a drawing's five checks is made whenever it's about to be played or shared. No other rule
 relies on a check at run time.
