@@ -3,7 +3,7 @@ import ./helpers {
   choose_mine, edit_mine, my_cards, open_ear, open_game, open_list, open_with, saved_designs, score,
   tip, title, use_tool, verdict,
 }
-import ./making/examples { copy_of, drawn, square, two_cups }
+import ./making/examples { copy_of, dead_end, drawn, square, two_cups }
 
 with test_tabs
 
@@ -64,6 +64,7 @@ test "a link that's cut short, or whose ear fails, adds nothing, and with no gam
     whole[..whole.size - 10],
     link_to(Design { name: "Stuck", drawing: two_cups(3) }),
     link_to(Design { name: "Loose", drawing: drawn("o-E") }),
+    link_to(Design { name: "Dead End", drawing: drawn(dead_end) }),
   )
   tab = open_with([turned_earful()])
   tab.store(:local, "progress", `{"bests":{"A Little Slosh":3}}`)

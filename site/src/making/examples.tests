@@ -30,6 +30,28 @@ pub const midway = """
   o .-E
   """
 
+// Water can't fall from the end that its arrow points to.
+pub const dead_end = """
+    .
+    |
+    .
+    |
+  .-^
+  | |
+  o .-E
+  """
+
+// With somewhere to fall, its par is 2.
+pub const pit = """
+    .-.
+    |
+    .
+    |
+  .-^
+  | |
+  o .-E
+  """
+
 // A search made these as tangled as it could. They have 7,007 and 15,400 positions.
 pub const knotty = """
   .-.-.-. .-. ^1E

@@ -3,7 +3,7 @@ import /site/src/helpers {
   choose_ear, choose_mine, edit_mine, my_cards, open_ear, open_game, open_list, open_with,
   saved_designs, score, tip, title, use_tool, verdict,
 }
-import /site/src/making/examples { drawn, midway, too_knotty, two_cups }
+import /site/src/making/examples { dead_end, drawn, midway, pit, square, too_knotty, two_cups }
 import ./sight { is_green, look }
 
 with test_tabs
@@ -40,6 +40,40 @@ test "each slip is named and marked, stops play, and can be undone" {
     use_tool(tab, tool, x, y)
     expect verdict(tab).starts_with(words) and marked(tab) == [x, y] and tab.is_disabled("Play")
   }
+}
+
+const nowhere_to_fall = "A ridge needs somewhere for water to fall on both sides."
+
+test "a ridge that points along a dead end is refused, and works once a pit is dug there" {
+  set_time_limit(120s)
+  tab = open_with([Design { name: "Dead End", drawing: drawn(dead_end) }])
+  expect my_cards(tab) == ["Dead End Unfinished"]
+  choose_mine(tab, "Dead End")
+  expect verdict(tab) == nowhere_to_fall and marked(tab) == [1.0, 2.0]
+  expect tab.is_disabled("Play") and tab.is_disabled("Copy link")
+  expect saved_designs(tab)[0].drawing == drawn(dead_end)
+
+  use_tool(tab, "Passage", 1.4, 0.0)
+  expect verdict(tab) == "Par 2" and saved_designs(tab)[0].drawing == drawn(pit)
+  tab.click("Play")
+  tip(tab, "R")
+  expect score(tab) == "Tips 1, Par 2, Inside 1, Drained 0"
+  tip(tab, "L")
+  expect score(tab) == "Tips 2, Par 2, Inside 0, Drained 1"
+}
+
+test "a ridge is refused if a flap or a wall keeps water from falling on one side" {
+  set_time_limit(120s)
+  var drawing = drawn(pit)
+  match each(0..3) {
+    0 => drawing.set_side(square(1, 0), :right, :flap(1))
+    1 => drawing.set_side(square(1, 3), :right, :flap(1))
+    else => for (x, y) in [(1, 0), (2, 0), (1, 1)] { drawing.set_fill(square(x, y), :flesh) }
+  }
+
+  tab = open_with([Design { name: "Pit", drawing }])
+  edit_mine(tab, "Pit")
+  expect verdict(tab) == nowhere_to_fall and marked(tab) == [1.0, 2.0] and tab.is_disabled("Play")
 }
 
 test "a flap that would pour is marked" {
