@@ -3,9 +3,12 @@ import /site/src/rules/course { Course }
 import /site/src/rules/ear { Ear }
 import /site/src/rules/flow { pour }
 import /site/src/rules/game { Game }
-import /site/src/rules/grid { Cell, Direction, clockwise, counterclockwise, neighbor }
+import /site/src/rules/grid { Cell, Direction, clockwise, counterclockwise, neighbor, opposite }
 import /site/src/rules/puddle { is_awash }
+import /site/src/rules/ridge { is_on_the_floor }
 import /site/src/rules/solver { Chart }
+import /site/src/rules/splitting { cups_are_full, has_both_edges }
+import /site/src/rules/water { Water }
 import ./drawing { Drawing, Square, squares }
 
 pub const most_drops = 20
@@ -29,6 +32,21 @@ pub type Puzzle { pub readonly drawing: Drawing, pub readonly chart: Chart, pub 
   // rules/par.stet proves that a chart's par is the fewest tips that dry its ear.
   claim @chart.ear.value == @drawing.ear() and @chart.par() == @par
   claim plain_fault(@drawing) is none
+
+// A ridge that has an edge on both sides sends the odd drop along its arrow, as `splits_evenly`
+// says. In an ear that can be played, nothing but full cups can take an edge away.
+pub proof fn ridges_work(
+  puzzle: Puzzle,
+  course: Course,
+  water: Water,
+  ridge: Cell,
+  arrow: Direction,
+) {
+  require course.ear.value == puzzle.drawing.ear() and is_on_the_floor(course, ridge, arrow)
+  claim has_both_edges(water, course, ridge)
+    or cups_are_full(water, course, ridge, arrow)
+    or cups_are_full(water, course, ridge, opposite(arrow))
+}
 
 pub type Verdict = passes(Frozen<Puzzle>) | has(Fault)
 

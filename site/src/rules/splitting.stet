@@ -2,7 +2,7 @@
 import ./course { Course, Path, end }
 import ./flow { Pour }
 import ./grid { Cell, Direction, neighbor, opposite }
-import ./legs { flies_past, has_edge, lands_at }
+import ./legs { flies_past, has_edge, is_part_dry, lands_at }
 import ./moves { Move }
 import ./ridge { Split, is_on_the_floor }
 import ./water { Water }
@@ -51,6 +51,18 @@ pub spec fn is_sent(water: Water, course: Course, path: Path, cell: Cell, way: D
 
 pub spec fn has_both_edges(water: Water, course: Course, cell: Cell) -> Bool {
   has_edge(water, course, cell, course.left()) and has_edge(water, course, cell, course.right())
+}
+
+// There's an opening in the floor in this direction, and every stretch that's under one is full.
+pub spec fn cups_are_full(water: Water, course: Course, cell: Cell, way: Direction) -> Bool {
+  (any hole: Cell {
+    course.lies_ahead(cell, hole, way) and course.ear.side(hole, course.down) == :open
+  })
+    and every hole: Cell {
+      if course.lies_ahead(cell, hole, way) and course.step(hole, course.down) is some(below) {
+        not is_part_dry(water, course, below)
+      }
+    }
 }
 
 // The code's count for each ridge is the drops that it has sent each way in these moves.
