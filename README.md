@@ -37,9 +37,13 @@ SPEC.md leaves these open, so they were decided here:
   it. A flap is tried once the water is still, lets through all that can reach it, and shuts again.
 - Water spreads along the whole of a level stretch, and runs over the nearest edge that has room
   under it. It finds its level round a U-bend, to within one cell.
-- A ridge works only while it's on the floor and both its sides have room. Water that lands beside
-  it runs away from it, unless the only edge is beyond it. Then it runs over, whichever way the
-  arrow points. Each rush of water, such as one from a flap, is split afresh.
+- A ridge works just while a wall that it stands on is the floor, and both its sides have room. A
+  side has room if the ridge's level stretch leads that way to a way out with no flap, or to an
+  opening in the floor whose cup isn't full. A cup is full when the level stretch just under its
+  opening has no dry cell. A flap in the floor counts as an opening only while it's open. The
+  workshop refuses a ridge unless both its sides have room in a dry ear.
+- Water that lands beside a ridge runs away from it, unless the only edge is beyond it. Then it runs
+  over, whichever way the arrow points. Each rush of water, such as one from a flap, is split afresh.
 - A level flap is gold and round. An upright one, which no water can lie on, is gray and square.
 - Next ear goes in order.
 
@@ -98,18 +102,21 @@ the workshop, press Play or choose an ear from the list.
 1. There must be 1 to 20 drops, and a way out.
 2. A way out's straight line to the rim mustn't meet canal, or another way out or its line.
 3. A ridge needs a wall along its arrow to stand on.
-4. Upright, the water must be at rest, unable to pour through a flap, and off every ticklish spot.
-5. Some sequence of tips must dry the ear.
+4. A ridge needs somewhere for water to fall on both sides. Take each wall that it stands on as the
+   floor. Going each way along that, through no wall or flap, water must reach an opening in the
+   floor, or a way out, that has no flap.
+5. Upright, the water must be at rest, unable to pour through a flap, and off every ticklish spot.
+6. Some sequence of tips must dry the ear.
 
 An ear is too tangled if play can reach **more than 10,000 positions**, on any device. A position is
 which way up he is, which cells hold drops, and whether he's been tickled.
 The search runs in a worker, and leaves a chart of every position, so that play needs no search.
 
 **Playing and keeping.** Only an ear that passes can be played or shared. All of them are kept in the
-browser, but no par is, so each is checked afresh. A best score belongs to the drawing that it was
-won on. It holds through a renaming, doesn't show for a changed drawing, and comes back if the
-change is undone before another is won. My ears play no part in the 54 stars, "That's every ear" or
-Next ear.
+browser, but no par is, so each is checked afresh. One that fails keeps its drawing, as
+"Unfinished". A best score belongs to the drawing that it was won on. It holds through a renaming,
+doesn't show for a changed drawing, and comes back if the change is undone before another is won. My
+ears play no part in the 54 stars, "That's every ear" or Next ear.
 
 **Sharing.** A link holds the name and the drawing, after its `#`, so no server sees them. Opening
 one checks the ear, adds it unless My ears has that name and drawing, and starts it afresh. If the
@@ -142,6 +149,8 @@ A *rush* is one run of the water. A tip has one after the head turns, and more a
   puddle really does pour through, are only tested.
 - While a ridge is on the floor and both its sides have room, it splits the moving drops that land
   on it. Over a whole rush, it sends as many each way, or one more along its arrow.
+- In a made ear that passes, a ridge that's on the floor has room on both sides, unless all the cups
+  on one side are full. That a copy of each of the 18 passes is only tested.
 - A tip tickles him just when a drop runs through a ticklish spot in a rush, or water lies on one
   after a rush. That an ear starts with its spots dry is only tested.
 
@@ -174,7 +183,7 @@ A *rush* is one run of the water. A tip has one after the head turns, and more a
   short anywhere, it reads as no ear, but with a letter changed it may read as another. Its ear
   isn't added if My ears has that name and drawing.
 
-Each of a drawing's five checks is made whenever it's about to be played or shared. No other rule
+Each of a drawing's six checks is made whenever it's about to be played or shared. No other rule
 relies on a check at run time.
 
 ## What's only tested
@@ -185,7 +194,7 @@ relies on a check at run time.
 - That "Stranded!" and the hints' counts are true in the middle of a game. The solver is checked in
   every position of every level. It's also compared with a plain search on small generated ears,
   with and without ticklish spots. Where it finds no way, that search goes seven tips deep.
-- The first four checks, their order, their words and their marks: hand-worked cases. What the tools
+- The first five checks, their order, their words and their marks: hand-worked cases. What the tools
   do, copying an ear, and turning a drawing into one. The limit on positions.
 - The workshop's page, by mouse, finger and keyboard, and with two tabs at once.
 - Reloading: after random keys, while the water runs, with two tabs, with good and bad links, and

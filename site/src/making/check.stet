@@ -1,13 +1,13 @@
 // Whether a drawing is fit to play.
-import /site/src/rules/course { Course }
+import /site/src/rules/course { Course, flaps_leave_troughs_alone }
 import /site/src/rules/ear { Ear }
 import /site/src/rules/flow { pour }
 import /site/src/rules/game { Game }
 import /site/src/rules/grid { Cell, Direction, clockwise, counterclockwise, neighbor, opposite }
 import /site/src/rules/puddle { is_awash }
-import /site/src/rules/ridge { is_on_the_floor }
+import /site/src/rules/ridge { arrow_at, is_on_the_floor }
 import /site/src/rules/solver { Chart }
-import /site/src/rules/splitting { cups_are_full, has_both_edges }
+import /site/src/rules/splitting { cups_are_full, has_both_edges, has_fall, has_falls }
 import /site/src/rules/water { Water }
 import ./drawing { Drawing, Square, squares }
 
@@ -21,6 +21,7 @@ pub type Fault =
   | way_out_meets_canal(at: Cell)
   | ways_out_meet(at: Cell)
   | ridge_has_no_wall(at: Cell)
+  | ridge_has_no_fall(at: Cell)
   | not_at_rest(at: Cell)
   | pours_through_flap(under: Cell)
   | lies_on_spot(at: Cell)
@@ -32,6 +33,7 @@ pub type Puzzle { pub readonly drawing: Drawing, pub readonly chart: Chart, pub 
   // rules/par.stet proves that a chart's par is the fewest tips that dry its ear.
   claim @chart.ear.value == @drawing.ear() and @chart.par() == @par
   claim plain_fault(@drawing) is none
+  claim every cell: Cell { has_falls(@chart.ear, cell) }
 
 // A ridge that has an edge on both sides sends the odd drop along its arrow, as `splits_evenly`
 // says. In an ear that can be played, nothing but full cups can take an edge away.
@@ -42,10 +44,18 @@ pub proof fn ridges_work(
   ridge: Cell,
   arrow: Direction,
 ) {
-  require course.ear.value == puzzle.drawing.ear() and is_on_the_floor(course, ridge, arrow)
+  require course.ear == puzzle.chart.ear and is_on_the_floor(course, ridge, arrow)
   claim has_both_edges(water, course, ridge)
     or cups_are_full(water, course, ridge, arrow)
     or cups_are_full(water, course, ridge, opposite(arrow))
+
+  spec shut = Course(course.ear, course.down)
+  flaps_leave_troughs_alone(course, shut)
+  prove has_falls(course.ear, ridge) and is_on_the_floor(shut, ridge, arrow)
+  prove has_fall(shut, ridge, shut.left()) and has_fall(shut, ridge, shut.right())
+  prove has_fall(course, ridge, course.left()) and has_fall(course, ridge, course.right())
+  splitting.is_edge_or_full(water, course, ridge, course.left())
+  splitting.is_edge_or_full(water, course, ridge, course.right())
 }
 
 pub type Verdict = passes(Frozen<Puzzle>) | has(Fault)
@@ -62,6 +72,10 @@ pub fn check(drawing: Drawing) -> Verdict {
 
 // The first fault that can be seen without tipping him.
 pub fn plain_fault(drawing: Drawing) -> Fault? {
+  claim if result is none {
+    every cell: Cell { has_falls(Frozen.of(drawing.ear()), cell) }
+  }
+
   ear = drawing.ear()
   if ear.drop_count() == 0 { return :no_drops }
   if ear.drop_count() > most_drops { return :too_many_drops(ear.drop_count()) }
@@ -71,7 +85,12 @@ pub fn plain_fault(drawing: Drawing) -> Fault? {
     return :ridge_has_no_wall(cell)
   }
 
-  unsettled_water(Game(ear))
+  start = Game(ear)
+  if ear.cells().first_where(cell => is_blind_ridge(start.course.ear, cell)) is some(cell) {
+    return :ridge_has_no_fall(cell)
+  }
+
+  unsettled_water(start)
 }
 
 fn blocked_way_out(drawing: Drawing) -> Fault? {
@@ -91,6 +110,26 @@ fn blocked_way_out(drawing: Drawing) -> Fault? {
 fn is_loose_ridge(ear: Ear, cell: Cell) -> Bool {
   :ridge(arrow) = ear.tile(cell) else return false
   [clockwise(arrow), counterclockwise(arrow)].all(floor => ear.side(cell, floor) != :wall)
+}
+
+// With some wall that it stands on as the floor, water would have nowhere to go on one side.
+fn is_blind_ridge(ear: Frozen<Ear>, cell: Cell) -> Bool {
+  claim result == not has_falls(ear, cell)
+
+  Direction.all.any(down => {
+    course = Course(ear, down)
+    arrow_at(course, cell) is not none
+      and not (can_fall(course, cell, course.left()) and can_fall(course, cell, course.right()))
+  })
+}
+
+// A flap doesn't count, since it's shut when the water first lands.
+fn can_fall(course: Course, cell: Cell, way: Direction) -> Bool {
+  proved require course.is_level(way)
+  claim result == has_fall(course, cell, way)
+
+  course.line(cell, way)
+    .any(edge => course.is_way_out(edge) or course.ear.side(edge, course.down) == :open)
 }
 
 fn unsettled_water(start: Game) -> Fault? {

@@ -70,9 +70,26 @@ test "ways out may run side by side, but not into one cell, or across each other
 }
 
 test "a ridge stands on a wall at either hand, and not on a flap" {
-  expect plain_fault(drawn("E\n|\nv-.\n|\no")) is none
-  expect plain_fault(drawn("  E\n  |\n.-v\n  |\n  o")) is none
+  expect plain_fault(drawn("  E\n  |\n  v-.\n  |\no-o")) is none
+  expect plain_fault(drawn("  E\n  |\n.-v\n  |\n  o-o")) is none
   expect plain_fault(drawn("  E\n  |\n.-v1.\n  |\n  o")) == :ridge_has_no_wall(square(1, 0))
+}
+
+test "a ridge needs a fall on both sides, with each wall that it stands on as the floor" {
+  expect plain_fault(drawn("  E\n  |\n  v\n  |\no-o-o")) is none
+  for bottom in ["o-o", "  o-o", "o1o-o", "  o"] {
+    expect plain_fault(drawn("  E\n  |\n  v\n  |\n{bottom}")) is :ridge_has_no_fall(_)
+  }
+
+  // It's the same behind the arrow. A flap isn't stood on, so it needs no fall as a floor.
+  expect plain_fault(drawn("E\n|\n^-.\n|\no")) == :ridge_has_no_fall(square(0, 0))
+  expect plain_fault(drawn("  E\n  |\n  ^1.\n  |\no-o")) is none
+}
+
+test "a fall may be beyond a flap in the floor, or be a way out in the floor" {
+  expect plain_fault(drawn("  .\n  |\nE->-.-.\n    1 |\n    o o")) is none
+  expect plain_fault(drawn("  .\n  |\nE->-.-.\n    1 |\n    o E")) is none
+  expect plain_fault(drawn("  .\n  |\nE->-.-.\n    1 1\n    o E")) is :ridge_has_no_fall(_)
 }
 
 test "water may lie on a flap that's too stiff, or that has no room under it" {
@@ -97,6 +114,8 @@ test "only the first thing that's wrong is given" {
   expect plain_fault(drawn("o-^-.\n|\n*")) == :no_way_out
   expect plain_fault(drawn("o-^-E .\n|\n*")) is :way_out_meets_canal(_)
   expect plain_fault(drawn("o-^-E\n|\n*")) is :ridge_has_no_wall(_)
+  expect plain_fault(drawn(">-^-E\n\no")) == :ridge_has_no_wall(square(1, 0))
+  expect plain_fault(drawn("o->-E\n|\n*")) is :ridge_has_no_fall(_)
   expect plain_fault(drawn("o-.-E\n\no-*")) is :not_at_rest(_)
 }
 
@@ -124,7 +143,7 @@ fn can_win_within(game: Game, tips: Int) -> Bool {
 
 test "a drawing that passes can be dried in its par, and in no fewer tips" {
   set_time_limit(120s)
-  puzzles = some_puzzles(3000)
+  puzzles = some_puzzles(6000)
   for puzzle in puzzles {
     start = Game(puzzle.drawing.ear())
     expect can_win_within(start, puzzle.par) and not can_win_within(start, puzzle.par - 1)

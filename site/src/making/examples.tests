@@ -54,15 +54,15 @@ pub const pit = """
 
 // A search made these as tangled as it could. They have 7,007 and 15,400 positions.
 pub const knotty = """
-  .-.-.-. .-. ^1E
+  .-.-.-. .-. .1E
   | |     2 1 |
-  o . .5v .-. .
+  o . .5. .-. .
     | 3     2 |
-  <-.-.-. .-.-.
+  .-.-.-. .-.-.
   | |   | |   |
-  o . o6.-. v o
+  o . o6.-. . o
     | | 2 | |
-  .-o o <-.-<-.
+  .-o o .-.-<-.
   3   |   |   |
   .-.6o3.-.-. o
   | | 5 | 3   |
@@ -70,17 +70,17 @@ pub const knotty = """
   """
 
 pub const too_knotty = """
-  .-.-<-. .-. ^1E
+  .-.-.-. .-. .1E
   | | 8   2 1 |
-  o ^ . ^-o-^ .
+  o ^ . .-o-. .
     | 3     2 |
-  v-.-.-.9.-.-.
+  .-.-.-.9.-.-.
   | 4 8 | |   |
-  v .4o .-.3v o
+  . .4o .-.3. o
     | |   | |
-  .-o o5<-.-<-.
+  .-o o5.-.-<-.
   2   |   |   |
-  .-. o3>-.-o o
+  .-. o3.-.-o o
   5 |   | | 7 |
   o-.3o-o o6o-o
   """

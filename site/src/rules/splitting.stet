@@ -1,5 +1,6 @@
 // The ridge's rule for a whole rush, and what its proof needs. None of this runs.
 import ./course { Course, Path, end }
+import ./ear { Ear }
 import ./flow { Pour }
 import ./grid { Cell, Direction, neighbor, opposite }
 import ./legs { flies_past, has_edge, is_part_dry, lands_at }
@@ -53,6 +54,23 @@ pub spec fn has_both_edges(water: Water, course: Course, cell: Cell) -> Bool {
   has_edge(water, course, cell, course.left()) and has_edge(water, course, cell, course.right())
 }
 
+// Whichever way up a ridge in this cell is on the floor, water can fall on both sides of it.
+pub spec fn has_falls(ear: Frozen<Ear>, cell: Cell) -> Bool {
+  every down: Direction {
+    course = Course(ear, down)
+    if any arrow: Direction { is_on_the_floor(course, cell, arrow) } {
+      has_fall(course, cell, course.left()) and has_fall(course, cell, course.right())
+    }
+  }
+}
+
+pub spec fn has_fall(course: Course, cell: Cell, way: Direction) -> Bool {
+  any edge: Cell {
+    course.lies_ahead(cell, edge, way)
+      and (course.is_way_out(edge) or course.ear.side(edge, course.down) == :open)
+  }
+}
+
 // There's an opening in the floor in this direction, and every stretch that's under one is full.
 pub spec fn cups_are_full(water: Water, course: Course, cell: Cell, way: Direction) -> Bool {
   (any hole: Cell {
@@ -63,6 +81,11 @@ pub spec fn cups_are_full(water: Water, course: Course, cell: Cell, way: Directi
         not is_part_dry(water, course, below)
       }
     }
+}
+
+pub proof fn is_edge_or_full(water: Water, course: Course, cell: Cell, way: Direction) {
+  require has_fall(course, cell, way)
+  claim has_edge(water, course, cell, way) or cups_are_full(water, course, cell, way)
 }
 
 // The code's count for each ridge is the drops that it has sent each way in these moves.

@@ -154,6 +154,7 @@ fn words_for(fault: Fault) -> Text {
     :way_out_meets_canal(_) => "A way out's straight line to the rim meets canal."
     :ways_out_meet(_) => "A way out's straight line to the rim meets another way out."
     :ridge_has_no_wall(_) => "A ridge has no wall along its arrow to stand on."
+    :ridge_has_no_fall(_) => "A ridge needs somewhere for water to fall on both sides."
     :not_at_rest(_) => "The water isn't at rest. The marked drop would run."
     :pours_through_flap(_) => "The water would pour through a flap before he's tipped."
     :lies_on_spot(_) => "Water lies on a ticklish spot. It spreads along a whole floor."
@@ -165,7 +166,7 @@ fn words_for(fault: Fault) -> Text {
 fn place_of(fault: Fault) -> Point? {
   match fault {
     :way_out_meets_canal(cell) | :ways_out_meet(cell) | :ridge_has_no_wall(cell) => center_of(cell)
-    :not_at_rest(cell) | :lies_on_spot(cell) => center_of(cell)
+    :ridge_has_no_fall(cell) | :not_at_rest(cell) | :lies_on_spot(cell) => center_of(cell)
     :pours_through_flap(cell) => center_of(cell) + at(0.0, 0.5)
     :no_drops | :too_many_drops(_) | :no_way_out | :too_tangled | :cannot_be_dried => none
   }

@@ -44,8 +44,9 @@ pub view Help(on.close) {
         <span class="token ridge"><Icon name={icons.arrow_right}/></span>
         <p>
           <b>"A ridge"</b>
-          " splits the water that lands on it in half, while there's room on both sides. An odd drop "
-          "follows the arrow, but a full cup overflows back across the ridge."
+          " splits the water that lands on it in half, and an odd drop follows the arrow. It works "
+          "just while it's on the floor and water can fall on both sides, out of the ear or into a "
+          "cup that isn't full to the brim. A full cup overflows back across the ridge."
         </p>
       </li>
       <li>
@@ -54,6 +55,12 @@ pub view Help(on.close) {
       </li>
     </ul>
     if workshop.is_open {
+      <h3>"Placing a ridge"</h3>
+      <p>
+        "A ridge stands on a wall along its arrow. Take each such wall as its floor. Going each way "
+        "along that, through no wall or flap, water must reach an opening in the floor, or a way "
+        "out, that has no flap."
+      </p>
       <h3>"Drawing with the keys"</h3>
       <p>
         "On the board, the arrows move, and Space uses a tool on the cell. Shift and an arrow digs "

@@ -35,3 +35,12 @@ test "How to play gives the tie-break, and says why an upright flap stays shut" 
   expect tab.has_text(css(".help"), "with no ridge, it takes the one on the screen's left")
   expect tab.has_text(css(".help"), "Water beside a flap doesn't press on it")
 }
+
+test "How to play says when a ridge works, and in the workshop, where one may go" {
+  tab = open_game()
+  tab.click("Ears")
+  tab.click("Make an ear")
+  tab.click("How to play")
+  expect tab.has_text(css(".help"), "just while it's on the floor and water can fall on both sides")
+  expect tab.has_text(css(".help"), "an opening in the floor, or a way out, that has no flap")
+}
