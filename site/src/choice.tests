@@ -1,11 +1,11 @@
 // Picking up a game after a reload.
 import test_tabs { BrowserTab, css, role, wait }
 import ./helpers {
-  choose_ear, choose_mine, edit_mine, message, my_cards, open_ear, open_game, open_list, open_with,
-  score, tip, title, use_tool,
+  choose_ear, choose_mine, delete_mine, edit_mine, message, my_cards, open_ear, open_game,
+  open_list, open_with, score, tip, title, use_tool,
 }
 import ./making/design { Design }
-import ./making/examples { two_cups }
+import ./making/examples { drawn, pit, two_cups }
 import ./views/sight { described_down, look }
 
 with test_tabs
@@ -272,6 +272,36 @@ test "a deleted ear's game doesn't come back, and deleting it doesn't replace an
   expect state(tab) == first_ear
   expect reloaded(tab)
     == (if has_other_tab { "2. Brimful: Tips 0, Par 4, Inside 5, Drained 0" } else { first_ear })
+}
+
+fn two_tips_with_pit_listed() -> BrowserTab {
+  tab = open_with([cups, Design { name: "Pit", drawing: drawn(pit) }])
+  choose_mine(tab, "Cups")
+  tip(tab, "RR")
+  tab
+}
+
+fn dig_far_cell(tab: BrowserTab) {
+  tab.click("Back to drawing")
+  use_tool(tab, "Canal", 6.0, 6.0)
+}
+
+test "deleting another ear, while the game's is drawn differently, doesn't cost the game" {
+  set_time_limit(120s)
+  tab = two_tips_with_pit_listed()
+  dig_far_cell(tab)
+  delete_mine(tab, "Pit")
+  tab.click("Undo")
+  choose_mine(tab, "Cups")
+  expect state(tab) == cups_after_two and reloaded(tab) == cups_after_two
+}
+
+test "deleting another ear leaves a tab in its game, although a second tab has redrawn that" {
+  set_time_limit(120s)
+  first = two_tips_with_pit_listed()
+  dig_far_cell(open_game())
+  delete_mine(first, "Pit")
+  expect state(first) == cups_after_two
 }
 
 test "the game comes back in the right one of two ears that look the same" {

@@ -57,6 +57,13 @@ pub fn choose_mine(tab: BrowserTab, name: Str) {
   tab.click(css(".my-ears .choice", showing: name))
 }
 
+pub fn delete_mine(tab: BrowserTab, name: Str) {
+  open_list(tab)
+  tab.click("Delete {name}")
+  tab.click("Delete")
+  tab.click("Close")
+}
+
 // The words on each card in My ears.
 pub fn my_cards(tab: BrowserTab) -> List<Text> {
   open_list(tab)
