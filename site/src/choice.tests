@@ -5,7 +5,8 @@ import ./helpers {
   open_list, open_with, score, tip, title, use_tool,
 }
 import ./making/design { Design }
-import ./making/examples { drawn, pit, two_cups }
+import ./making/examples { drawn, pit, square, two_cups }
+import ./making/shelf { Shelf }
 import ./views/sight { described_down, look }
 
 with test_tabs
@@ -302,6 +303,36 @@ test "deleting another ear leaves a tab in its game, although a second tab has r
   dig_far_cell(open_game())
   delete_mine(first, "Pit")
   expect state(first) == cups_after_two
+}
+
+// Changes the drawing of the first of My ears, as another tab would.
+fn redraw_elsewhere(tab: BrowserTab, drawing: Drawing) {
+  var shelf = json.decode<Shelf>(tab.stored(:local, "my-ears") else "") catch _ {
+    panic("it can't be read")
+  }
+
+  shelf.redesign("0", Design { ..shelf.ears["0"].design, drawing })
+  tab.store(:local, "my-ears", json.encode(shelf))
+}
+
+test "deleting ends a game only if it's that ear's, or the workshop shuts on its old drawing" {
+  set_time_limit(120s)
+  (deleted, in_workshop, is_redrawn) =
+    (each("Pit", "Cups"), each("", "Cups", "Pit"), each(false, true))
+  tab = two_tips_with_pit_listed()
+  if in_workshop != "" { edit_mine(tab, in_workshop) }
+  var drawing = copy cups.drawing
+  if is_redrawn { drawing.set_fill(square(6, 6), :canal) }
+  redraw_elsewhere(tab, drawing)
+  delete_mine(tab, deleted)
+
+  is_ended = deleted == "Cups" or (deleted == in_workshop and is_redrawn)
+  if not is_ended { redraw_elsewhere(tab, cups.drawing) }
+
+  // A bad link leaves the workshop without choosing an ear.
+  if in_workshop != "" and in_workshop != deleted { tab.visit("/#ear=") }
+  wait(100ms)
+  expect state(tab) == (if is_ended { first_ear } else { cups_after_two })
 }
 
 test "the game comes back in the right one of two ears that look the same" {
