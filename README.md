@@ -17,11 +17,6 @@ needs Node 22.15 or later, and the page's tests need Chromium.
     stet prove          # proves the claims
     stet release        # writes the site to site/dist
 
-## A question for the owner
-
-**Should a game come back if its ear has since been redrawn?** Here it doesn't, and the first wet ear
-opens. It would show a drawing that My ears no longer has, and a win in it wouldn't count.
-
 ## The rules
 
 1. Water is counted in whole drops. The drops inside and the drops drained always add up to the
@@ -67,6 +62,7 @@ These must always hold:
 - A game that comes back plays on exactly as it would have. That includes Undo, which goes back
   through the last 1,000 tips and restarts.
 - A tip counts once, even if you reload while its water is running.
+- Deleting another ear doesn't cost you your game.
 
 One game is kept: the one in which you last tipped, undid, restarted or chose an ear, in any tab.
 Next ear, the workshop's Play and a good link all choose an ear, and so does picking the one that's
@@ -75,7 +71,8 @@ never changes because of another's.
 
 There's no game to go back to once it's won, unless you then undo or restart. Nor is there while its
 ear is deleted or drawn differently, though a renaming does no harm. Then the first ear that's still
-wet opens. A reload never opens the workshop.
+wet opens. A reload never opens the workshop. Deleting opens the first wet ear only if you delete the
+ear in play, or if it shuts the workshop while your game's ear is drawn differently or gone.
 
 A game in one of My ears shows at once, but can't be played until its ear has been checked afresh.
 If the browser won't save a game, the page says so once, and play goes on.

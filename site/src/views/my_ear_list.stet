@@ -139,6 +139,9 @@ action ask_to_delete(id: Text, name: Text) {
     is_destructive: true,
   )
   if not is_sure { return }
+  shuts_workshop = workshop.is_open and workshop.id == id
   my_ears.remove(id)
-  if play.is_out_of_date { play.open_first_wet() }
+
+  // Shutting the workshop mustn't uncover a game in a drawing that has been changed.
+  if play.my_id == id or (shuts_workshop and play.is_out_of_date) { play.open_first_wet() }
 }
