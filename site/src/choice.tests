@@ -335,6 +335,34 @@ test "deleting ends a game only if it's that ear's, or the workshop shuts on its
   expect state(tab) == (if is_ended { first_ear } else { cups_after_two })
 }
 
+fn press_play(tab: BrowserTab) {
+  wait(100ms)
+  tab.click("Play")
+}
+
+test "Play goes back to the game, unless it's won or its drawing has changed" {
+  set_time_limit(120s)
+  afresh = "Mugs: Tips 0, Par 3, Inside 3, Drained 0"
+  tab = two_tips_into_cups()
+  dig_far_cell(tab)
+  tab.click("Undo")
+  tab.type("Name", "Mugs")
+  press_play(tab)
+  expect state(tab) == "Mugs: Tips 2, Par 3, Inside 1, Drained 2"
+  tab.click("Undo")
+  expect score(tab).starts_with("Tips 1,")
+  tip(tab, "RL")
+  expect message(tab) == "Ahh, he can hear! Dry in 3 tips, the fewest possible."
+
+  tab.click("Back to drawing")
+  press_play(tab)
+  expect state(tab) == afresh
+  tip(tab, "R")
+  dig_far_cell(tab)
+  press_play(tab)
+  expect state(tab) == afresh and tab.is_disabled("Undo")
+}
+
 test "the game comes back in the right one of two ears that look the same" {
   tab = open_with([Design { ..cups, name: "Mugs" }, cups])
   choose_mine(tab, "Cups")
