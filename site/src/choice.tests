@@ -2,7 +2,7 @@
 import test_tabs { BrowserTab, css, role, wait }
 import ./helpers {
   choose_ear, choose_mine, delete_mine, edit_mine, message, my_cards, open_ear, open_game,
-  open_list, open_with, score, tip, title, use_tool,
+  open_list, open_with, saved_designs, score, tip, title, use_tool,
 }
 import ./making/design { Design }
 import ./making/examples { drawn, pit, square, two_cups }
@@ -361,6 +361,43 @@ test "Play goes back to the game, unless it's won or its drawing has changed" {
   dig_far_cell(tab)
   press_play(tab)
   expect state(tab) == afresh and tab.is_disabled("Undo")
+}
+
+type Deed = dig | fill | undo | rename | visit_pit
+type WayBack = play | list | reload
+
+// Only the far cell is ever changed, so every drawing passes.
+test "however the workshop is left, a game goes on just if its drawing is as it was" (
+  deeds: [Deed; 5],
+  way_back: WayBack,
+) {
+  set_time_limit(120s)
+  tab = two_tips_with_pit_listed()
+  tab.click("Back to drawing")
+  for i, deed in deeds {
+    match deed {
+      :dig => use_tool(tab, "Canal", 6.0, 6.0)
+      :fill => use_tool(tab, "Flesh", 6.0, 6.0)
+      :undo => if tab.is_enabled("Undo") { tab.click("Undo") }
+      :rename => tab.type("Name", "Cups {i}")
+      :visit_pit => for name in ["Pit", saved_designs(tab)[0].name] { edit_mine(tab, name) }
+    }
+  }
+
+  now = saved_designs(tab)[0]
+  match way_back {
+    :play => press_play(tab)
+    :list => choose_mine(tab, now.name)
+    :reload => _ = reloaded(tab)
+  }
+
+  is_as_it_was = now.drawing == cups.drawing
+  expect tab.is_enabled("Undo") == is_as_it_was
+  expect state(tab) == match (is_as_it_was, way_back) {
+    (true, _) => "{now.name}: Tips 2, Par 3, Inside 1, Drained 2"
+    (false, :reload) => first_ear
+    (false, _) => "{now.name}: Tips 0, Par 3, Inside 3, Drained 0"
+  }
 }
 
 test "the game comes back in the right one of two ears that look the same" {
