@@ -62,7 +62,8 @@ These must always hold:
 - A game that comes back plays on exactly as it would have. That includes Undo, which goes back
   through the last 1,000 tips and restarts.
 - A tip counts once, even if you reload while its water is running.
-- Deleting another ear doesn't cost you your game.
+- Neither deleting another ear, nor a visit to the workshop that leaves the drawing as it was, costs
+  you your game.
 
 One game is kept: the one in which you last tipped, undid, restarted or chose an ear, in any tab.
 Next ear, the workshop's Play and a good link all choose an ear, and so does picking the one that's
@@ -92,7 +93,8 @@ spaces. It needn't be unique.
 Choose a tool, and tap a cell or its side. A drag digs a passage, except that Flesh fills cells in,
 and Wall, Flap and Way out set the one side that it leaves by. With the keys, the arrows move, Space
 is a tap, and Shift with an arrow is a drag of one cell. How to play lists the tools' keys. To leave
-the workshop, press Play or choose an ear from the list.
+the workshop, press Play or choose an ear from the list. Either goes back to your game, unless it's
+another ear, the drawing has changed or the game is won. Then it starts afresh.
 
 **Checking.** After each change the workshop shows the par, or the first of these that's wrong:
 

@@ -1,4 +1,5 @@
 // Picking up a game after a reload.
+import random
 import test_tabs { BrowserTab, css, role, wait }
 import ./helpers {
   choose_ear, choose_mine, delete_mine, edit_mine, message, my_cards, open_ear, open_game,
@@ -363,19 +364,26 @@ test "Play goes back to the game, unless it's won or its drawing has changed" {
   expect state(tab) == afresh and tab.is_disabled("Undo")
 }
 
+test "Play starts a won game afresh, even if its water is still running" {
+  tab = two_tips_into_cups()
+  tab.click("Tip left")
+  tab.click("Back to drawing")
+  press_play(tab)
+  expect state(tab) == "Cups: Tips 0, Par 3, Inside 3, Drained 0"
+}
+
 type Deed = dig | fill | undo | rename | visit_pit
 type WayBack = play | list | reload
 
 // Only the far cell is ever changed, so every drawing passes.
-test "however the workshop is left, a game goes on just if its drawing is as it was" (
-  deeds: [Deed; 5],
-  way_back: WayBack,
-) {
+test "however the workshop is left, a game goes on just if its drawing is as it was" {
   set_time_limit(120s)
+  way_back = WayBack.all[each(0..WayBack.all.size)]
+  var rng = random.new(u64(each(0..5)))
   tab = two_tips_with_pit_listed()
-  tab.click("Back to drawing")
-  for i, deed in deeds {
-    match deed {
+  dig_far_cell(tab)
+  for i in 0..5 {
+    match Deed.all[rng.below(Deed.all.size)] {
       :dig => use_tool(tab, "Canal", 6.0, 6.0)
       :fill => use_tool(tab, "Flesh", 6.0, 6.0)
       :undo => if tab.is_enabled("Undo") { tab.click("Undo") }

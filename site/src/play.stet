@@ -209,6 +209,11 @@ pub fn choose(chosen: Choice) {
   keep()
 }
 
+// The workshop hides the game, so a win counts as one there even if its water is still running.
+pub fn try_out(chosen: Choice) {
+  if @game.status() == :dry { open(chosen) } else { choose(chosen) }
+}
+
 pub fn open(chosen: Choice) {
   begin(chosen)
   keep()

@@ -18,7 +18,7 @@ pub view Bench(design: Design) {
   live fault = if @checking.finding is :found(:has(found)) { some(found) } else { none }
 
   fn try_out() {
-    play.open(:mine(workshop.id, @puzzle else return))
+    play.try_out(:mine(workshop.id, @puzzle else return))
     workshop.close()
   }
 
