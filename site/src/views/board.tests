@@ -1,7 +1,8 @@
 import test_tabs { BrowserTab, css, open_blank_tab }
 import /site/src/helpers {
-  board, edit_mine, my_cards, open_game, saved_designs, message, tip, use_tool, verdict,
+  board, edit_mine, my_cards, open_game, open_with, saved_designs, message, tip, use_tool, verdict,
 }
+import /site/src/making/design { Design }
 import /site/src/making/examples { drawn, two_cups }
 
 with test_tabs
@@ -113,4 +114,23 @@ test "a second finger, or a touch that's interrupted, draws nothing" {
   tab.finger_move(board, 2.0, 1.0)
   tab.finger_up()
   expect drawing_in(tab) == drawn(".-.")
+}
+
+fn open_cups() -> BrowserTab {
+  tab = open_with([Design { name: "Cups", drawing: two_cups(1) }])
+  edit_mine(tab, "Cups")
+  tab
+}
+
+test "a drag off the board isn't a tap, by mouse or by finger" {
+  set_time_limit(120s)
+  tab = open_cups()
+  for tool in ["Canal", "Spot"] {
+    tab.click(tool)
+    drag(tab, [(0, 1), (-1, 1)])
+    tab.finger_down(board, 1.0, 2.0)
+    tab.finger_move(board, 0.25, 2.0)
+    tab.finger_up()
+    expect drawing_in(tab) == two_cups(1) and tab.is_disabled("Undo")
+  }
 }
