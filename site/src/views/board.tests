@@ -3,7 +3,9 @@ import /site/src/helpers {
   board, edit_mine, my_cards, open_game, open_with, saved_designs, message, tip, use_tool, verdict,
 }
 import /site/src/making/design { Design }
-import /site/src/making/examples { drawn, two_cups }
+import /site/src/making/examples { drawn, square, two_cups }
+import /site/src/making/tools { Tool }
+import /site/src/rules/grid { clockwise }
 
 with test_tabs
 
@@ -16,8 +18,12 @@ fn drawing_in(tab: BrowserTab) -> Drawing { saved_designs(tab)[0].drawing }
 
 // Drags the mouse through these cells, in one move each.
 fn drag(tab: BrowserTab, cells: [(Int, Int)]) {
-  for i, (x, y) in cells {
-    tab.point_at(board, F64(x + 1), F64(y + 1))
+  drag_through(tab, cells.map(((x, y)) => at(F64(x + 1), F64(y + 1))))
+}
+
+fn drag_through(tab: BrowserTab, places: [Point]) {
+  for i, place in places {
+    tab.point_at(board, place.x, place.y)
     if i == 0 { tab.pointer_down() }
   }
 
@@ -116,15 +122,15 @@ test "a second finger, or a touch that's interrupted, draws nothing" {
   expect drawing_in(tab) == drawn(".-.")
 }
 
-fn open_cups() -> BrowserTab {
-  tab = open_with([Design { name: "Cups", drawing: two_cups(1) }])
-  edit_mine(tab, "Cups")
+fn open_drawing(drawing: Drawing) -> BrowserTab {
+  tab = open_with([Design { name: "Mine", drawing }])
+  edit_mine(tab, "Mine")
   tab
 }
 
 test "a drag off the board isn't a tap, by mouse or by finger" {
   set_time_limit(120s)
-  tab = open_cups()
+  tab = open_drawing(two_cups(1))
   for tool in ["Canal", "Spot"] {
     tab.click(tool)
     drag(tab, [(0, 1), (-1, 1)])
@@ -132,5 +138,43 @@ test "a drag off the board isn't a tap, by mouse or by finger" {
     tab.finger_move(board, 0.25, 2.0)
     tab.finger_up()
     expect drawing_in(tab) == two_cups(1) and tab.is_disabled("Undo")
+  }
+}
+
+// The drawing as it is, before Undo takes back any change.
+fn taken_back(tab: BrowserTab) -> Drawing {
+  drawing = drawing_in(tab)
+  if tab.is_enabled("Undo") { tab.click("Undo") }
+  drawing
+}
+
+test "with any tool and at any edge, a drag off the board does what Shift and that arrow do" {
+  set_time_limit(120s)
+  way = Direction.all[each(0..4)]
+  edge = square(3 + 3 * way.dx, 3 + 3 * way.dy)
+  var start = Drawing()
+  start.set_fill(edge, :drop)
+  start.set_side(edge, way, :flap(5))
+  tab = open_drawing(start)
+
+  // Each place is so far out from the square's middle, and so far along the edge.
+  paths: List<List<(F64, F64)>> = [
+    [(0.7, 0.0)],
+    [(1.0, 0.8)],
+    [(0.75, 0.0), (0.75, -2.0)],
+    [(1.0, 0.0), (0.0, 0.1)],
+  ]
+  for tool in Tool.all {
+    tab.click(tool.label)
+    by_mouse = paths.map(path => {
+      drag_through(tab, ([(0.0, 0.0)] + path).map(((out, along)) => {
+        center_of(edge) + toward(way) * out + toward(clockwise(way)) * along
+      }))
+
+      taken_back(tab).code()
+    })
+
+    tab.press_in(css("#board"), "shift+{way.name}")
+    expect by_mouse == List.filled(paths.size, taken_back(tab).code())
   }
 }
