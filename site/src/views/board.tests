@@ -178,3 +178,12 @@ test "with any tool and at any edge, a drag off the board does what Shift and th
     expect by_mouse == List.filled(paths.size, taken_back(tab).code())
   }
 }
+
+test "a drag that bends, or comes back, walls the side that it left by" {
+  tab = open_drawing(two_cups(1))
+  tab.click("Wall")
+  for end in [(1, 2), (0, 0)] {
+    drag(tab, [(0, 0), (1, 0), end])
+    expect taken_back(tab) == drawn(". .-.1E\n| |\no o-o")
+  }
+}
