@@ -1,8 +1,10 @@
+import random
 import test_tabs { BrowserTab, css, open_blank_tab }
 import /site/src/helpers {
   board, edit_mine, my_cards, open_game, open_with, saved_designs, message, tip, use_tool, verdict,
 }
 import /site/src/making/design { Design }
+import /site/src/making/drawing { Gate }
 import /site/src/making/examples { drawn, square, two_cups }
 import /site/src/making/tools { Tool }
 import /site/src/rules/grid { clockwise }
@@ -185,5 +187,49 @@ test "a drag that bends, or comes back, walls the side that it left by" {
   for end in [(1, 2), (0, 0)] {
     drag(tab, [(0, 0), (1, 0), end])
     expect taken_back(tab) == drawn(". .-.1E\n| |\no o-o")
+  }
+}
+
+// Creeps along the path, until it's in another square.
+fn side_first_crossed(path: [Point]) -> Direction? {
+  middle = at(path[0].x.round(), path[0].y.round())
+  for i in 1..path.size {
+    for step in 1..=2000 {
+      offset = path[i - 1].part_way_to(path[i], F64(step) / 2000.0) - middle
+      if offset.x.abs() > 0.5 {
+        return if offset.x > 0.0 { :right } else { :left }
+      }
+
+      if offset.y.abs() > 0.5 {
+        return if offset.y > 0.0 { :down } else { :up }
+      }
+    }
+  }
+
+  none
+}
+
+test "Wall, Flap and Way out set just the side that a drag first crosses, wherever it goes on to" {
+  set_time_limit(120s)
+  tools: List<(Text, Gate)> = [("Wall", :wall), ("Flap", :flap(2)), ("Way out", :open)]
+  (tool, gate) = tools[each(0..tools.size)]
+  cell = square(each(0, 3), 3)
+  var start = Drawing(), rng = random.new(u64(cell + tool.size))
+  start.set_fill(cell, :drop)
+  for way in Direction.all { start.set_side(cell, way, :flap(5)) }
+  tab = open_drawing(start)
+  tab.click(tool)
+
+  // Two places are in the square, and the rest may be anywhere near it, or off the board.
+  for _ in 0..12 {
+    var path = List<Point>()
+    for reach in [0.8, 0.8, 4.0, 4.0] {
+      path.push(center_of(cell) + at(rng.float() - 0.5, rng.float() - 0.5) * reach)
+    }
+
+    var expected = copy start
+    expected.set_side(cell, side_first_crossed(path) else continue, gate)
+    drag_through(tab, path)
+    expect taken_back(tab) == expected
   }
 }
