@@ -90,11 +90,14 @@ way out makes that a passage. Filling a cell walls it in. Each change can be und
 drag is one change. A name has 1 to 30 characters, counted as Unicode code points, and can't be all
 spaces. It needn't be unique.
 
-Choose a tool, and tap a cell or its side. A drag digs a passage, except that Flesh fills cells in,
-and Wall, Flap and Way out set the one side that it leaves by. With the keys, the arrows move, Space
-is a tap, and Shift with an arrow is a drag of one cell. How to play lists the tools' keys. To leave
-the workshop, press Play or choose an ear from the list. Either goes back to your game, unless it's
-another ear, the drawing has changed or the game is won. Then it starts afresh.
+Choose a tool, and tap a cell or its side. A drag that leaves its cell is never a tap. It digs a
+passage, except that Flesh fills cells in, and Wall, Flap and Way out set the side by which it first
+leaves its cell, wherever it ends. With the keys, the arrows move, Space is a tap, and Shift with an
+arrow is a drag of one cell. How to play lists the tools' keys. A drag off the board does just what
+Shift and that arrow do, and draws nothing more until it comes back.
+
+To leave the workshop, press Play or choose an ear from the list. Either goes back to your game,
+unless it's another ear, the drawing has changed or the game is won. Then it starts afresh.
 
 **Checking.** After each change the workshop shows the par, or the first of these that's wrong:
 

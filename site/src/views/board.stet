@@ -23,23 +23,20 @@ pub view Board(drawing: Drawing, flaw: Point?) {
   fn press(event: PointerEvent) {
     if event.button != 0 or @stroke is not none { return }
     @pointers.press(event)
-    @stroke = Stroke { pointer: event.id }
+    place = place_of(event)
+    square = nearest_square(place)
+    @stroke = Stroke { pointer: event.id, square, place }
     workshop.end_gesture()
-    workshop.point_at(nearest_square(place_of(event)))
+    workshop.point_at(square)
   }
 
   fn move(event: PointerEvent) {
     held = @stroke else return
-    if held.pointer != event.id or @pointers.move(event) is none or not workshop.brush.travels() {
-      return
-    }
-
-    // A quick drag skips squares, so this goes through those that lie between.
-    target = nearest_square(place_of(event))
-    while workshop.cursor != target {
-      @stroke = Stroke { ..held, has_traveled: true }
-      workshop.drag(side_toward(workshop.cursor, center_of(target)))
-    }
+    if held.pointer != event.id or @pointers.move(event) is none { return }
+    place = place_of(event)
+    left_by = held.left_by else exit(held.place, place, center_of(held.square), 1.0)?.side
+    @stroke = Stroke { ..held, place, left_by }
+    if left_by is not none and workshop.brush.travels() { travel(held.place, place) }
   }
 
   fn lift(event: PointerEvent, is_canceled: Bool) {
@@ -48,9 +45,9 @@ pub view Board(drawing: Drawing, flaw: Point?) {
     @pointers.cancel(event)
     @stroke = none
     workshop.end_gesture()
-    if not held.has_traveled and not is_canceled {
-      workshop.touch(side_toward(workshop.cursor, place_of(event)))
-    }
+    if is_canceled or (held.left_by is not none and workshop.brush.travels()) { return }
+    workshop.point_at(held.square)
+    workshop.touch(held.left_by else side_toward(held.square, place_of(event)))
   }
 
   <div
@@ -83,7 +80,42 @@ pub view Board(drawing: Drawing, flaw: Point?) {
   </div>
 }
 
-data Stroke { pointer: Int, has_traveled: Bool = false }
+// It began in `square`, and has reached `place`. It's a tap until it leaves that square.
+data Stroke { pointer: Int, square: Square, place: Point, left_by: Direction? = none }
+
+// Drags through the squares between two places, since a quick drag skips some. Only the part that's
+// on the board counts, and crossing its edge is a drag of one cell outward.
+fn travel(from: Point, to: Point) {
+  (middle, size) = (at(span, span) / 2.0, F64(board_size))
+  (way_in, way_out) = (exit(to, from, middle, size), exit(from, to, middle, size))
+  (first, last) = (1.0 - (way_in?.part else 1.0), way_out?.part else 1.0)
+  if first > last { return }
+  if way_in is some(edge) {
+    workshop.point_at(nearest_square(from.part_way_to(to, first)))
+    workshop.drag(edge.side)
+  }
+
+  target = nearest_square(from.part_way_to(to, last))
+  while workshop.cursor != target {
+    workshop.drag(side_toward(workshop.cursor, center_of(target)))
+  }
+
+  if way_out is some(edge) { workshop.drag(edge.side) }
+}
+
+// `part` is how much of the line comes before the side. It's negative if the line began beyond it.
+data Exit { side: Direction, part: F64 }
+
+// The side by which a line leaves a square box. One that's on its way back in doesn't count.
+fn exit(from: Point, to: Point, middle: Point, size: F64) -> Exit? {
+  exits = Direction.all.filter_map(side => {
+    (start, end) = (toward(side).dot(from - middle), toward(side).dot(to - middle))
+    if end <= size / 2.0 or end < start { return none }
+    some(Exit { side, part: (size / 2.0 - start) / (end - start) })
+  })
+
+  exits.min_by(found => found.part)
+}
 
 // Water is painted along the whole of a floor, so this says which squares hold the drops.
 view Drops(drawing: Drawing) {

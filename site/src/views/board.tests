@@ -233,3 +233,35 @@ test "Wall, Flap and Way out set just the side that a drag first crosses, wherev
     expect taken_back(tab) == expected
   }
 }
+
+test "a drag that goes round the outside of the board draws only where it's on it" {
+  (tool, before, after) = each(
+    ("Canal", "o\n\n\n\n*", "o-.\n\n\n\n*-."),
+    ("Flesh", ".-.-o\n\n.\n\n.-.-*", "    o\n\n.\n\n    *"),
+  )
+  tab = open_drawing(drawn(before))
+  tab.click(tool)
+  drag(tab, [(1, 0), (-1, 0), (-1, 2), (1, 2)])
+  expect taken_back(tab) == drawn(after) and drawing_in(tab) == drawn(before)
+}
+
+test "a press in the board's margin belongs to the nearest square" {
+  tab = open_drawing(drawn("o"))
+  use_tool(tab, "Way out", -0.7, 0.0)
+  expect drawing_in(tab).ways_out() == [(square(0, 0), :left)]
+  tab.click("Undo")
+  tab.click("Canal")
+  drag_through(tab, [at(0.1, 1.0), at(0.45, 1.0), at(2.0, 1.0)])
+  expect drawing_in(tab) == drawn("o-.")
+}
+
+test "a drag within one square is a tap, and an interrupted drag sets no side" {
+  tab = open_drawing(two_cups(1))
+  tab.click("Wall")
+  tab.finger_down(board, 1.0, 1.0)
+  tab.finger_move(board, 2.0, 1.0)
+  tab.cancel_touch()
+  expect drawing_in(tab) == two_cups(1)
+  drag_through(tab, [at(1.0, 1.4), at(1.4, 1.0)])
+  expect drawing_in(tab) == drawn(". .-.1E\n| |\no o-o")
+}
