@@ -86,6 +86,19 @@ test "saved progress that can't be read is a fresh start" {
   expect title(tab) == "1. A Little Slosh"
 }
 
+test "a saved best that's below par is no best, and a real win replaces it" {
+  set_time_limit(120s)
+  tab = open_game()
+  tab.store(:local, "progress", "\{\"bests\":\{\"A Little Slosh\":{each(2, -4)}}}")
+  tab.reload()
+  expect title(tab) == "1. A Little Slosh" and records(tab) == ["Par 3", "Par 4", "0 of 54 stars"]
+  tip(tab, "RRL")
+  for _ in 0..2 {
+    expect records(tab) == ["Best 3, par 3", "Par 4", "3 of 54 stars"]
+    tab.reload()
+  }
+}
+
 test "after the last ear comes the first that was skipped, until there are none" {
   set_time_limit(120s)
   tab = open_ear("The Labyrinth")

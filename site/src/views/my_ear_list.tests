@@ -1,3 +1,4 @@
+import json
 import test_tabs { BrowserTab, css, role, wait }
 import /site/src/helpers {
   choose_ear, choose_mine, message, my_cards, open_ear, open_game, open_list, open_with, score, tip,
@@ -99,6 +100,21 @@ test "My ears that can't be read leave the records alone" {
   tab.store(:local, "my-ears", `{"ears":{"a":{"design":{"name":"x","drawing":"ooo"}}}}`)
   tab.reload()
   expect title(tab) == "2. Brimful" and my_cards(tab) == []
+}
+
+test "a made ear's best that's below par is no best, and a real win replaces it" {
+  set_time_limit(120s)
+  record = "\{\"drawing\":\"{cups.drawing.code()}\",\"tips\":{each(2, -4)}}"
+  ear = "\{\"design\":{json.encode(cups)},\"record\":{record}}"
+  tab = open_game()
+  tab.store(:local, "my-ears", "\{\"ears\":\{\"a\":{ear}}}")
+  expect my_cards(tab) == ["Cups Par 3"]
+  open_list(tab)
+  expect tab.count(css(".my-ears .earned")) == 0
+  tab.click(css(".my-ears .choice"))
+  tip(tab, "RLRRL")
+  tab.reload()
+  expect my_cards(tab) == ["Cups Best 5, par 3"]
 }
 
 test "a list that's too long for one frame ends up with every card" {
