@@ -26,10 +26,10 @@ pub fn add_once(design: Design) -> Text {
 pub fn redesign(id: Text, design: Design) { save(it => it.redesign(id, design)) }
 pub fn remove(id: Text) { save(it => it.remove(id)) }
 
-pub fn save_win(id: Text, won: Game) {
+pub fn save_win(id: Text, won: Game, par: Int) {
   proved require won.status() == :dry
 
-  save(it => it.record_win(id, won))
+  save(it => it.record_win(id, won, par))
 }
 
 fn save<R: Owned>(change: pure fn(edit Shelf) -> R) -> R { @saved.change(change) }

@@ -2,7 +2,7 @@
 import storage
 import widgets/toasts
 import ./choice { Choice, KeptGame }
-import ./levels { levels }
+import ./levels { Level, levels }
 import ./making/design { Design, Name }
 import ./making/drawing { Drawing }
 import ./motion/film { Film }
@@ -131,8 +131,8 @@ pub fn tip(way: Tip) {
   @show.add(Film(before, way, pours, @game, @show.canal))
   if @game.status() != :dry { return }
   match @choice {
-    :level(index) => save_win(levels[index].name, @game)
-    :mine(id, _) => my_ears.save_win(id, @game)
+    :level(index) => save_win(levels[index], @game)
+    :mine(id, puzzle) => my_ears.save_win(id, @game, puzzle.par)
     :unchecked(_, _) => never
   }
 }
@@ -151,13 +151,13 @@ pub fn let_go() {
   }
 }
 
-fn save_win(name: Text, won: Game) {
+fn save_win(level: Level, won: Game) {
   proved require won.status() == :dry
 
   // A made ear never earns a record among the 18, even if it has the same name.
   proved require @choice is :level(_)
 
-  @saved.change(it => it.record_win(name, won))
+  @saved.change(it => it.record_win(level, won))
 }
 
 // Only the player's own moves and choices call this, so that an idle tab never replaces a game.

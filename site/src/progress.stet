@@ -13,34 +13,46 @@ pub fn stars_for(tips: Int, par: Int) -> Int {
 }
 
 // The fewest tips that each level has been won in, by the level's name.
-pub type Progress { pub readonly bests: Map<Text, Int> = Map() }
+pub type Progress { bests: Map<Text, Int> = Map() }
 pub Progress is Json
 
 pub fn Progress.new() -> Progress { Progress {} }
 
-pub fn Progress.record_win(edit self, name: Str, won: Game) {
+pub fn Progress.best(self, level: Level) -> Int? {
+  // Whatever storage holds, a best is never below par, and a possible one is never ignored.
+  claim if @bests.get(level.name) is some(tips) and tips >= level.par {
+    result == tips
+  } else {
+    result is none
+  }
+
+  @bests.get(level.name)
+}
+
+pub fn Progress.record_win(edit self, level: Level, won: Game) {
   // A game that's lost, or still going, never earns a record.
   proved require won.status() == :dry
-  claim @bests.get(name) == min(won.tips, (old @bests).get(name) else won.tips)
+  claim @bests.get(level.name) == min(won.tips, old @best(level) else won.tips)
   claim every other: Text {
-    other == name or @bests.get(other) == (old @bests).get(other)
+    other == level.name or @bests.get(other) == (old @bests).get(other)
   }
 
   // No win ever loses a record, or makes one worse.
-  claim every level, best in old @bests { @bests.get(level) is some(now) and now <= best }
+  claim every name, best in old @bests { @bests.get(name) is some(now) and now <= best }
 
-  @bests[name] = min(won.tips, @bests.get(name) else won.tips)
+  // Nothing that was saved before can keep a real win from counting.
+  claim if won.tips >= level.par { @best(level) is some(now) and level.par <= now <= won.tips }
+
+  @bests[level.name] = min(won.tips, @best(level) else won.tips)
 }
 
 pub fn Progress.stars_at(self, level: Level) -> Int {
-  @bests.get(level.name).map(tips => stars_for(tips, level.par)) else 0
+  @best(level).map(tips => stars_for(tips, level.par)) else 0
 }
 
 pub fn Progress.total_stars(self) -> Int { levels.sum(level => @stars_at(level)) }
 
 // The first level that has never been won.
-pub fn Progress.first_wet_ear(self) -> Int? {
-  levels.find_where(level => not @bests.has(level.name))
-}
+pub fn Progress.first_wet_ear(self) -> Int? { levels.find_where(level => @best(level) is none) }
 
 expect [5, 6, 9, 10].map(tips => stars_for(tips, 5)) == [3, 2, 2, 1]

@@ -11,8 +11,15 @@ pub type MyEar { pub readonly design: Design, record: Record? = none }
 pub MyEar is Json
 
 // A record stays while the drawing is changed, so that Undo brings it back, but it doesn't count.
-pub fn MyEar.best(self) -> Int? {
+fn MyEar.saved_best(self) -> Int? {
   if @record is some(record) and record.drawing == @design.drawing { record.tips } else { none }
+}
+
+pub fn MyEar.best(self, par: Int) -> Int? {
+  // Whatever storage holds, a best is never below par, and a possible one is never ignored.
+  claim if @saved_best() is some(tips) and tips >= par { result == tips } else { result is none }
+
+  @saved_best()
 }
 
 // They're kept under random ids, in the order that they were added.
@@ -22,7 +29,7 @@ pub Shelf is Json
 pub fn Shelf.new() -> Shelf { Shelf {} }
 
 pub fn Shelf.add(edit self, id: Str, design: Design) {
-  claim @ears.get(id) is some(ear) and ear.design == design and ear.best() is none
+  claim @ears.get(id) is some(ear) and ear.design == design and ear.saved_best() is none
   claim differ_only_at(id, old self, self)
 
   @ears[id] = MyEar { design }
@@ -50,9 +57,9 @@ pub fn Shelf.redesign(edit self, id: Str, design: Design) {
   claim if (old @ears).get(id) is some(was) and @ears.get(id) is some(now) {
     now.design == design
       and if design.drawing == was.design.drawing {
-        now.best() == was.best()
+        now.saved_best() == was.saved_best()
       } else {
-        now.best() is none or was.record?.drawing == design.drawing
+        now.saved_best() is none or was.record?.drawing == design.drawing
       }
   }
 
@@ -66,19 +73,19 @@ pub fn Shelf.remove(edit self, id: Str) {
 }
 
 // A win counts only if it was in the ear as that's drawn now, which another tab may have changed.
-pub fn Shelf.record_win(edit self, id: Str, won: Game) {
+pub fn Shelf.record_win(edit self, id: Str, won: Game, par: Int) {
   proved require won.status() == :dry
   claim differ_only_at(id, old self, self) and @ears.has(id) == (old @ears).has(id)
   claim if (old @ears).get(id) is some(was) and @ears.get(id) is some(now) {
     if was.design.drawing.ear() == won.course.ear.value {
-      now.design == was.design and now.best() == min(won.tips, was.best() else won.tips)
+      now.design == was.design and now.saved_best() == min(won.tips, was.best(par) else won.tips)
     } else {
       now == was
     }
   }
 
   if edit @ears.get(id) is some(ear) and ear.design.drawing.ear() == won.course.ear.value {
-    tips = min(won.tips, ear.best() else won.tips)
+    tips = min(won.tips, ear.best(par) else won.tips)
     ear.record = Record { drawing: ear.design.drawing, tips }
   }
 }

@@ -14,7 +14,7 @@ fn won(ways: [Tip]) -> Game {
 fn win(edit shelf: Shelf, id: Str, ways: [Tip]) {
   game = won(ways)
   if game.status() != :dry { panic("those tips don't win") }
-  shelf.record_win(id, game)
+  shelf.record_win(id, game, 3)
 }
 
 const at_par: List<Tip> = [:right, :right, :left]
@@ -25,7 +25,7 @@ test "each ear keeps its own fewest tips, even if they share a name and a drawin
   for id in ["a", "b", "c"] { shelf.add(id, cups("Cups")) }
   for ways in [over_par, at_par, over_par] { win(edit shelf, "a", ways) }
   win(edit shelf, "b", over_par)
-  expect shelf.ears.values().map(ear => ear.best()) == [3, 5, none]
+  expect shelf.ears.values().map(ear => ear.best(3)) == [3, 5, none]
 }
 
 test "a best holds through a renaming, hides while the drawing is changed, and then comes back" {
@@ -33,14 +33,14 @@ test "a best holds through a renaming, hides while the drawing is changed, and t
   shelf.add("a", cups("Cups"))
   win(edit shelf, "a", over_par)
   shelf.redesign("a", cups("Mugs"))
-  expect shelf.ears["a"].best() == 5
+  expect shelf.ears["a"].best(3) == 5
 
   // This win was in the old drawing.
   shelf.redesign("a", Design { name: "Mugs", drawing: drawn(midway) })
   win(edit shelf, "a", at_par)
-  expect shelf.ears["a"].best() is none
+  expect shelf.ears["a"].best(3) is none
   shelf.redesign("a", cups("Mugs"))
-  expect shelf.ears["a"].best() == 5
+  expect shelf.ears["a"].best(3) == 5
 }
 
 test "a design is added once, going by both its name and its drawing" {

@@ -35,7 +35,7 @@ pub view EarList(on.close) {
             <Thumbnail ear={level.ear()}/>
             <span class="name">"{index + 1}. {level.name}"</span>
             <Stars count={play.progress.stars_at(level)}/>
-            <Best best={play.progress.bests.get(level.name)} par={level.par}/>
+            <Best best={play.progress.best(level)} par={level.par}/>
           </button>
         </li>
       }

@@ -87,8 +87,8 @@ view Card(id: Text, ear: MyEar, on.close) {
       <span class="name">{ear.design.name}</span>
       match @checking.finding {
         :found(:passes(puzzle)) => {
-          <Stars count={ear.best().map(best => stars_for(best, puzzle.par)) else 0}/>
-          <Best best={ear.best()} par={puzzle.par}/>
+          <Stars count={ear.best(puzzle.par).map(best => stars_for(best, puzzle.par)) else 0}/>
+          <Best best={ear.best(puzzle.par)} par={puzzle.par}/>
         }
         :found(:has(_)) => <small>"Unfinished"</small>
         :under_way => <small>"Checking…"</small>
