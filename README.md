@@ -7,7 +7,8 @@ workshop in which to make your own and send them to a friend.
 
 To tip him, use the two yellow buttons or the arrow keys, or drag his head round. H gives a hint, R
 restarts, and Z undoes a tip or a restart. Undo and hints cost nothing. Par earns three stars, and
-up to four tips more earns two. Your best scores, and your game, are kept in the browser.
+up to four tips more earns two. Your best scores, and your game, are kept in the browser. A
+best below par can only come from damaged storage, so it counts as no best, in My ears too.
 
 It's written in Stet, whose web pages are experimental, and has only been tried in Chromium. It
 needs Node 22.15 or later, and the page's tests need Chromium.
@@ -168,8 +169,10 @@ A *rush* is one run of the water. A tip has one after the head turns, and more a
 
 **What's kept**
 
-- Only a won game can be added to the records, and adding it never loses or worsens one. A win is
-  added to the 18's records only while one of the 18 is in play.
+- Only a won game can be added to the records, and adding it never loses or worsens one that's at
+  or above par. A win is added to the 18's records only while one of the 18 is in play.
+- A saved best counts just if it isn't below par, among the 18 and in My ears. One that's below par
+  gives way to the next win.
 - The page saves only for a win, the game in play, My ears or the sound's switch.
 - Every game can be kept as its moves, unless it's won. Making them again in the same ear gives the
   very same game, with the same count of tips and the same games for Undo to bring back. A made

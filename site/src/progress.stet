@@ -26,7 +26,8 @@ pub fn Progress.best(self, level: Level) -> Int? {
     result is none
   }
 
-  @bests.get(level.name)
+  saved = try @bests.get(level.name)
+  if saved >= level.par { saved } else { none }
 }
 
 pub fn Progress.record_win(edit self, level: Level, won: Game) {
@@ -37,8 +38,8 @@ pub fn Progress.record_win(edit self, level: Level, won: Game) {
     other == level.name or @bests.get(other) == (old @bests).get(other)
   }
 
-  // No win ever loses a record, or makes one worse.
-  claim every name, best in old @bests { @bests.get(name) is some(now) and now <= best }
+  // No win ever loses a record, or makes one worse, unless that was impossible.
+  claim every name, best in old @bests { @bests.get(name) is some(now) and (now <= best or (name == level.name and best < level.par)) }
 
   // Nothing that was saved before can keep a real win from counting.
   claim if won.tips >= level.par { @best(level) is some(now) and level.par <= now <= won.tips }

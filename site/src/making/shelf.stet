@@ -19,7 +19,8 @@ pub fn MyEar.best(self, par: Int) -> Int? {
   // Whatever storage holds, a best is never below par, and a possible one is never ignored.
   claim if @saved_best() is some(tips) and tips >= par { result == tips } else { result is none }
 
-  @saved_best()
+  saved = try @saved_best()
+  if saved >= par { saved } else { none }
 }
 
 // They're kept under random ids, in the order that they were added.
