@@ -39,7 +39,9 @@ pub fn Progress.record_win(edit self, level: Level, won: Game) {
   }
 
   // No win ever loses a record, or makes one worse, unless that was impossible.
-  claim every name, best in old @bests { @bests.get(name) is some(now) and (now <= best or (name == level.name and best < level.par)) }
+  claim every name, best in old @bests {
+    @bests.get(name) is some(now) and (now <= best or (name == level.name and best < level.par))
+  }
 
   // Nothing that was saved before can keep a real win from counting.
   claim if won.tips >= level.par { @best(level) is some(now) and level.par <= now <= won.tips }

@@ -52,8 +52,6 @@ pub proof fn ridges_work(
   spec shut = Course(course.ear, course.down)
   flaps_leave_troughs_alone(course, shut)
   prove has_falls(course.ear, ridge) and is_on_the_floor(shut, ridge, arrow)
-  prove has_fall(shut, ridge, shut.left()) and has_fall(shut, ridge, shut.right())
-  prove has_fall(course, ridge, course.left()) and has_fall(course, ridge, course.right())
   splitting.is_edge_or_full(water, course, ridge, course.left())
   splitting.is_edge_or_full(water, course, ridge, course.right())
 }
