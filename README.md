@@ -7,8 +7,8 @@ workshop in which to make your own and send them to a friend.
 
 To tip him, use the two yellow buttons or the arrow keys, or drag his head round. H gives a hint, R
 restarts, and Z undoes a tip or a restart. Undo and hints cost nothing. Par earns three stars, and
-up to four tips more earns two. Your best scores, and your game, are kept in the browser. A
-best below par can only come from damaged storage, so it counts as no best, in My ears too.
+up to four tips more earns two. Your best scores, and your game, are kept in the browser. A best
+below par can only come from damaged storage, so it counts as no best, in My ears too.
 
 It's written in Stet, whose web pages are experimental, and has only been tried in Chromium. It
 needs Node 22.15 or later, and the page's tests need Chromium.
@@ -39,7 +39,8 @@ SPEC.md leaves these open, so they were decided here:
   opening has no dry cell. A flap in the floor counts as an opening only while it's open. The
   workshop refuses a ridge unless both its sides have room in a dry ear.
 - Water that lands beside a ridge runs away from it, unless the only edge is beyond it. Then it runs
-  over, whichever way the arrow points. Each rush of water, such as one from a flap, is split afresh.
+  over, whichever way the arrow points. Each rush of water, such as one from a flap, is split
+  afresh.
 - A level flap is gold and round. An upright one, which no water can lie on, is gray and square.
 - Next ear goes in order.
 
@@ -73,8 +74,8 @@ never changes because of another's.
 
 There's no game to go back to once it's won, unless you then undo or restart. Nor is there while its
 ear is deleted or drawn differently, though a renaming does no harm. Then the first ear that's still
-wet opens. A reload never opens the workshop. Deleting opens the first wet ear only if you delete the
-ear in play, or if it shuts the workshop while your game's ear is drawn differently or gone.
+wet opens. A reload never opens the workshop. Deleting opens the first wet ear only if you delete
+the ear in play, or if it shuts the workshop while your game's ear is drawn differently or gone.
 
 A game in one of My ears shows at once, but can't be played until its ear has been checked afresh.
 If the browser won't save a game, the page says so once, and play goes on.
@@ -171,8 +172,9 @@ A *rush* is one run of the water. A tip has one after the head turns, and more a
 
 - Only a won game can be added to the records, and adding it never loses or worsens one that's at
   or above par. A win is added to the 18's records only while one of the 18 is in play.
-- A saved best counts just if it isn't below par, among the 18 and in My ears. One that's below par
-  gives way to the next win.
+- A saved best is read back just if it isn't below par, among the 18 and in My ears. One that's
+  below par gives way to the next win. That the stars and the first wet ear go by what's read back
+  is only tested.
 - The page saves only for a win, the game in play, My ears or the sound's switch.
 - Every game can be kept as its moves, unless it's won. Making them again in the same ear gives the
   very same game, with the same count of tips and the same games for Undo to bring back. A made
@@ -201,7 +203,9 @@ relies on a check at run time.
   with and without ticklish spots. Where it finds no way, that search goes seven tips deep.
 - The first five checks, their order, their words and their marks: hand-worked cases. What the tools
   do, copying an ear, and turning a drawing into one. The limit on positions.
-- The workshop's page, by mouse, finger and keyboard, and with two tabs at once.
+- The workshop's page, by mouse, finger and keyboard, and with two tabs at once. Drags off each edge
+  with each tool are compared with the keys, and random drags with the side that they first cross.
+- That a game outlasts deleting another ear, and random visits to the workshop.
 - Reloading: after random keys, while the water runs, with two tabs, with good and bad links, and
   with storage that's full or damaged. That Undo goes back 1,000 moves, with a reload or without.
 - That no puddle's number hides an arrow, in generated ears. It moves to another cell, or a corner.
