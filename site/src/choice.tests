@@ -2,11 +2,11 @@
 import random
 import test_tabs { BrowserTab, css, role, wait }
 import ./helpers {
-  choose_ear, choose_mine, delete_mine, edit_mine, message, my_cards, open_ear, open_game,
-  open_list, open_with, saved_designs, score, tip, title, use_tool,
+  choose_ear, choose_mine, delete_mine, edit_mine, link_to, message, my_cards, open_ear, open_game,
+  open_with, saved_designs, score, store_bests, tip, title, use_tool,
 }
 import ./making/design { Design }
-import ./making/examples { drawn, pit, square, two_cups }
+import ./making/examples { cups, drawn, pit, square, stuck }
 import ./making/shelf { Shelf }
 import ./views/sight { described_down, look }
 
@@ -16,8 +16,6 @@ const first_ten = "LLLRRLRLLR"
 const after_ten = "Tips 10, Par 19, Inside 6, Drained 5"
 const first_ear = "1. A Little Slosh: Tips 0, Par 3, Inside 3, Drained 0"
 
-const cups = Design { name: "Cups", drawing: two_cups(1) }
-const cups_link = "/#{cups.fragment()}"
 const cups_after_two = "Cups: Tips 2, Par 3, Inside 1, Drained 2"
 
 fn state(tab: BrowserTab) -> Text { "{title(tab)}: {score(tab)}" }
@@ -175,7 +173,7 @@ test "a saved game that can't be read, or whose level has gone, opens the first 
     ("[oops", "2. Brimful: Tips 0"),
   )
   tab = open_game()
-  tab.store(:local, "progress", `{"bests":{"A Little Slosh":3}}`)
+  store_bests(tab, levels[..1])
   tab.store(:local, "game", text)
   expect reloaded(tab).starts_with(expected)
 }
@@ -196,7 +194,7 @@ test "if there's no room to keep a game, the page says so once, and covers no bu
 }
 
 fn two_tips_into_cups() -> BrowserTab {
-  tab = open_game(address: cups_link)
+  tab = open_game(address: link_to(cups))
   wait(100ms)
   tip(tab, "RR")
   tab
@@ -232,7 +230,7 @@ test "a link starts its ear afresh, even if that's the kept one" {
   set_time_limit(120s)
   first = two_tips_into_cups()
   first.close()
-  tab = open_game(address: cups_link)
+  tab = open_game(address: link_to(cups))
   wait(100ms)
   expect state(tab) == "Cups: Tips 0, Par 3, Inside 3, Drained 0" and state(tab) == reloaded(tab)
   expect tab.is_disabled("Undo")
@@ -268,9 +266,7 @@ test "a deleted ear's game doesn't come back, and deleting it doesn't replace an
   has_other_tab = each(false, true)
   tab = two_tips_into_cups()
   if has_other_tab { open_ear("Brimful").close() }
-  open_list(tab)
-  tab.click("Delete Cups")
-  tab.click("Delete")
+  delete_mine(tab, "Cups")
   expect state(tab) == first_ear
   expect reloaded(tab)
     == (if has_other_tab { "2. Brimful: Tips 0, Par 4, Inside 5, Drained 0" } else { first_ear })
@@ -416,7 +412,6 @@ test "the game comes back in the right one of two ears that look the same" {
 }
 
 test "a saved game in an ear that doesn't pass isn't played" {
-  stuck = Design { name: "Stuck", drawing: two_cups(3) }
   tab = open_with([stuck])
   trail = Trail { moves: [:right], undos_left: 1 }
   tab.store(:local, "game", json.encode(KeptGame { ear: :mine("0", stuck.drawing), trail }))

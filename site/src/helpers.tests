@@ -1,5 +1,6 @@
 import json
 import test_tabs { BrowserTab, css, open_blank_tab, wait }
+import ./levels { Level }
 import ./making/design { Design }
 import ./making/shelf { Shelf }
 
@@ -35,6 +36,14 @@ pub fn tip(tab: BrowserTab, ways: Str) {
 pub fn title(tab: BrowserTab) -> Text { tab.texts(css("main > header h2")).join("") }
 pub fn message(tab: BrowserTab) -> Text { tab.texts(css(".message [role=status]")).join("") }
 pub fn score(tab: BrowserTab) -> Text { tab.texts(css(".score > div")).join(", ") }
+
+// Gives each of these levels a best that's so many tips over its par, and the others none.
+pub fn store_bests(tab: BrowserTab, won: [Level], over_par: Int = 0) {
+  bests = won.map(level => "\"{level.name}\":{level.par + over_par}").join(",")
+  tab.store(:local, "progress", "\{\"bests\":\{{bests}}}")
+}
+
+pub fn link_to(design: Design) -> Text { "/#{design.fragment()}" }
 
 // Opens the game with these in My ears.
 pub fn open_with(designs: [Design]) -> BrowserTab {
@@ -72,11 +81,32 @@ pub fn my_cards(tab: BrowserTab) -> List<Text> {
   cards
 }
 
+// The scores of the first two ears, the total, and the cards in My ears.
+pub fn records(tab: BrowserTab) -> List<Text> {
+  open_list(tab)
+  found = tab.texts(css(".ear-list ol small"))[..2]
+    + tab.texts(css(".ear-list hgroup p, .my-ears .choice"))
+  tab.click("Close")
+  found
+}
+
 pub const board = css(".board svg")
 
 pub fn edit_mine(tab: BrowserTab, name: Str) {
   tab.click("Ears")
   tab.click("Edit {name}")
+}
+
+pub fn make_an_ear(tab: BrowserTab) {
+  tab.click("Ears")
+  tab.click("Make an ear")
+}
+
+// Opens the workshop on this design, which is all that My ears has.
+pub fn open_workshop(design: Design) -> BrowserTab {
+  tab = open_with([design])
+  edit_mine(tab, design.name)
+  tab
 }
 
 // Clicks with a tool, at a place that's in cells from the middle of the top left one.

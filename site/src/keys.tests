@@ -1,5 +1,5 @@
 import test_tabs { BrowserTab, css, wait }
-import ./helpers { choose_ear, message, open_game, saved_designs, score, verdict }
+import ./helpers { choose_ear, make_an_ear, message, open_game, saved_designs, score, verdict }
 import ./making/examples { drawn, two_cups }
 
 with test_tabs
@@ -16,13 +16,6 @@ fn reach(tab: BrowserTab, button: Str) {
   }
 
   panic("Tab never reaches {button}")
-}
-
-fn open_workshop() -> BrowserTab {
-  tab = open_game()
-  tab.click("Ears")
-  tab.click("Make an ear")
-  tab
 }
 
 test "an ear can be made, drawn and won with the keyboard alone" {
@@ -44,7 +37,8 @@ test "an ear can be made, drawn and won with the keyboard alone" {
 }
 
 test "every other tool has a key, and each press that draws is one change" {
-  tab = open_workshop()
+  tab = open_game()
+  make_an_ear(tab)
   press_all(tab, "p shift+right shift+right shift+right f space left t space left g g space")
   press_all(tab, "w shift+left e shift+down")
   expect saved_designs(tab)[0].drawing == drawn(". v-*\n  |\n  E")
@@ -53,7 +47,8 @@ test "every other tool has a key, and each press that draws is one change" {
 }
 
 test "a tool can be chosen with Tab, and an arrow goes back to the board" {
-  tab = open_workshop()
+  tab = open_game()
+  make_an_ear(tab)
   reach(tab, "Drop")
   press_all(tab, "left space")
   expect saved_designs(tab)[0].drawing == drawn("o")
@@ -63,8 +58,7 @@ test "while drawing or typing a name, the game's keys leave the game alone" {
   tab = open_game()
   tab.press("right")
   wait(3s)
-  tab.click("Ears")
-  tab.click("Make an ear")
+  make_an_ear(tab)
   for target in [css(".board"), "Drop", "Name"] {
     tab.focus(target)
     press_all(tab, "left right right up down a d d h r z")

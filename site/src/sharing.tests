@@ -1,9 +1,10 @@
 import test_tabs { BrowserTab, css, wait }
 import ./helpers {
-  choose_mine, edit_mine, my_cards, open_ear, open_game, open_list, open_with, saved_designs, score,
-  tip, title, use_tool, verdict,
+  choose_mine, delete_mine, edit_mine, link_to, my_cards, open_ear, open_game, open_list, open_with,
+  open_workshop, saved_designs, score, store_bests, tip, title, use_tool, verdict,
 }
-import ./making/examples { copy_of, dead_end, drawn, square, two_cups }
+import ./levels { levels }
+import ./making/examples { copy_of, cups, dead_end, drawn, square, stuck }
 
 with test_tabs
 
@@ -14,8 +15,6 @@ fn turned_earful() -> Design {
   drawing.set_fill(square(3, 1), :ridge(:left))
   Design { name: odd_name, drawing }
 }
-
-fn link_to(design: Design) -> Text { "/#{design.fragment()}" }
 
 // The copied link, without the site's name.
 fn copied_link(tab: BrowserTab) -> Text {
@@ -31,8 +30,7 @@ fn toasts_in(tab: BrowserTab) -> Text {
 
 test "a link starts its ear in another browser, with its name and no score, and adds it once" {
   set_time_limit(120s)
-  maker = open_with([Design { ..turned_earful(), name: "Copy" }])
-  edit_mine(maker, "Copy")
+  maker = open_workshop(Design { ..turned_earful(), name: "Copy" })
   maker.type("Name", odd_name)
   expect verdict(maker) == "Par 12"
   maker.click("Copy link")
@@ -62,12 +60,12 @@ test "a link that's cut short, or whose ear fails, adds nothing, and with no gam
   link = each(
     whole[..whole.size - 1],
     whole[..whole.size - 10],
-    link_to(Design { name: "Stuck", drawing: two_cups(3) }),
+    link_to(stuck),
     link_to(Design { name: "Loose", drawing: drawn("o-E") }),
     link_to(Design { name: "Dead End", drawing: drawn(dead_end) }),
   )
   tab = open_with([turned_earful()])
-  tab.store(:local, "progress", `{"bests":{"A Little Slosh":3}}`)
+  store_bests(tab, levels[..1])
   kept = tab.stored(:local, "my-ears")
 
   // It's the same in a new tab, and pasted over a page that's open.
@@ -81,8 +79,8 @@ test "a link that's cut short, or whose ear fails, adds nothing, and with no gam
 
 test "a bad link doesn't cost the game that's in play, and a good one replaces it" {
   set_time_limit(120s)
-  whole = link_to(Design { name: "Cups", drawing: two_cups(1) })
-  link = each(whole[..whole.size - 1], link_to(Design { name: "Stuck", drawing: two_cups(3) }))
+  whole = link_to(cups)
+  link = each(whole[..whole.size - 1], link_to(stuck))
   tab = open_ear("Brimful")
   tip(tab, "RL")
   tab.visit(link)
@@ -102,10 +100,10 @@ test "a link that's opened while a made ear's game is being checked wins only if
   set_time_limit(120s)
   (link, name, tips) = each(
     ("/#ear=", "Cups", "Tips 1,"),
-    (link_to(Design { name: "Stuck", drawing: two_cups(3) }), "Cups", "Tips 1,"),
+    (link_to(stuck), "Cups", "Tips 1,"),
     (link_to(turned_earful()), odd_name, "Tips 0,"),
   )
-  first = open_with([Design { name: "Cups", drawing: two_cups(1) }])
+  first = open_with([cups])
   choose_mine(first, "Cups")
   first.press("right")
   first.close()
@@ -117,7 +115,7 @@ test "a link that's opened while a made ear's game is being checked wins only if
 test "a bad link leads from the workshop back to the game, unless its ear has been redrawn" {
   set_time_limit(120s)
   is_redrawn = each(false, true)
-  tab = open_with([Design { name: "Cups", drawing: two_cups(1) }])
+  tab = open_with([cups])
   choose_mine(tab, "Cups")
   tab.press("right")
   tab.click("Back to drawing")
@@ -129,7 +127,7 @@ test "a bad link leads from the workshop back to the game, unless its ear has be
 }
 
 test "an ear that doesn't pass can't be shared" {
-  tab = open_with([Design { name: "Stuck", drawing: two_cups(3) }])
+  tab = open_with([stuck])
   open_list(tab)
   expect tab.is_disabled("Copy link to Stuck")
   tab.click("Edit Stuck")
@@ -137,17 +135,15 @@ test "an ear that doesn't pass can't be shared" {
 }
 
 test "a reload doesn't bring back a linked ear that has been deleted" {
-  tab = open_game(address: link_to(Design { name: "Cups", drawing: two_cups(1) }))
+  tab = open_game(address: link_to(cups))
   expect toasts_in(tab) == "" and title(tab) == "Cups" and tab.address() == "/"
-  open_list(tab)
-  tab.click("Delete Cups")
-  tab.click("Delete")
+  delete_mine(tab, "Cups")
   tab.reload()
   expect my_cards(tab) == []
 }
 
 test "two tabs that open one link at once add its ear once" {
-  link = link_to(Design { name: "Cups", drawing: two_cups(1) })
+  link = link_to(cups)
   tabs = [open_game(address: link), open_game(address: link)]
   wait(100ms)
   expect tabs.map(title) == ["Cups", "Cups"] and saved_designs(tabs[0]).size == 1
@@ -156,7 +152,7 @@ test "two tabs that open one link at once add its ear once" {
 test "a link's ear can be played even if there's no room to keep it" {
   tab = open_game()
   tab.set_storage_full(true)
-  tab.visit(link_to(Design { name: "Cups", drawing: two_cups(1) }))
+  tab.visit(link_to(cups))
   wait(100ms)
   expect title(tab) == "Cups" and tab.screen().contains("save")
 }

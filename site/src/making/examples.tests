@@ -4,6 +4,7 @@ import /site/src/levels { levels }
 import /site/src/rules/ear { Ear }
 import /site/src/rules/grid { Direction }
 import ./check { Puzzle, check }
+import ./design { Design }
 import ./drawing { Drawing, Fill, Gate, Square, square_at, squares }
 
 pub fn drawn(sketch: Str) -> Drawing {
@@ -20,6 +21,9 @@ pub fn copy_of(name: Str) -> Drawing {
 
 // With a flap of 1 its par is 3, and with a flap of 3 it can't be dried.
 pub fn two_cups(flap: Int) -> Drawing { drawn(".-.-.{flap}E\n| |\no o-o") }
+
+pub const cups = Design { name: "Cups", drawing: two_cups(1) }
+pub const stuck = Design { name: "Stuck", drawing: two_cups(3) }
 
 // Its par is 1.
 pub const midway = """

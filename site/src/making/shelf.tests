@@ -1,9 +1,7 @@
 import /site/src/rules/game { Tip }
-import ./examples { drawn, midway, two_cups }
+import ./examples { cups, drawn, midway, two_cups }
 
-fn cups(name: Str) -> Design {
-  Design { name: design.Name.of(name) else panic("bad name"), drawing: two_cups(1) }
-}
+const mugs = Design { ..cups, name: "Mugs" }
 
 fn won(ways: [Tip]) -> Game {
   var game = Game(two_cups(1).ear())
@@ -22,7 +20,7 @@ const over_par: List<Tip> = [:right, :left, :right, :right, :left]
 
 test "each ear keeps its own fewest tips, even if they share a name and a drawing" {
   var shelf = Shelf()
-  for id in ["a", "b", "c"] { shelf.add(id, cups("Cups")) }
+  for id in ["a", "b", "c"] { shelf.add(id, cups) }
   for ways in [over_par, at_par, over_par] { win(edit shelf, "a", ways) }
   win(edit shelf, "b", over_par)
   expect shelf.ears.values().map(ear => ear.best(3)) == [3, 5, none]
@@ -30,31 +28,31 @@ test "each ear keeps its own fewest tips, even if they share a name and a drawin
 
 test "a best holds through a renaming, hides while the drawing is changed, and then comes back" {
   var shelf = Shelf()
-  shelf.add("a", cups("Cups"))
+  shelf.add("a", cups)
   win(edit shelf, "a", over_par)
-  shelf.redesign("a", cups("Mugs"))
+  shelf.redesign("a", mugs)
   expect shelf.ears["a"].best(3) == 5
 
   // This win was in the old drawing.
-  shelf.redesign("a", Design { name: "Mugs", drawing: drawn(midway) })
+  shelf.redesign("a", Design { ..mugs, drawing: drawn(midway) })
   win(edit shelf, "a", at_par)
   expect shelf.ears["a"].best(3) is none
-  shelf.redesign("a", cups("Mugs"))
+  shelf.redesign("a", mugs)
   expect shelf.ears["a"].best(3) == 5
 }
 
 test "a design is added once, going by both its name and its drawing" {
   var shelf = Shelf()
-  expect shelf.add_once("a", cups("Cups")) == "a" and shelf.add_once("b", cups("Cups")) == "a"
-  expect shelf.add_once("c", cups("cups")) == "c"
-  expect shelf.add_once("d", Design { name: "Cups", drawing: two_cups(2) }) == "d"
+  expect shelf.add_once("a", cups) == "a" and shelf.add_once("b", cups) == "a"
+  expect shelf.add_once("c", Design { ..cups, name: "cups" }) == "c"
+  expect shelf.add_once("d", Design { ..cups, drawing: two_cups(2) }) == "d"
 }
 
 test "deleting keeps the others in order, and nothing brings the ear back" {
   var shelf = Shelf()
-  for id in ["c", "b", "a"] { shelf.add(id, cups("Cups")) }
+  for id in ["c", "b", "a"] { shelf.add(id, cups) }
   shelf.remove("c")
-  shelf.redesign("c", cups("Mugs"))
+  shelf.redesign("c", mugs)
   win(edit shelf, "c", at_par)
   expect shelf.ears.keys() == ["b", "a"]
   expect json.decode<Shelf>(json.encode(shelf)).ears.keys() == ["b", "a"]

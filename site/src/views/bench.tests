@@ -1,18 +1,14 @@
 import test_tabs { BrowserTab, css, wait }
 import /site/src/helpers {
-  choose_ear, choose_mine, edit_mine, my_cards, open_ear, open_game, open_list, open_with,
-  saved_designs, score, tip, title, use_tool, verdict,
+  choose_ear, choose_mine, delete_mine, edit_mine, make_an_ear, my_cards, open_ear, open_game,
+  open_with, open_workshop, records, saved_designs, score, tip, title, use_tool, verdict,
 }
-import /site/src/making/examples { dead_end, drawn, midway, pit, square, too_knotty, two_cups }
+import /site/src/making/examples {
+  cups, dead_end, drawn, midway, pit, square, too_knotty, two_cups,
+}
 import ./sight { is_green, look }
 
 with test_tabs
-
-fn open_cups() -> BrowserTab {
-  tab = open_with([Design { name: "Cups", drawing: two_cups(1) }])
-  edit_mine(tab, "Cups")
-  tab
-}
 
 // The marked place, in cells from the top left one.
 fn marked(tab: BrowserTab) -> List<F64> {
@@ -21,7 +17,7 @@ fn marked(tab: BrowserTab) -> List<F64> {
 
 test "each slip is named and marked, stops play, and can be undone" {
   set_time_limit(120s)
-  tab = open_cups()
+  tab = open_workshop(cups)
   use_tool(tab, "Canal", 0.0, 1.0)
   use_tool(tab, "Drop", 0.0, 0.0)
   expect verdict(tab).starts_with("The water isn't at rest.") and marked(tab) == [0.0, 0.0]
@@ -71,19 +67,18 @@ test "a ridge is refused if a flap or a wall keeps water from falling on one sid
     else => for (x, y) in [(1, 0), (2, 0), (1, 1)] { drawing.set_fill(square(x, y), :flesh) }
   }
 
-  tab = open_with([Design { name: "Pit", drawing }])
-  edit_mine(tab, "Pit")
+  tab = open_workshop(Design { name: "Pit", drawing })
   expect verdict(tab) == nowhere_to_fall and marked(tab) == [1.0, 2.0] and tab.is_disabled("Play")
 }
 
 test "a flap that would pour is marked" {
-  tab = open_cups()
+  tab = open_workshop(cups)
   use_tool(tab, "Flap", 2.0, 1.4)
   expect verdict(tab).starts_with("The water would pour") and marked(tab) == [2.0, 1.5]
 }
 
 test "the last drawing's par isn't shown, or played, while the next is checked" {
-  tab = open_cups()
+  tab = open_workshop(cups)
   expect verdict(tab) == "Par 3" and tab.is_enabled("Play")
   use_tool(tab, "Flap", 2.4, 0.0)
   expect tab.texts(css(".verdict")) == ["Checking…"] and tab.is_disabled("Play")
@@ -91,8 +86,7 @@ test "the last drawing's par isn't shown, or played, while the next is checked" 
 
 test "an ear that's too tangled is refused" {
   set_time_limit(120s)
-  tab = open_with([Design { name: "Knot", drawing: drawn(too_knotty) }])
-  edit_mine(tab, "Knot")
+  tab = open_workshop(Design { name: "Knot", drawing: drawn(too_knotty) })
   expect verdict(tab) == "This ear is too tangled, with over 10,000 positions."
   expect tab.is_disabled("Play")
 }
@@ -127,17 +121,9 @@ test "a copy of An Earful, with its arrow turned, is painted so and has its own 
   expect title(tab) == "12. An Earful" and score(tab) == "Tips 0, Par 10, Inside 7, Drained 0"
 }
 
-// Ear 2's card, the total, and the cards in My ears.
-fn records(tab: BrowserTab) -> List<Text> {
-  open_list(tab)
-  found = tab.texts(css(".ear-list hgroup p, ol li:nth-child(2) small, .my-ears .choice"))
-  tab.click("Close")
-  found
-}
-
 test "a made ear that's named Brimful has its own best, which only its drawing keeps" {
   set_time_limit(120s)
-  tab = open_cups()
+  tab = open_workshop(cups)
   choose_ear(tab, "Brimful")
   tip(tab, "RLRR")
   edit_mine(tab, "Cups")
@@ -145,7 +131,7 @@ test "a made ear that's named Brimful has its own best, which only its drawing k
   expect verdict(tab) == "Par 3"
   tab.click("Play")
   tip(tab, "RRL")
-  theirs: List<Text> = ["3 of 54 stars", "Best 4, par 4"]
+  theirs: List<Text> = ["Par 3", "Best 4, par 4", "3 of 54 stars"]
   expect records(tab) == theirs + ["Brimful Best 3, par 3"]
 
   tab.click("Back to drawing")
@@ -162,15 +148,12 @@ test "a made ear that's named Brimful has its own best, which only its drawing k
   expect saved_designs(tab)[0].drawing == drawn(midway)
   expect records(tab) == theirs + ["Mugs Par 1"]
 
-  open_list(tab)
-  tab.click("Delete Mugs")
-  tab.click("Delete")
-  tab.click("Close")
+  delete_mine(tab, "Mugs")
   expect records(tab) == theirs and title(tab) == "1. A Little Slosh"
 }
 
 test "a name needs 1 to 30 characters, and a burst of typing is one change" {
-  tab = open_cups()
+  tab = open_workshop(cups)
   tab.type("Name", "é".repeat(30))
   expect saved_designs(tab)[0].name == "é".repeat(30)
   for wrong in ["", "é".repeat(31), "  "] {
@@ -185,11 +168,10 @@ test "a name needs 1 to 30 characters, and a burst of typing is one change" {
 
 test "two tabs that draw at once keep each other's work, and Undo doesn't erase it" {
   set_time_limit(120s)
-  first = open_cups()
+  first = open_workshop(cups)
   second = open_game()
   use_tool(first, "Canal", 6.0, 6.0)
-  second.click("Ears")
-  second.click("Make an ear")
+  make_an_ear(second)
   use_tool(second, "Drop", 0.0, 0.0)
   first.click("Undo")
   expect saved_designs(first).map(design => design.drawing) == [two_cups(1), drawn("o")]
@@ -202,9 +184,7 @@ test "two tabs that draw at once keep each other's work, and Undo doesn't erase 
 
 test "the workshop and the list fit any width from 320 pixels, with the longest name" {
   set_time_limit(120s)
-  tab = open_with([
-    Design { name: Name.of("W".repeat(30)) else panic("too long"), drawing: two_cups(1) },
-  ])
+  tab = open_with([Design { ..cups, name: Name.of("W".repeat(30)) else panic("too long") }])
   fits = css("html, button, dialog, .verdict, .message, main > header:not(.workshop > *)")
   for step in ["Ears", "Edit {"W".repeat(30)}", "Play"] {
     tab.click(step)
@@ -221,7 +201,7 @@ test "the workshop and the list fit any width from 320 pixels, with the longest 
 test "on a phone either way up, every control is on the screen, and the board stays put" {
   set_time_limit(120s)
   (width, height) = each((320, 568), (360, 640), (740, 360))
-  tab = open_cups()
+  tab = open_workshop(cups)
   tab.resize(width, height)
   place = tab.bounding_box(css(".board"))
   for tool in ["Ridge", "Flap", "Way out"] {
@@ -235,7 +215,7 @@ test "on a phone either way up, every control is on the screen, and the board st
 
 test "clicking and pressing at random never breaks the workshop, or touches the records" {
   set_time_limit(120s)
-  tab = open_cups()
+  tab = open_workshop(cups)
   tab.run_random_steps(40)
   expect tab.stored(:local, "progress") is none
 }

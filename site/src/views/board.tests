@@ -1,20 +1,16 @@
 import random
 import test_tabs { BrowserTab, css, open_blank_tab }
 import /site/src/helpers {
-  board, edit_mine, my_cards, open_game, open_with, saved_designs, message, tip, use_tool, verdict,
+  board, edit_mine, make_an_ear, message, my_cards, open_game, open_workshop, saved_designs, tip,
+  use_tool, verdict,
 }
 import /site/src/making/design { Design }
 import /site/src/making/drawing { Gate }
-import /site/src/making/examples { drawn, square, two_cups }
+import /site/src/making/examples { cups, drawn, square, two_cups }
 import /site/src/making/tools { Tool }
 import /site/src/rules/grid { clockwise }
 
 with test_tabs
-
-fn make_an_ear(tab: BrowserTab) {
-  tab.click("Ears")
-  tab.click("Make an ear")
-}
 
 fn drawing_in(tab: BrowserTab) -> Drawing { saved_designs(tab)[0].drawing }
 
@@ -124,15 +120,9 @@ test "a second finger, or a touch that's interrupted, draws nothing" {
   expect drawing_in(tab) == drawn(".-.")
 }
 
-fn open_drawing(drawing: Drawing) -> BrowserTab {
-  tab = open_with([Design { name: "Mine", drawing }])
-  edit_mine(tab, "Mine")
-  tab
-}
-
 test "a drag off the board isn't a tap, by mouse or by finger" {
   set_time_limit(120s)
-  tab = open_drawing(two_cups(1))
+  tab = open_workshop(cups)
   for tool in ["Canal", "Spot"] {
     tab.click(tool)
     drag(tab, [(0, 1), (-1, 1)])
@@ -157,7 +147,7 @@ test "with any tool and at any edge, a drag off the board does what Shift and th
   var start = Drawing()
   start.set_fill(edge, :drop)
   start.set_side(edge, way, :flap(5))
-  tab = open_drawing(start)
+  tab = open_workshop(Design { name: "Mine", drawing: start })
 
   // Each place is so far out from the square's middle, and so far along the edge.
   paths: List<List<(F64, F64)>> = [
@@ -182,7 +172,7 @@ test "with any tool and at any edge, a drag off the board does what Shift and th
 }
 
 test "a drag that bends, or comes back, walls the side that it left by" {
-  tab = open_drawing(two_cups(1))
+  tab = open_workshop(cups)
   tab.click("Wall")
   for end in [(1, 2), (0, 0)] {
     drag(tab, [(0, 0), (1, 0), end])
@@ -217,7 +207,7 @@ test "Wall, Flap and Way out set just the side that a drag first crosses, wherev
   var start = Drawing(), rng = random.new(u64(cell + tool.size))
   start.set_fill(cell, :drop)
   for way in Direction.all { start.set_side(cell, way, :flap(5)) }
-  tab = open_drawing(start)
+  tab = open_workshop(Design { name: "Mine", drawing: start })
   tab.click(tool)
 
   // Two places are in the square, and the rest may be anywhere near it, or off the board.
@@ -239,14 +229,14 @@ test "a drag that goes round the outside of the board draws only where it's on i
     ("Canal", "o\n\n\n\n*", "o-.\n\n\n\n*-."),
     ("Flesh", ".-.-o\n\n.\n\n.-.-*", "    o\n\n.\n\n    *"),
   )
-  tab = open_drawing(drawn(before))
+  tab = open_workshop(Design { name: "Mine", drawing: drawn(before) })
   tab.click(tool)
   drag(tab, [(1, 0), (-1, 0), (-1, 2), (1, 2)])
   expect taken_back(tab) == drawn(after) and drawing_in(tab) == drawn(before)
 }
 
 test "a press in the board's margin belongs to the nearest square" {
-  tab = open_drawing(drawn("o"))
+  tab = open_workshop(Design { name: "Mine", drawing: drawn("o") })
   use_tool(tab, "Way out", -0.7, 0.0)
   expect drawing_in(tab).ways_out() == [(square(0, 0), :left)]
   tab.click("Undo")
@@ -256,7 +246,7 @@ test "a press in the board's margin belongs to the nearest square" {
 }
 
 test "a drag within one square is a tap, and an interrupted drag sets no side" {
-  tab = open_drawing(two_cups(1))
+  tab = open_workshop(cups)
   tab.click("Wall")
   tab.finger_down(board, 1.0, 1.0)
   tab.finger_move(board, 2.0, 1.0)

@@ -1,18 +1,12 @@
 import random
-import test_tabs { BrowserTab, css, open_blank_tab, wait }
-import /site/src/helpers { choose_ear, message, open_ear, open_game, score, tip, title }
+import test_tabs { css, open_blank_tab, wait }
+import /site/src/helpers {
+  choose_ear, message, open_ear, open_game, records, score, store_bests, tip, title,
+}
 import /site/src/rules/game { Game }
 import /site/src/rules/helpers as rule_helpers { best_tips }
 
 with test_tabs
-
-// The first two cards and the total, from the list of ears.
-fn records(tab: BrowserTab) -> List<Text> {
-  tab.click("Ears")
-  found = tab.texts(css(".ear-list small"))[..2] + tab.texts(css(".ear-list hgroup p"))
-  tab.click("Close")
-  found
-}
 
 const all_stars = most_stars * levels.size
 
@@ -89,7 +83,7 @@ test "saved progress that can't be read is a fresh start" {
 test "a saved best that's below par is no best, and a real win replaces it" {
   set_time_limit(120s)
   tab = open_game()
-  tab.store(:local, "progress", "\{\"bests\":\{\"A Little Slosh\":{each(2, -4)}}}")
+  store_bests(tab, levels[..1], over_par: each(-1, -7))
   tab.reload()
   expect title(tab) == "1. A Little Slosh" and records(tab) == ["Par 3", "Par 4", "0 of 54 stars"]
   tip(tab, "RRL")
@@ -110,9 +104,8 @@ test "after the last ear comes the first that was skipped, until there are none"
 
 test "drying the last wet ear ends the game with a count of the stars" {
   set_time_limit(120s)
-  others = levels[..levels.size - 1].map(level => "\"{level.name}\":{level.par + 2}").join(",")
   tab = open_game()
-  tab.store(:local, "progress", "\{\"bests\":\{{others}}}")
+  store_bests(tab, levels[..levels.size - 1], over_par: 2)
   tab.reload()
   tip(tab, "LLLRRLRLLRRLRRRRLLR")
   expect message(tab).ends_with("That's every ear, with 37 of 54 stars.")
@@ -120,9 +113,8 @@ test "drying the last wet ear ends the game with a count of the stars" {
 }
 
 test "the count of the stars also comes when the last wet ear is one that was skipped" {
-  others = levels[1..].map(level => "\"{level.name}\":{level.par + 2}").join(",")
   tab = open_game()
-  tab.store(:local, "progress", "\{\"bests\":\{{others}}}")
+  store_bests(tab, levels[1..], over_par: 2)
   tab.reload()
   tip(tab, "RRL")
   expect message(tab).ends_with("That's every ear, with 37 of 54 stars.")
@@ -133,9 +125,8 @@ test "a win on any ear says that it's every ear just when none is left wet" {
   (number, left_wet) = (each(0, 8, 17), each(0, 1))
   var rng = random.new(u64(number)), others = levels[..number] + levels[number + 1..]
   rng.shuffle(edit others)
-  bests = others[left_wet..].map(level => "\"{level.name}\":{level.par + 5}").join(",")
   tab = open_game()
-  tab.store(:local, "progress", "\{\"bests\":\{{bests}}}")
+  store_bests(tab, others[left_wet..], over_par: 5)
   tab.reload()
   choose_ear(tab, levels[number].name)
   ways = best_tips(Game(levels[number].ear())) else panic("the level can't be won")

@@ -1,5 +1,5 @@
 import test_tabs { css, role, wait }
-import /site/src/helpers { open_game, tip }
+import /site/src/helpers { make_an_ear, open_game, tip }
 
 with test_tabs
 
@@ -38,8 +38,7 @@ test "How to play gives the tie-break, and says why an upright flap stays shut" 
 
 test "How to play says when a ridge works, and in the workshop, where one may go" {
   tab = open_game()
-  tab.click("Ears")
-  tab.click("Make an ear")
+  make_an_ear(tab)
   tab.click("How to play")
   expect tab.has_text(css(".help"), "just while it's on the floor and water can fall on both sides")
   expect tab.has_text(css(".help"), "an opening in the floor, or a way out, that has no flap")

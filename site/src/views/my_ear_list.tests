@@ -1,16 +1,14 @@
 import json
 import test_tabs { BrowserTab, css, role, wait }
 import /site/src/helpers {
-  choose_ear, choose_mine, message, my_cards, open_ear, open_game, open_list, open_with, score, tip,
-  title,
+  choose_mine, delete_mine, link_to, message, my_cards, open_ear, open_game, open_list, open_with,
+  score, store_bests, tip, title,
 }
 import /site/src/levels { levels }
 import /site/src/making/design { Design }
-import /site/src/making/examples { drawn, midway, two_cups }
+import /site/src/making/examples { cups, drawn, midway, stuck }
 
 with test_tabs
-
-const cups = Design { name: "Cups", drawing: two_cups(1) }
 
 test "a made ear has hints, Undo and stars, and keeps its own best through a reload" {
   set_time_limit(120s)
@@ -31,18 +29,18 @@ test "a made ear has hints, Undo and stars, and keeps its own best through a rel
 
 test "winning a made ear leads to no next ear, and isn't the end of the game" {
   set_time_limit(120s)
-  bests = levels[each(0, 1)..].map(level => "\"{level.name}\":{level.par}").join(",")
   tab = open_with([Design { name: "A Little Slosh", drawing: drawn(midway) }])
-  tab.store(:local, "progress", "\{\"bests\":\{{bests}}}")
+  store_bests(tab, levels[each(0, 1)..])
+  bests = tab.stored(:local, "progress") else panic("they were just stored")
   choose_mine(tab, "A Little Slosh")
   tip(tab, "R")
   expect message(tab) == "Ahh, he can hear! Dry in 1 tip, the fewest possible."
   expect tab.count(css(".message button", text: "Next ear")) == 0
-  expect tab.stored(:local, "progress") == "\{\"bests\":\{{bests}}}"
+  expect tab.stored(:local, "progress") == bests
 }
 
 test "a saved ear that can't be dried can't be played" {
-  tab = open_with([Design { name: "Stuck", drawing: two_cups(3) }])
+  tab = open_with([stuck])
   expect my_cards(tab) == ["Stuck Unfinished"]
   choose_mine(tab, "Stuck")
   expect title(tab) != "Stuck"
@@ -64,9 +62,8 @@ test "deleting asks first, and leaves the ear if it's in play" {
   expect tab.is_visible("Delete “Cups”?")
   tab.click("Cancel")
   expect tab.count(css(".my-ears li")) == 2
-  tab.click("Delete Cups")
-  tab.click("Delete")
   tab.click("Close")
+  delete_mine(tab, "Cups")
   expect title(tab) == "1. A Little Slosh"
   tab.reload()
   expect my_cards(tab) == ["Mugs Par 3"]
@@ -85,10 +82,7 @@ test "an ear that's deleted in another tab can be finished, and stays deleted" {
   set_time_limit(120s)
   first = open_with([cups])
   choose_mine(first, "Cups")
-  second = open_game()
-  open_list(second)
-  second.click("Delete Cups")
-  second.click("Delete")
+  delete_mine(open_game(), "Cups")
   tip(first, "RRL")
   expect title(first) == "A deleted ear" and score(first) == "Tips 3, Par 3, Inside 0, Drained 3"
   expect my_cards(first) == []
@@ -96,7 +90,7 @@ test "an ear that's deleted in another tab can be finished, and stays deleted" {
 
 test "My ears that can't be read leave the records alone" {
   tab = open_game()
-  tab.store(:local, "progress", `{"bests":{"A Little Slosh":3}}`)
+  store_bests(tab, levels[..1])
   tab.store(:local, "my-ears", `{"ears":{"a":{"design":{"name":"x","drawing":"ooo"}}}}`)
   tab.reload()
   expect title(tab) == "2. Brimful" and my_cards(tab) == []
@@ -136,7 +130,7 @@ test "on a phone, the list opens with both Close and the made ear that's in play
   (width, height) = each((360, 640), (320, 568), (740, 360))
   tab = open_with(List.filled(each(0, 25), Design { ..cups, name: "Mugs" }))
   tab.resize(width, height)
-  tab.visit("/#{cups.fragment()}")
+  tab.visit(link_to(cups))
   wait(100ms)
   open_list(tab)
   wait(1s)
