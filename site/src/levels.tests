@@ -3,7 +3,7 @@ import ./rules/course { Course }
 import ./rules/flow { Pour, pour, settle, slosh }
 import ./rules/game { Game, Tip }
 import ./rules/grid { Direction }
-import ./rules/helpers { best_tips, chart_of, follow_hints }
+import ./rules/helpers { best_tips, chart_of, follow_hints, played }
 import ./rules/water { Water }
 import ./shapes/point { center_of }
 
@@ -18,13 +18,13 @@ test "however a level is played, the solver counts one tip more than from the be
   level = levels[each(0..levels.size)]
   chart = chart_of(level.ear())
   for tips in [[]] + ways_to_every_position(level) {
-    game = played(level, tips)
+    game = played(level.ear(), tips)
     if game.status() != :playing { continue }
-    onward = Tip.all.filter_map(way => chart.tips_left(played(level, tips + [way])))
+    onward = Tip.all.filter_map(way => chart.tips_left(played(level.ear(), tips + [way])))
     best = follow_hints(chart, game)
     expect best?.size == chart.tips_left(game)
     expect best?.size == onward.min().map(count => count + 1)
-    if best is some(rest) { expect played(level, tips + rest).status() == :dry }
+    if best is some(rest) { expect played(level.ear(), tips + rest).status() == :dry }
   }
 }
 
@@ -46,8 +46,8 @@ test "however a level is played, its mirror image plays the same" {
   level = levels[each(0..levels.size)]
   twin = Level { ..level, sketch: mirrored(level.sketch) }
   for tips in ways_to_every_position(level) {
-    game = played(level, tips)
-    reflection = played(twin, tips.map(way => if way == :left { :right } else { :left }))
+    game = played(level.ear(), tips)
+    reflection = played(twin.ear(), tips.map(way => if way == :left { :right } else { :left }))
     expect game.status() == reflection.status()
     if game.status() == :playing {
       rows = depths(reflection.water, reflection.course).chunks(grid.width)
@@ -59,7 +59,7 @@ test "however a level is played, its mirror image plays the same" {
 test "when a flap opens, it never matters which cells of a trough held the drops" {
   level = levels[each(0..levels.size)]
   for tips in ways_to_every_position(level) {
-    var game = played(level, tips[..tips.size - 1])
+    var game = played(level.ear(), tips[..tips.size - 1])
     for rush in game.tip(tips[tips.size - 1])
         .filter(rush => not rush.course.open_flaps.is_empty()) {
       if game.status() == :tickled { continue }
@@ -73,7 +73,7 @@ test "however a level is played, no puddle's number hides a ridge's arrow" {
   level = levels[each(0..levels.size)]
   ridges = level.ear().cells().filter(cell => level.ear().tile(cell) is :ridge(_))
   for tips in ways_to_every_position(level) {
-    game = played(level, tips)
+    game = played(level.ear(), tips)
     if game.status() != :playing { continue }
     for label in puddle_labels(game.water, game.course) {
       expect ridges.all(ridge => (label.place - center_of(ridge)).length() > 0.6)
@@ -90,12 +90,6 @@ fn outcome_when_packed(rush: Pour, toward: Direction) -> List<Int> {
 // What the player can see: for each cell, the number of drops in its trough.
 fn depths(water: Water, course: Course) -> List<Int> {
   List.filled_by(grid.cell_count, cell => water.count_in(course.trough(cell)))
-}
-
-fn played(level: Level, tips: [Tip]) -> Game {
-  var game = Game(level.ear())
-  for way in tips { _ = game.tip(way) }
-  game
 }
 
 // A sequence of tips for each move that can be made from each position that can be reached.

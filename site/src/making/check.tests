@@ -1,5 +1,5 @@
 import /site/src/levels { levels }
-import /site/src/rules/game { Tip }
+import /site/src/rules/helpers { can_win_within, played, tips_of }
 import ./examples {
   any_drawing, copy_of, drawn, knotty, midway, some_puzzles, square, too_knotty, two_cups,
 }
@@ -12,21 +12,12 @@ fn fault_in(drawing: Drawing) -> Fault? {
   if check(drawing) is :has(fault) { fault } else { none }
 }
 
-fn played(drawing: Drawing, ways: Str) -> Game {
-  var game = Game(drawing.ear())
-  for way in ways.bytes {
-    _ = game.tip(if way == 'L' { Tip.left } else { :right })
-  }
-
-  game
-}
-
 test "two cups can't be dried through a flap of 3, and take three tips through a flap of 1" {
   expect fault_in(two_cups(3)) == :cannot_be_dried
-  expect par_of(two_cups(1)) == 3 and played(two_cups(1), "RRL").status() == :dry
+  expect par_of(two_cups(1)) == 3 and played(two_cups(1).ear(), tips_of("RRL")).status() == :dry
 }
 
-test "each of the ticket's slips is named, with its place" {
+test "a running drop, a wet spot, a ridge with no wall and a blocked way out are named and placed" {
   expect fault_in(drawn("o-.-.1E\n| |\n. o-o")) == :not_at_rest(square(0, 0))
   expect fault_in(drawn(".-.-.1E\n| |\no o-*")) == :lies_on_spot(square(2, 1))
   expect fault_in(drawn(".-^-.1E\n| |\no o-o")) == :ridge_has_no_wall(square(1, 0))
@@ -41,18 +32,18 @@ test "a copy of any of the 18 passes, with the same par" {
 test "turning an arrow changes An Earful's par, and strands The Fork's water" {
   var earful = copy_of("An Earful"), fork = copy_of("The Fork")
   earful.set_fill(square(3, 1), :ridge(:left))
-  expect par_of(earful) == 12 and played(earful, "RLLLLLRRLRLR").status() == :dry
+  expect par_of(earful) == 12 and played(earful.ear(), tips_of("RLLLLLRRLRLR")).status() == :dry
   expect fork.fill(square(2, 2)) == :ridge(:down)
   fork.set_fill(square(2, 2), :ridge(:up))
   expect fault_in(fork) == :cannot_be_dried
 }
 
 test "a drop that's midway between two edges takes the screen's left" {
-  expect par_of(drawn(midway)) == 1 and played(drawn(midway), "R").status() == :dry
+  expect par_of(drawn(midway)) == 1 and played(drawn(midway).ear(), tips_of("R")).status() == :dry
 
   swapped = drawn("  .-E\n  |\n.-.\n| |\no .-*")
-  expect played(swapped, "R").status() == :tickled
-  expect par_of(swapped) == 2 and played(swapped, "LL").status() == :dry
+  expect played(swapped.ear(), tips_of("R")).status() == :tickled
+  expect par_of(swapped) == 2 and played(swapped.ear(), tips_of("LL")).status() == :dry
 }
 
 test "there have to be 1 to 20 drops, and a way out" {
@@ -129,16 +120,6 @@ test "any drawing gets a verdict, and no tip is needed to settle one that passes
     expect flow.settle(edit water, start.course)
       .all(rush => rush.paths.is_empty() and not game.tickles(rush))
   }
-}
-
-// Tries every sequence of tips, with no memory of where it has been.
-fn can_win_within(game: Game, tips: Int) -> Bool {
-  if game.status() != :playing or tips == 0 { return game.status() == :dry }
-  Tip.all.any(way => {
-    var next = copy game
-    _ = next.tip(way)
-    can_win_within(next, tips - 1)
-  })
 }
 
 test "a drawing that passes can be dried in its par, and in no fewer tips" {

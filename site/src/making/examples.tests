@@ -1,15 +1,14 @@
 // Drawings that several tests use.
 import random
 import /site/src/levels { levels }
-import /site/src/rules/ear { Ear }
 import /site/src/rules/grid { Direction }
+import /site/src/rules/helpers { sketched }
 import ./check { Puzzle, check }
 import ./design { Design }
 import ./drawing { Drawing, Fill, Gate, Square, square_at, squares }
 
 pub fn drawn(sketch: Str) -> Drawing {
-  ear = Ear.from_sketch(sketch) catch _ { panic("the test's sketch has a mistake") }
-  Drawing.of(ear) else panic("the test's sketch is too large")
+  Drawing.of(sketched(sketch)) else panic("the test's sketch is too large")
 }
 
 // These count from 0, at the board's top left.

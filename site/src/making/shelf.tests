@@ -1,16 +1,11 @@
 import /site/src/rules/game { Tip }
+import /site/src/rules/helpers { played }
 import ./examples { cups, drawn, midway, two_cups }
 
 const mugs = Design { ..cups, name: "Mugs" }
 
-fn won(ways: [Tip]) -> Game {
-  var game = Game(two_cups(1).ear())
-  for way in ways { _ = game.tip(way) }
-  game
-}
-
 fn win(edit shelf: Shelf, id: Str, ways: [Tip]) {
-  game = won(ways)
+  game = played(cups.drawing.ear(), ways)
   if game.status() != :dry { panic("those tips don't win") }
   shelf.record_win(id, game, 3)
 }

@@ -6,8 +6,12 @@ import ./grid { Direction }
 import ./solver { Chart }
 import ./water { Water }
 
+pub fn sketched(sketch: Str) -> Ear {
+  Ear.from_sketch(sketch) catch _ { panic("the test's sketch has a mistake") }
+}
+
 pub fn set_up(sketch: Str, down: Direction = :down) -> (Course, Water) {
-  ear = Ear.from_sketch(sketch) catch _ { panic("the test's sketch has a mistake") }
+  ear = sketched(sketch)
   (Course(Frozen.of(ear), down), Water(ear))
 }
 
@@ -33,10 +37,27 @@ pub fn poured(sketch: Str, down: Direction = :down) -> Text {
 }
 
 // The game after these tips.
-pub fn after(sketch: Str, tips: [Tip]) -> Game {
-  var game = Game(Ear.from_sketch(sketch) catch _ { panic("the test's sketch has a mistake") })
+pub fn played(ear: Ear, tips: [Tip]) -> Game {
+  var game = Game(ear)
   for way in tips { _ = game.tip(way) }
   game
+}
+
+pub fn after(sketch: Str, tips: [Tip]) -> Game { played(sketched(sketch), tips) }
+
+// A tip for each L or R.
+pub fn tips_of(letters: Str) -> List<Tip> {
+  letters.bytes.map(letter => if letter == 'L' { Tip.left } else { :right })
+}
+
+// Tries every sequence of tips, with no memory of where it has been.
+pub fn can_win_within(game: Game, tips: Int) -> Bool {
+  if game.status() != :playing or tips == 0 { return game.status() == :dry }
+  Tip.all.any(way => {
+    var next = copy game
+    _ = next.tip(way)
+    can_win_within(next, tips - 1)
+  })
 }
 
 pub fn chart_of(ear: Ear) -> Chart { Chart.of(ear) else panic("the test's ear is too tangled") }

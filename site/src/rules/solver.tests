@@ -1,5 +1,5 @@
 import random
-import ./helpers { after, any_sketch, best_tips }
+import ./helpers { after, any_sketch, best_tips, can_win_within }
 
 const two_puddles = """
   o-.-.2E
@@ -25,16 +25,6 @@ test "draining some too early strands the rest" {
 test "a game that's won needs no more tips, and one that's lost has no way" {
   expect best_tips(after("o\n|\n.-E", [:right, :left])) == []
   expect best_tips(after("o\n|\n.-*-E", [:right, :left])) is none
-}
-
-// Tries every sequence of tips, with no memory of where it has been.
-fn can_win_within(game: Game, tips: Int) -> Bool {
-  if game.status() != :playing or tips == 0 { return game.status() == :dry }
-  Tip.all.any(way => {
-    var next = copy game
-    _ = next.tip(way)
-    can_win_within(next, tips - 1)
-  })
 }
 
 fn agrees_with_plain_search(sketch: Str, so_far: [Tip]) -> Bool {

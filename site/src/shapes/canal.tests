@@ -1,8 +1,7 @@
 import /site/src/levels { levels }
+import /site/src/rules/helpers { sketched }
 
-fn canal_of(sketch: Str) -> Canal {
-  Canal(Ear.from_sketch(sketch) catch _ { panic("bad sketch") })
-}
+fn canal_of(sketch: Str) -> Canal { Canal(sketched(sketch)) }
 
 fn loop_count(sketch: Str) -> Int { canal_of(sketch).outline.bytes.count(byte => byte == 'M') }
 
@@ -18,6 +17,11 @@ test "the way out doesn't pull the canal off center, and its spout ends on the r
   mouth = canal.mouth(canal.spouts[0])
   expect mouth.y == 0.0 and mouth.x > 1.0
   expect ((mouth - canal.middle).length() * canal.cell_size).is_near(rim_radius, 0.001)
+}
+
+test "the first six ears, which are four cells square, are centered and have the largest cells" {
+  canal = Canal(levels[each(0..6)].ear())
+  expect canal.middle == at(1.5, 1.5) and canal.cell_size == 104.0
 }
 
 test "in every level, a spout has a clear run to the rim" {

@@ -1,38 +1,21 @@
-import math { pi }
 import random
 import test_tabs { BrowserTab, TestColor, css, wait }
 import /site/src/helpers { open_ear, open_game, tip }
-import /site/src/shapes/point { Point }
-import ./sight { is_gray, is_green, is_pink }
+import ./sight { glance, is_gray, is_green, is_pink }
 
 with test_tabs
 
-// The color at a place in one of the first six ears, which are four cells square. The place is in
-// cells from the top left one, and `turns` is the number of quarter turns clockwise.
-fn color_at(tab: BrowserTab, place: Point, turns: Int) -> TestColor {
-  box = tab.bounding_box(css(".stage"))
-  lens = camera.fitting(at(box.x, box.y), box.width, box.height, 104.0)
-  in_head = camera.ear_offset + (place - at(1.5, 1.5)) * 104.0
-  pixel = lens.head + in_head.turned(F64(turns) * pi / 2.0) * lens.zoom
-  canvas = tab.bounding_box(css("canvas"))
-  tab.color_at(css("canvas"), pixel.x - canvas.x, pixel.y - canvas.y)
-}
-
 fn is_blue(color: TestColor) -> Bool { color.b > 200 and color.r < 100 }
 
-// The rows of the ear, with an `o` for each cell that has water on its floor. A puddle's number
-// may be in the middle of a cell, so this looks on both sides of that.
-fn painted_water(tab: BrowserTab, turns: Int) -> Text {
+// The rows of the first ear, with an `o` for each cell that has water on its floor. A puddle's
+// number may be in the middle of a cell, so this looks on both sides of that.
+fn painted_water(tab: BrowserTab, down: Direction) -> Text {
+  sight = glance(tab, levels[0].ear(), down)
+  shifts = [at(-0.2, 0.25), at(0.2, 0.25), at(0.27, 0.0)]
   rows = List.filled_by(4, y => {
     marks = List.filled_by(4, x => {
-      spots = [at(-0.2, 0.25), at(0.2, 0.25), at(0.27, 0.0)].map(
-        spot => spot.turned(F64(-turns) * pi / 2.0)
-      )
-      if spots.any(spot => is_blue(color_at(tab, at(F64(x), F64(y)) + spot, turns))) {
-        "o"
-      } else {
-        "."
-      }
+      is_wet = shifts.any(shift => is_blue(sight.color(at(F64(x), F64(y)), shift)))
+      if is_wet { "o" } else { "." }
     })
 
     marks.join("")
@@ -44,34 +27,36 @@ fn painted_water(tab: BrowserTab, turns: Int) -> Text {
 test "the water is painted where it is, before a tip, after it, and after an Undo" {
   tab = open_game()
   wait(500ms)
-  expect painted_water(tab, 0) == "..../..../o.../oooo"
+  expect painted_water(tab, :down) == "..../..../o.../oooo"
   expect tab.name_of(css("canvas")) == "A giant, upright. The puddles in his ear: 1 drop, 2 drops"
 
   tip(tab, "R")
-  expect painted_water(tab, 1) == "..../..o./..../...o"
+  expect painted_water(tab, :right) == "..../..o./..../...o"
   expect tab.name_of(css("canvas")) == "A giant, face down. The puddles in his ear: 1 drop, 1 drop"
 
   tab.click("Undo")
   wait(1s)
-  expect painted_water(tab, 0) == "..../..../o.../oooo"
+  expect painted_water(tab, :down) == "..../..../o.../oooo"
 }
 
 test "a ridge's arrow is painted pointing the way that its odd drop goes, and a flap where it is" {
   tab = open_ear("Odd One Out")
   tab.resize(1280, 800)
   wait(500ms)
+  sight = glance(tab, levels[4].ear(), :down)
 
   // This arrow points down, so its wide head is below the middle of its cell.
-  expect is_green(color_at(tab, at(1.01, 1.07), 0))
-  expect not is_green(color_at(tab, at(1.01, 0.86), 0))
-  expect is_gray(color_at(tab, at(3.5, 0.64), 0)) and not is_gray(color_at(tab, at(3.5, 1.64), 0))
+  expect is_green(sight.color(at(1.01, 1.07)))
+  expect not is_green(sight.color(at(1.01, 0.86)))
+  expect is_gray(sight.color(at(3.5, 0.64))) and not is_gray(sight.color(at(3.5, 1.64)))
 }
 
 test "the ticklish spot is painted in its own cell" {
   tab = open_ear("Don't Laugh")
   tab.resize(1280, 800)
   wait(500ms)
-  expect is_pink(color_at(tab, at(2.17, 3.15), 0)) and not is_pink(color_at(tab, at(2.17, 2.15), 0))
+  sight = glance(tab, levels[5].ear(), :down)
+  expect is_pink(sight.color(at(2.17, 3.15))) and not is_pink(sight.color(at(2.17, 2.15)))
 }
 
 test "with less motion, the head goes straight to its new angle" {
@@ -81,7 +66,7 @@ test "with less motion, the head goes straight to its new angle" {
   wait(500ms)
   tab.click("Tip right")
   wait(100ms)
-  expect is_blue(color_at(tab, at(3.0, 3.0), 1))
+  expect is_blue(glance(tab, levels[0].ear(), :right).color(at(3.0, 3.0)))
 }
 
 test "the giant stays in his place when a short window is scrolled down to the buttons" {
@@ -90,7 +75,7 @@ test "the giant stays in his place when a short window is scrolled down to the b
   tab.scroll_by(css(".stage"), 0.0, 400.0)
   wait(500ms)
   expect tab.bounding_box(css("main")).y < -100.0
-  expect painted_water(tab, 0) == "..../..../o.../oooo"
+  expect painted_water(tab, :down) == "..../..../o.../oooo"
 }
 
 test "in any window, however it's scrolled, the water is painted where the layout has the head" {
@@ -102,7 +87,7 @@ test "in any window, however it's scrolled, the water is painted where the layou
     tab.scroll_by(css(".stage"), 0.0, F64(rng.below(300)))
     wait(500ms)
     if tab.bounding_box(css("main")).y < -20.0 { scrolled += 1 }
-    expect painted_water(tab, 0) == "..../..../o.../oooo"
+    expect painted_water(tab, :down) == "..../..../o.../oooo"
   }
 
   expect 3 <= scrolled <= 9

@@ -24,11 +24,12 @@ pub fn look<T: Owned>(tab: BrowserTab, ear: Ear, down: Direction, inspect: fn(Si
   found
 }
 
-// The picture at whatever size the window has.
+// The picture at whatever size the window has, however far that's scrolled.
 pub fn glance(tab: BrowserTab, ear: Ear, down: Direction) -> Sight {
-  box = tab.bounding_box(css(".stage"))
+  (box, canvas) = (tab.bounding_box(css(".stage")), tab.bounding_box(css("main > canvas")))
   canal = Canal(ear)
-  lens = camera.fitting(at(box.x, box.y), box.width, box.height, canal.cell_size)
+  corner = at(box.x - canvas.x, box.y - canvas.y)
+  lens = camera.fitting(corner, box.width, box.height, canal.cell_size)
   in_head = camera.ear_offset - canal.middle * canal.cell_size
   origin = lens.head + in_head.turned(tilt(down)) * lens.zoom
   Sight { tab, ear, down, origin, cell_size: canal.cell_size * lens.zoom }
