@@ -1,30 +1,18 @@
 // Picking up a game after a reload.
-import random
 import test_tabs { BrowserTab, css, role, wait }
 import ./helpers {
-  choose_ear, choose_mine, delete_mine, edit_mine, link_to, message, my_cards, open_ear, open_game,
-  open_with, saved_designs, score, store_bests, tip, title, use_tool,
+  choose_ear, choose_mine, cups_after_two, edit_mine, first_ear, link_to, message, my_cards,
+  open_ear, open_game, open_with, press_play, reloaded, score, state, store_bests, tip, title,
+  two_tips_into_cups, use_tool,
 }
 import ./making/design { Design }
-import ./making/examples { cups, drawn, pit, square, stuck }
-import ./making/shelf { Shelf }
+import ./making/examples { cups, drawn, stuck }
 import ./views/sight { described_down, look }
 
 with test_tabs
 
 const first_ten = "LLLRRLRLLR"
 const after_ten = "Tips 10, Par 19, Inside 6, Drained 5"
-const first_ear = "1. A Little Slosh: Tips 0, Par 3, Inside 3, Drained 0"
-
-const cups_after_two = "Cups: Tips 2, Par 3, Inside 1, Drained 2"
-
-fn state(tab: BrowserTab) -> Text { "{title(tab)}: {score(tab)}" }
-
-fn reloaded(tab: BrowserTab) -> Text {
-  tab.reload()
-  wait(100ms)
-  state(tab)
-}
 
 // The drops that are painted in each level stretch of an ear that's upside down.
 fn painted(tab: BrowserTab, ear: Ear) -> List<Int> { look(tab, ear, :up, sight => sight.drops()) }
@@ -193,13 +181,6 @@ test "if there's no room to keep a game, the page says so once, and covers no bu
   expect score(tab) == "Tips 2, Par 3, Inside 2, Drained 1"
 }
 
-fn two_tips_into_cups() -> BrowserTab {
-  tab = open_game(address: link_to(cups))
-  wait(100ms)
-  tip(tab, "RR")
-  tab
-}
-
 test "a game in a friend's ear comes back, and its win is that ear's alone" {
   set_time_limit(120s)
   tab = two_tips_into_cups()
@@ -256,152 +237,8 @@ test "drawing another ear leaves the game alone, until that ear is played" {
   edit_mine(tab, "Cups")
   expect reloaded(tab) == "2. Brimful: Tips 2, Par 4, Inside 2, Drained 3"
   edit_mine(tab, "Cups")
-  wait(100ms)
-  tab.click("Play")
+  press_play(tab)
   expect reloaded(tab) == "Cups: Tips 0, Par 3, Inside 3, Drained 0"
-}
-
-test "a deleted ear's game doesn't come back, and deleting it doesn't replace another tab's" {
-  set_time_limit(120s)
-  has_other_tab = each(false, true)
-  tab = two_tips_into_cups()
-  if has_other_tab { open_ear("Brimful").close() }
-  delete_mine(tab, "Cups")
-  expect state(tab) == first_ear
-  expect reloaded(tab)
-    == (if has_other_tab { "2. Brimful: Tips 0, Par 4, Inside 5, Drained 0" } else { first_ear })
-}
-
-fn two_tips_with_pit_listed() -> BrowserTab {
-  tab = open_with([cups, Design { name: "Pit", drawing: drawn(pit) }])
-  choose_mine(tab, "Cups")
-  tip(tab, "RR")
-  tab
-}
-
-fn dig_far_cell(tab: BrowserTab) {
-  tab.click("Back to drawing")
-  use_tool(tab, "Canal", 6.0, 6.0)
-}
-
-test "deleting another ear, while the game's is drawn differently, doesn't cost the game" {
-  set_time_limit(120s)
-  tab = two_tips_with_pit_listed()
-  dig_far_cell(tab)
-  delete_mine(tab, "Pit")
-  tab.click("Undo")
-  choose_mine(tab, "Cups")
-  expect state(tab) == cups_after_two and reloaded(tab) == cups_after_two
-}
-
-test "deleting another ear leaves a tab in its game, although a second tab has redrawn that" {
-  set_time_limit(120s)
-  first = two_tips_with_pit_listed()
-  dig_far_cell(open_game())
-  delete_mine(first, "Pit")
-  expect state(first) == cups_after_two
-}
-
-// Changes the drawing of the first of My ears, as another tab would.
-fn redraw_elsewhere(tab: BrowserTab, drawing: Drawing) {
-  var shelf = json.decode<Shelf>(tab.stored(:local, "my-ears") else "") catch _ {
-    panic("it can't be read")
-  }
-
-  shelf.redesign("0", Design { ..shelf.ears["0"].design, drawing })
-  tab.store(:local, "my-ears", json.encode(shelf))
-}
-
-test "deleting ends a game only if it's that ear's, or the workshop shuts on its old drawing" {
-  set_time_limit(120s)
-  (deleted, in_workshop, is_redrawn) =
-    (each("Pit", "Cups"), each("", "Cups", "Pit"), each(false, true))
-  tab = two_tips_with_pit_listed()
-  if in_workshop != "" { edit_mine(tab, in_workshop) }
-  var drawing = copy cups.drawing
-  if is_redrawn { drawing.set_fill(square(6, 6), :canal) }
-  redraw_elsewhere(tab, drawing)
-  delete_mine(tab, deleted)
-
-  is_ended = deleted == "Cups" or (deleted == in_workshop and is_redrawn)
-  if not is_ended { redraw_elsewhere(tab, cups.drawing) }
-
-  // A bad link leaves the workshop without choosing an ear.
-  if in_workshop != "" and in_workshop != deleted { tab.visit("/#ear=") }
-  wait(100ms)
-  expect state(tab) == (if is_ended { first_ear } else { cups_after_two })
-}
-
-fn press_play(tab: BrowserTab) {
-  wait(100ms)
-  tab.click("Play")
-}
-
-test "Play goes back to the game, unless it's won or its drawing has changed" {
-  set_time_limit(120s)
-  afresh = "Mugs: Tips 0, Par 3, Inside 3, Drained 0"
-  tab = two_tips_into_cups()
-  dig_far_cell(tab)
-  tab.click("Undo")
-  tab.type("Name", "Mugs")
-  press_play(tab)
-  expect state(tab) == "Mugs: Tips 2, Par 3, Inside 1, Drained 2"
-  tab.click("Undo")
-  expect score(tab).starts_with("Tips 1,")
-  tip(tab, "RL")
-  expect message(tab) == "Ahh, he can hear! Dry in 3 tips, the fewest possible."
-
-  tab.click("Back to drawing")
-  press_play(tab)
-  expect state(tab) == afresh
-  tip(tab, "R")
-  dig_far_cell(tab)
-  press_play(tab)
-  expect state(tab) == afresh and tab.is_disabled("Undo")
-}
-
-test "Play starts a won game afresh, even if its water is still running" {
-  tab = two_tips_into_cups()
-  tab.click("Tip left")
-  tab.click("Back to drawing")
-  press_play(tab)
-  expect state(tab) == "Cups: Tips 0, Par 3, Inside 3, Drained 0"
-}
-
-type Deed = dig | fill | undo | rename | visit_pit
-type WayBack = play | list | reload
-
-// Only the far cell is ever changed, so every drawing passes.
-test "however the workshop is left, a game goes on just if its drawing is as it was" {
-  set_time_limit(120s)
-  way_back = WayBack.all[each(0..WayBack.all.size)]
-  var rng = random.new(u64(each(0..5)))
-  tab = two_tips_with_pit_listed()
-  dig_far_cell(tab)
-  for i in 0..5 {
-    match Deed.all[rng.below(Deed.all.size)] {
-      :dig => use_tool(tab, "Canal", 6.0, 6.0)
-      :fill => use_tool(tab, "Flesh", 6.0, 6.0)
-      :undo => if tab.is_enabled("Undo") { tab.click("Undo") }
-      :rename => tab.type("Name", "Cups {i}")
-      :visit_pit => for name in ["Pit", saved_designs(tab)[0].name] { edit_mine(tab, name) }
-    }
-  }
-
-  now = saved_designs(tab)[0]
-  match way_back {
-    :play => press_play(tab)
-    :list => choose_mine(tab, now.name)
-    :reload => _ = reloaded(tab)
-  }
-
-  is_as_it_was = now.drawing == cups.drawing
-  expect tab.is_enabled("Undo") == is_as_it_was
-  expect state(tab) == match (is_as_it_was, way_back) {
-    (true, _) => "{now.name}: Tips 2, Par 3, Inside 1, Drained 2"
-    (false, :reload) => first_ear
-    (false, _) => "{now.name}: Tips 0, Par 3, Inside 3, Drained 0"
-  }
 }
 
 test "the game comes back in the right one of two ears that look the same" {

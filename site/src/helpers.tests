@@ -2,6 +2,7 @@ import json
 import test_tabs { BrowserTab, css, open_blank_tab, wait }
 import ./levels { Level }
 import ./making/design { Design }
+import ./making/examples { cups }
 import ./making/shelf { Shelf }
 
 // Every frame has to be painted, so the tests make do with few, in a small window.
@@ -37,6 +38,17 @@ pub fn title(tab: BrowserTab) -> Text { tab.texts(css("main > header h2")).join(
 pub fn message(tab: BrowserTab) -> Text { tab.texts(css(".message [role=status]")).join("") }
 pub fn score(tab: BrowserTab) -> Text { tab.texts(css(".score > div")).join(", ") }
 
+pub fn state(tab: BrowserTab) -> Text { "{title(tab)}: {score(tab)}" }
+
+pub const first_ear = "1. A Little Slosh: Tips 0, Par 3, Inside 3, Drained 0"
+pub const cups_after_two = "Cups: Tips 2, Par 3, Inside 1, Drained 2"
+
+pub fn reloaded(tab: BrowserTab) -> Text {
+  tab.reload()
+  wait(100ms)
+  state(tab)
+}
+
 // Gives each of these levels a best that's so many tips over its par, and the others none.
 pub fn store_bests(tab: BrowserTab, won: [Level], over_par: Int = 0) {
   bests = won.map(level => "\"{level.name}\":{level.par + over_par}").join(",")
@@ -44,6 +56,13 @@ pub fn store_bests(tab: BrowserTab, won: [Level], over_par: Int = 0) {
 }
 
 pub fn link_to(design: Design) -> Text { "/#{design.fragment()}" }
+
+pub fn two_tips_into_cups() -> BrowserTab {
+  tab = open_game(address: link_to(cups))
+  wait(100ms)
+  tip(tab, "RR")
+  tab
+}
 
 // Opens the game with these in My ears.
 pub fn open_with(designs: [Design]) -> BrowserTab {
@@ -115,6 +134,18 @@ pub fn use_tool(tab: BrowserTab, tool: Str, x: F64, y: F64) {
   tab.point_at(board, x + 1.0, y + 1.0)
   tab.pointer_down()
   tab.pointer_up()
+}
+
+// Goes from a made ear's game to its drawing, and digs the board's bottom right cell.
+pub fn dig_far_cell(tab: BrowserTab) {
+  tab.click("Back to drawing")
+  use_tool(tab, "Canal", 6.0, 6.0)
+}
+
+// It waits for the check first.
+pub fn press_play(tab: BrowserTab) {
+  wait(100ms)
+  tab.click("Play")
 }
 
 pub fn verdict(tab: BrowserTab) -> Text {
