@@ -1,9 +1,9 @@
 // Picking up a game after a reload.
 import test_tabs { BrowserTab, css, role, wait }
 import ./helpers {
-  choose_ear, choose_mine, cups_after_two, edit_mine, first_ear, link_to, message, my_cards,
-  open_ear, open_game, open_with, press_play, reloaded, score, state, store_bests, tip, title,
-  two_tips_into_cups, use_tool,
+  brimful_after_two, choose_ear, choose_mine, cups_after_two, edit_mine, first_ear, link_to,
+  message, my_cards, open_ear, open_game, open_with, press_play, reloaded, score, state,
+  store_bests, tip, title, two_tips_into_cups, use_tool,
 }
 import ./making/design { Design }
 import ./making/examples { cups, drawn, stuck }
@@ -50,6 +50,17 @@ test "after a reload, Undo takes back a restart and the tips before it" {
   for _ in 0..8 { tab.click("Undo") }
   expect score(tab) == "Tips 2, Par 19, Inside 11, Drained 0"
   expect reloaded(tab) == "18. The Labyrinth: Tips 2, Par 19, Inside 11, Drained 0"
+}
+
+test "a game that was saved in this form still opens, with just the Undos that it had left" {
+  trail = `{"moves":["right","left","restart","right"],"undos_left":2}`
+  tab = open_with([cups])
+  tab.store(:local, "game", `{"ear":{"level":"Brimful"},"trail":` + trail + "}")
+  expect reloaded(tab) == "2. Brimful: Tips 1, Par 4, Inside 2, Drained 3"
+  tab.click("Undo")
+  expect score(tab) == "Tips 0, Par 4, Inside 5, Drained 0"
+  tab.click("Undo")
+  expect state(tab) == brimful_after_two and tab.is_disabled("Undo")
 }
 
 test "a tip counts once, even if its water is running at the reload" {
@@ -111,10 +122,10 @@ test "two tabs each hold their own game, and the one that last tipped is kept" {
   first = open_ear("Brimful")
   tip(first, "RL")
   second = open_game()
-  expect state(second) == "2. Brimful: Tips 2, Par 4, Inside 2, Drained 3"
+  expect state(second) == brimful_after_two
   choose_ear(second, "Tiptoe")
   tip(second, "R")
-  expect state(first) == "2. Brimful: Tips 2, Par 4, Inside 2, Drained 3"
+  expect state(first) == brimful_after_two
   tip(first, "R")
   expect title(second) == "8. Tiptoe"
   expect reloaded(second) == "2. Brimful: Tips 3, Par 4, Inside 1, Drained 4"
@@ -235,7 +246,7 @@ test "drawing another ear leaves the game alone, until that ear is played" {
   choose_ear(tab, "Brimful")
   tip(tab, "RL")
   edit_mine(tab, "Cups")
-  expect reloaded(tab) == "2. Brimful: Tips 2, Par 4, Inside 2, Drained 3"
+  expect reloaded(tab) == brimful_after_two
   edit_mine(tab, "Cups")
   press_play(tab)
   expect reloaded(tab) == "Cups: Tips 0, Par 3, Inside 3, Drained 0"

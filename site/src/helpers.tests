@@ -41,6 +41,7 @@ pub fn score(tab: BrowserTab) -> Text { tab.texts(css(".score > div")).join(", "
 pub fn state(tab: BrowserTab) -> Text { "{title(tab)}: {score(tab)}" }
 
 pub const first_ear = "1. A Little Slosh: Tips 0, Par 3, Inside 3, Drained 0"
+pub const brimful_after_two = "2. Brimful: Tips 2, Par 4, Inside 2, Drained 3"
 pub const cups_after_two = "Cups: Tips 2, Par 3, Inside 1, Drained 2"
 
 pub fn reloaded(tab: BrowserTab) -> Text {

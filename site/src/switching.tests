@@ -3,9 +3,9 @@ import json
 import random
 import test_tabs { BrowserTab, wait }
 import ./helpers {
-  choose_mine, cups_after_two, delete_mine, dig_far_cell, edit_mine, first_ear, message, open_ear,
-  open_game, open_with, press_play, reloaded, saved_designs, score, state, tip, two_tips_into_cups,
-  use_tool,
+  brimful_after_two, choose_ear, choose_mine, cups_after_two, delete_mine, dig_far_cell, edit_mine,
+  first_ear, message, my_cards, open_ear, open_game, open_list, open_with, press_play, reloaded,
+  saved_designs, score, state, tip, title, two_tips_into_cups, use_tool,
 }
 import ./making/design { Design }
 import ./making/drawing { Drawing }
@@ -13,6 +13,49 @@ import ./making/examples { cups, drawn, pit, square }
 import ./making/shelf { Shelf }
 
 with test_tabs
+
+test "choosing a won ear from the list starts it afresh only once its water has stopped" {
+  set_time_limit(120s)
+  tab = open_with([cups])
+  tip(tab, "RRL")
+  choose_ear(tab, "A Little Slosh")
+  expect state(tab) == first_ear and tab.is_disabled("Undo")
+
+  for way in ["right", "right", "left"] { tab.press(way) }
+  choose_ear(tab, "A Little Slosh")
+  wait(5s)
+  expect message(tab) == "Ahh, he can hear! Dry in 3 tips, the fewest possible."
+}
+
+test "deleting the workshop's ear, in either tab, shuts it on the game in another ear" {
+  set_time_limit(120s)
+  is_in_second_tab = each(false, true)
+  tab = open_with([cups])
+  choose_ear(tab, "Brimful")
+  tip(tab, "RL")
+  edit_mine(tab, "Cups")
+  delete_mine(if is_in_second_tab { open_game() } else { tab }, "Cups")
+  expect state(tab) == brimful_after_two and tab.is_enabled("Undo")
+  expect reloaded(tab) == brimful_after_two and tab.is_enabled("Undo")
+}
+
+test "in the workshop, Copy this ear copies the drawing without its best, and leaves the game" {
+  set_time_limit(120s)
+  tab = open_with([cups])
+  choose_mine(tab, "Cups")
+  tip(tab, "RRL")
+  choose_ear(tab, "Brimful")
+  tip(tab, "RL")
+  edit_mine(tab, "Cups")
+  tab.click("Wall")
+  open_list(tab)
+  tab.click("Copy this ear")
+  expect title(tab) == "Workshop" and saved_designs(tab) == [cups, cups]
+  expect tab.attribute("Canal", "aria-pressed") == "true" and tab.is_disabled("Undo")
+  expect my_cards(tab) == ["Cups Best 3, par 3", "Cups Par 3"]
+  choose_ear(tab, "Brimful")
+  expect state(tab) == brimful_after_two
+}
 
 test "a deleted ear's game doesn't come back, and deleting it doesn't replace another tab's" {
   set_time_limit(120s)

@@ -104,6 +104,19 @@ test "a whole drag is one change, and a quick one leaves no gaps" {
   expect drawing_in(tab) == Drawing() and tab.is_disabled("Undo")
 }
 
+test "a drag with Drop digs and adds no drop, and Way out ignores a drag that leaves by a passage" {
+  tab = open_workshop(cups)
+  tab.click("Drop")
+  drag(tab, [(2, 1), (4, 1)])
+  expect drawing_in(tab) == drawn(".-.-.1E\n| |\no o-o-.-.") and verdict(tab) == "Par 5"
+  tab.click("Undo")
+  expect drawing_in(tab) == cups.drawing
+
+  tab.click("Way out")
+  drag(tab, [(0, 0), (1, 0), (1, -1)])
+  expect drawing_in(tab) == cups.drawing and tab.is_disabled("Undo")
+}
+
 test "a second finger, or a touch that's interrupted, draws nothing" {
   tab = open_game()
   make_an_ear(tab)

@@ -1,8 +1,8 @@
 import json
 import test_tabs { BrowserTab, css, role, wait }
 import /site/src/helpers {
-  choose_mine, delete_mine, link_to, message, my_cards, open_ear, open_game, open_list, open_with,
-  score, store_bests, tip, title,
+  choose_mine, delete_mine, dig_far_cell, link_to, message, my_cards, open_ear, open_game,
+  open_list, open_with, press_play, records, saved_designs, score, store_bests, tip, title,
 }
 import /site/src/levels { levels }
 import /site/src/making/design { Design }
@@ -96,12 +96,26 @@ test "My ears that can't be read leave the records alone" {
   expect title(tab) == "2. Brimful" and my_cards(tab) == []
 }
 
-test "a made ear's best that's below par is no best, and a real win replaces it" {
-  set_time_limit(120s)
-  record = "\{\"drawing\":\"{cups.drawing.code()}\",\"tips\":{each(2, -4)}}"
+fn open_cups_with_best(tips: Int) -> BrowserTab {
+  record = "\{\"drawing\":\"{cups.drawing.code()}\",\"tips\":{tips}}"
   ear = "\{\"design\":{json.encode(cups)},\"record\":{record}}"
   tab = open_game()
   tab.store(:local, "my-ears", "\{\"ears\":\{\"a\":{ear}}}")
+  tab
+}
+
+test "a made ear's saved best has its own stars, which aren't among the 54" {
+  set_time_limit(120s)
+  (best, stars) = each((3, 3), (7, 2), (8, 1))
+  tab = open_cups_with_best(best)
+  expect records(tab) == ["Par 3", "Par 4", "0 of 54 stars", "Cups Best {best}, par 3"]
+  open_list(tab)
+  expect tab.count(css(".my-ears .earned")) == stars
+}
+
+test "a made ear's best that's below par is no best, and a real win replaces it" {
+  set_time_limit(120s)
+  tab = open_cups_with_best(each(2, -4))
   expect my_cards(tab) == ["Cups Par 3"]
   open_list(tab)
   expect tab.count(css(".my-ears .earned")) == 0
@@ -109,6 +123,32 @@ test "a made ear's best that's below par is no best, and a real win replaces it"
   tip(tab, "RLRRL")
   tab.reload()
   expect my_cards(tab) == ["Cups Best 5, par 3"]
+}
+
+test "an ear has one best, so a win in a changed drawing replaces the old drawing's" {
+  set_time_limit(120s)
+  tab = open_with([cups])
+  choose_mine(tab, "Cups")
+  tip(tab, "RRL")
+  dig_far_cell(tab)
+  press_play(tab)
+  tip(tab, "RRL")
+  expect my_cards(tab) == ["Cups Best 3, par 3"]
+  tab.click("Back to drawing")
+  tab.click("Undo")
+  expect my_cards(tab) == ["Cups Par 3"]
+}
+
+test "a win in a drawing that another tab has changed is praised, but isn't counted" {
+  set_time_limit(120s)
+  first = open_with([cups])
+  choose_mine(first, "Cups")
+  second = open_game()
+  dig_far_cell(second)
+  tip(first, "RRL")
+  expect message(first) == "Ahh, he can hear! Dry in 3 tips, the fewest possible."
+  second.click("Undo")
+  expect saved_designs(first) == [cups] and my_cards(first) == ["Cups Par 3"]
 }
 
 test "a list that's too long for one frame ends up with every card" {
