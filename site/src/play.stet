@@ -1,21 +1,18 @@
 // The game that's being played, and all that the player can do to it.
-import storage
-import widgets/toasts
 import ./choice { Choice, KeptGame }
+import ./grip
+import ./kept_game
 import ./levels { Level, levels }
 import ./making/design { Design, Name }
 import ./making/drawing { Drawing }
 import ./motion/film { Film }
 import ./motion/show { Show }
 import ./my_ears
-import ./progress { Progress }
+import ./my_records
 import ./rules/attempt { Attempt }
 import ./rules/game { Game, Tip }
 import ./rules/solver { Chart }
 import ./sound
-
-// Letting go of the head beyond this angle tips it.
-const tipping_point = 0.3
 
 pub type Situation =
   | checking
@@ -26,22 +23,7 @@ pub type Situation =
   | tickled
   | dry
 
-live saved = storage.slot("progress", Progress())
-pub live progress = @saved.value
-
-// Every tab saves its game here, but reads it only as it opens.
-live saved_game = storage.slot<KeptGame?>("game", none, shows_notice: false)
-
-// This tab's game, as it was found or last saved. It's none if there's no game to go back to.
-var kept: KeptGame? = if @saved_game.value?.ear.find(my_ears.ears) is none {
-  none
-} else {
-  @saved_game.value
-}
-
-pub live has_game = @kept is not none
-
-pub var choice: Choice = @kept?.ear.find(my_ears.ears) else first_wet()
+pub var choice: Choice = kept_game.latest?.ear.find(my_ears.ears) else first_wet()
 pub live number: Int? = if @choice is :level(index) { index } else { none }
 pub live my_id: Text? = if @choice is :mine(id, _) | :unchecked(id, _) { id } else { none }
 
@@ -57,7 +39,7 @@ pub live is_out_of_date = @choice.kept().find(my_ears.ears) is none
 // After the last level come any that were skipped.
 pub live next_ear: Int? = match @choice {
   :level(index) if index + 1 < levels.size => index + 1
-  :level(_) => @progress.first_wet_ear()
+  :level(_) => my_records.progress.first_wet_ear()
   :mine(_, _) | :unchecked(_, _) => none
 }
 
@@ -84,7 +66,7 @@ task check_kept_ear {
   }
 }
 
-var attempt = match @kept {
+var attempt = match kept_game.latest {
   some(last) => Attempt.resume(@choice.ear(), last.trail)
   none => Attempt(@choice.ear())
 }
@@ -102,9 +84,6 @@ pub live drained = @show.drained
 pub live inside = @game.water.total - @drained
 
 var wants_hint = false
-
-// How far the player has dragged the head clockwise. Any other move makes them lose their hold.
-var hold: F64? = none
 
 live is_still = not @show.is_busy()
 
@@ -127,7 +106,7 @@ pub fn tip(way: Tip) {
   keep()
   sound.wake()
   @wants_hint = false
-  @hold = none
+  grip.lose_hold()
   @show.add(Film(before, way, pours, @game, @show.canal))
   if @game.status() != :dry { return }
   match @choice {
@@ -137,40 +116,19 @@ pub fn tip(way: Tip) {
   }
 }
 
-pub fn take_hold() {
-  if @can_tip { @hold = 0.0 }
-}
-
-pub fn pull(angle: F64) { @hold = @hold.map(so_far => so_far + angle) }
-pub fn drop_hold() { @hold = none }
-
-pub fn let_go() {
-  angle = @hold.take() else return
-  if angle.abs() >= tipping_point {
-    tip(if angle > 0.0 { :right } else { :left })
-  }
-}
-
+// app.stet claims that the 18's records are saved in no other way.
 fn save_win(level: Level, won: Game) {
   proved require won.status() == :dry
 
   // A made ear never earns a record among the 18, even if it has the same name.
   proved require @choice is :level(_)
 
-  @saved.change(it => it.record_win(level, won))
+  my_records.save_win(level, won)
 }
 
 // Only the player's own moves and choices call this, so that an idle tab never replaces a game.
 fn keep() {
-  @kept = @attempt.trail().map(trail => KeptGame { ear: @choice.kept(), trail })
-  @saved_game.set(@kept)
-}
-
-// The slot's own notice would come back at every tip, and cover a phone's buttons.
-task warn_if_not_kept {
-  run while @saved_game.has_failed
-
-  toasts.show("This browser wouldn't keep your game.", kind: :error, duration: 0s)
+  kept_game.save(@attempt.trail().map(trail => KeptGame { ear: @choice.kept(), trail }))
 }
 
 pub fn take_back() {
@@ -222,10 +180,10 @@ pub fn open(chosen: Choice) {
 // The player didn't choose this ear, so it doesn't replace a game that another tab has saved.
 pub fn open_first_wet() {
   begin(first_wet())
-  @kept = none
+  kept_game.forget()
 }
 
-fn first_wet() -> Choice { :level(@progress.first_wet_ear() else 0) }
+fn first_wet() -> Choice { :level(my_records.progress.first_wet_ear() else 0) }
 
 fn begin(chosen: Choice) {
   @choice = chosen
@@ -242,11 +200,11 @@ pub fn start_over() {
 
 fn cut() {
   @wants_hint = false
-  @hold = none
+  grip.lose_hold()
   @show.cut_to(@game)
 }
 
 pub fn pass_time(seconds: F64, is_calm: Bool) {
   if is_calm { @show.skip_swinging() }
-  for cue in @show.advance(seconds, pull: @hold else 0.0) { sound.play(cue, @drained) }
+  for cue in @show.advance(seconds, pull: grip.angle else 0.0) { sound.play(cue, @drained) }
 }

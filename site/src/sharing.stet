@@ -2,6 +2,7 @@
 import browser
 import router
 import widgets/toasts
+import ./kept_game
 import ./making/check { Puzzle }
 import ./making/design { Design, Name, is_for_an_ear }
 import ./my_ears
@@ -51,7 +52,10 @@ fn refuse(reason: Str) {
   toasts.show("This link is no good. {reason}", kind: :error, duration: 0s)
 
   // Leaving the workshop mustn't uncover a game in a drawing that has been changed there.
-  if not play.has_game or (workshop.is_open and play.is_out_of_date) { play.open_first_wet() }
+  if kept_game.latest is none or (workshop.is_open and play.is_out_of_date) {
+    play.open_first_wet()
+  }
+
   finish()
 }
 

@@ -2,6 +2,7 @@
 import icons { Icon }
 import widgets/dialog
 import /site/src/levels { levels }
+import /site/src/my_records
 import /site/src/play
 import /site/src/progress { most_stars }
 import /site/src/rules/ear { Ear }
@@ -15,7 +16,7 @@ pub view EarList(on.close) {
     <header>
       <hgroup>
         <h2>"Choose an ear"</h2>
-        <p>"{play.progress.total_stars()} of {most_stars * levels.size} stars"</p>
+        <p>"{my_records.progress.total_stars()} of {most_stars * levels.size} stars"</p>
       </hgroup>
       <button aria-label="Close" on.click={on.close()}><Icon name={icons.x}/></button>
     </header>
@@ -34,8 +35,8 @@ pub view EarList(on.close) {
           >
             <Thumbnail ear={level.ear()}/>
             <span class="name">"{index + 1}. {level.name}"</span>
-            <Stars count={play.progress.stars_at(level)}/>
-            <Best best={play.progress.best(level)} par={level.par}/>
+            <Stars count={my_records.progress.stars_at(level)}/>
+            <Best best={my_records.progress.best(level)} par={level.par}/>
           </button>
         </li>
       }

@@ -2,6 +2,7 @@
 import icons { Icon }
 import /site/src/levels { levels }
 import /site/src/my_ears
+import /site/src/my_records
 import /site/src/play
 import /site/src/progress { most_stars, stars_for }
 import /site/src/workshop
@@ -60,9 +61,9 @@ view Praise() {
   } else {
     <p>"Dry in {tips} tips. It can be done in {par}."</p>
   }
-  if play.number is not none and play.progress.first_wet_ear() is none {
+  if play.number is not none and my_records.progress.first_wet_ear() is none {
     <p>
-      "That's every ear, with {play.progress.total_stars()} of {most_stars * levels.size} stars."
+      "That's every ear, with {my_records.progress.total_stars()} of {most_stars * levels.size} stars."
     </p>
   }
 }

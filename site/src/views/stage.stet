@@ -1,5 +1,6 @@
 // The gap in the layout where the head is. Dragging there turns the head like a wheel.
 import extra/gestures
+import /site/src/grip
 import /site/src/play
 import /site/src/shapes/camera
 import /site/src/shapes/point { Point, at }
@@ -15,18 +16,19 @@ pub view Stage() {
     on.pointerdown={
       if event.button != 0 { return }
       @pointers.press(event)
-      if @pointers.count() == 1 { play.take_hold() } else { play.drop_hold() }
+      if @pointers.count() != 1 { return grip.lose_hold() }
+      if play.can_tip { grip.take_hold() }
     }
     on.pointermove={
-      if @pointers.move(event) is some(motion) { play.pull(angle_swept(motion, event)) }
+      if @pointers.move(event) is some(motion) { grip.pull(angle_swept(motion, event)) }
     }
     on.pointerup={
       @pointers.lift(event)
-      play.let_go()
+      if grip.let_go() is some(way) { play.tip(way) }
     }
     on.pointercancel={
       @pointers.cancel(event)
-      play.drop_hold()
+      grip.lose_hold()
     }
   ></div>
 }
