@@ -39,7 +39,7 @@ fn press_in_game(event: KeyEvent) {
     :tip_right => play.tip(:right)
     :undo => play.take_back()
     :hint => play.ask_for_hint()
-    :restart => play.start_over()
+    :restart => play.restart()
   }
 }
 

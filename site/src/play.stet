@@ -1,4 +1,5 @@
-// The game that's being played, and all that the player can do to it.
+// The game that's being played, and the moves that the player can make in it. switching.stet
+// decides when another game takes its place.
 import ./choice { Choice, KeptGame }
 import ./grip
 import ./kept_game
@@ -33,9 +34,6 @@ pub live name: Text = match @choice {
   :mine(id, _) | :unchecked(id, _) => my_ears.ears.get(id)?.design.name else "A deleted ear"
 }
 
-// Whether the ear in play has been redrawn or deleted since its game began.
-pub live is_out_of_date = @choice.kept().find(my_ears.ears) is none
-
 // After the last level come any that were skipped.
 pub live next_ear: Int? = match @choice {
   :level(index) if index + 1 < levels.size => index + 1
@@ -61,7 +59,7 @@ task check_kept_ear {
   :unchecked(id, drawing) = copy @choice else return
   match await my_ears.checked(drawing) {
     some(:passes(puzzle)) => @choice = :mine(id, puzzle)
-    some(:has(_)) => open_first_wet()
+    some(:has(_)) => drop_game()
     none => @has_check_failed = true
   }
 }
@@ -145,6 +143,13 @@ pub fn go_back_to_safety() {
   cut()
 }
 
+pub fn restart() {
+  if not @can_restart { return }
+  @attempt.restart()
+  keep()
+  cut()
+}
+
 pub fn ask_for_hint() { @wants_hint = true }
 
 // A copy of the ear that's in play.
@@ -158,43 +163,28 @@ pub fn design() -> Design {
   Design { name: Name.of(@name) else panic("a level's name is too long"), drawing }
 }
 
-// Choosing the ear that's in play doesn't disturb its game, unless that has been won.
-pub fn choose(chosen: Choice) {
-  if chosen.kept() != @choice.kept() or @situation == :dry { return open(chosen) }
-
-  // It may have been unchecked until now.
-  @choice = chosen
+// The same game goes on. Its ear is taken again, since it may have been unchecked until now.
+pub fn carry_on(same_ear: Choice) {
+  @choice = same_ear
   keep()
 }
 
-// The workshop hides the game, so a win counts as one there even if its water is still running.
-pub fn try_out(chosen: Choice) {
-  if @game.status() == :dry { open(chosen) } else { choose(chosen) }
-}
-
-pub fn open(chosen: Choice) {
-  begin(chosen)
+pub fn start_afresh(chosen: Choice) {
+  replace_game(chosen)
   keep()
 }
 
-// The player didn't choose this ear, so it doesn't replace a game that another tab has saved.
-pub fn open_first_wet() {
-  begin(first_wet())
+// The first wet ear opens. The player didn't choose it, so it isn't kept over another tab's game.
+pub fn drop_game() {
+  replace_game(first_wet())
   kept_game.forget()
 }
 
 fn first_wet() -> Choice { :level(my_records.progress.first_wet_ear() else 0) }
 
-fn begin(chosen: Choice) {
-  @choice = chosen
+fn replace_game(ear: Choice) {
+  @choice = ear
   @attempt = Attempt(@choice.ear())
-  cut()
-}
-
-pub fn start_over() {
-  if not @can_restart { return }
-  @attempt.restart()
-  keep()
   cut()
 }
 

@@ -2,12 +2,10 @@
 import browser
 import router
 import widgets/toasts
-import ./kept_game
 import ./making/check { Puzzle }
 import ./making/design { Design, Name, is_for_an_ear }
 import ./my_ears
-import ./play
-import ./workshop
+import ./switching
 
 // A link that the browser wouldn't copy, for the player to copy by hand.
 pub var uncopied: Text? = none
@@ -36,8 +34,8 @@ task follow_link {
 
   match await my_ears.checked(design.drawing) {
     some(:passes(puzzle)) => {
-      play.open(:mine(my_ears.add_once(design), puzzle))
-      finish()
+      switching.choose(:mine(my_ears.add_once(design), puzzle), by: :link)
+      clear_address()
     }
     some(:has(_)) => refuse("Its ear doesn't pass the workshop's checks.")
     none => toasts.show(
@@ -50,17 +48,11 @@ task follow_link {
 
 fn refuse(reason: Str) {
   toasts.show("This link is no good. {reason}", kind: :error, duration: 0s)
-
-  // Leaving the workshop mustn't uncover a game in a drawing that has been changed there.
-  if kept_game.latest is none or (workshop.is_open and play.is_out_of_date) {
-    play.open_first_wet()
-  }
-
-  finish()
+  switching.after_bad_link()
+  clear_address()
 }
 
 // The link leaves the address, or else a reload would bring back an ear that has been deleted.
-fn finish() {
-  workshop.close()
+fn clear_address() {
   if Href.on_this_site(router.url.cut('#').0) is some(address) { router.replace(address) }
 }

@@ -4,11 +4,11 @@ import /site/src/making/check { Fault, most_drops }
 import /site/src/making/design { Design, Name, longest_name }
 import /site/src/making/tools { Brush, Needs, Tool }
 import /site/src/my_ears
-import /site/src/play
 import /site/src/rules/grid { Direction }
 import /site/src/rules/solver { most_positions }
 import /site/src/shapes/point { Point, at, center_of }
 import /site/src/sharing
+import /site/src/switching
 import /site/src/workshop
 import ./board { Board }
 
@@ -16,11 +16,6 @@ pub view Bench(design: Design) {
   live checking = my_ears.checker(design.drawing)
   live puzzle = if @checking.finding is :found(:passes(passed)) { some(passed) } else { none }
   live fault = if @checking.finding is :found(:has(found)) { some(found) } else { none }
-
-  fn try_out() {
-    play.try_out(:mine(workshop.id, @puzzle else return))
-    workshop.close()
-  }
 
   <NameField name={design.name}/>
   <Board
@@ -51,7 +46,11 @@ pub view Bench(design: Design) {
     >
       <Icon name={icons.link}/>"Copy link"
     </button>
-    <button class="go" disabled={@puzzle is none} on.click={try_out()}>
+    <button
+      class="go"
+      disabled={@puzzle is none}
+      on.click={switching.choose(:mine(workshop.id, @puzzle else return), by: :play_button)}
+    >
       <Icon name={icons.play}/>"Play"
     </button>
   </div>

@@ -40,7 +40,7 @@ pub view Tools() {
     >
       <Icon name={icons.lightbulb}/>"Hint"
     </button>
-    <button disabled={not play.can_restart} on.click={play.start_over()}>
+    <button disabled={not play.can_restart} on.click={play.restart()}>
       <Icon name={icons.skip_back}/>"Restart"
     </button>
   </div>

@@ -7,6 +7,7 @@ import /site/src/play
 import /site/src/progress { most_stars }
 import /site/src/rules/ear { Ear }
 import /site/src/shapes/canal { Canal }
+import /site/src/switching
 import /site/src/workshop
 import ./message { Stars }
 import ./my_ear_list { MyEarList }
@@ -28,8 +29,7 @@ pub view EarList(on.close) {
             aria-current={index == play.number and not workshop.is_open}
             autofocus={index == play.number and not workshop.is_open}
             on.click={
-              play.choose(:level(index))
-              workshop.close()
+              switching.choose(:level(index), by: :list)
               on.close()
             }
           >

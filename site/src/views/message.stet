@@ -5,6 +5,7 @@ import /site/src/my_ears
 import /site/src/my_records
 import /site/src/play
 import /site/src/progress { most_stars, stars_for }
+import /site/src/switching
 import /site/src/workshop
 
 const made_ear_advice = "This ear is home-made, but it can be dried in its par."
@@ -42,7 +43,9 @@ pub view Message() {
         </button>
       }
       if play.situation == :dry and play.next_ear is some(next) {
-        <button class="next" autofocus on.click={play.open(:level(next))}>"Next ear"</button>
+        <button class="next" autofocus on.click={switching.choose(:level(next), by: :next_ear)}>
+          "Next ear"
+        </button>
       }
       if play.my_id is some(id) and my_ears.ears.has(id) {
         <button class="next back" on.click={workshop.open(id)}>"Back to drawing"</button>

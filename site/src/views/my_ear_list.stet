@@ -6,6 +6,7 @@ import /site/src/my_ears
 import /site/src/play
 import /site/src/progress { stars_for }
 import /site/src/sharing
+import /site/src/switching
 import /site/src/workshop
 import ./ear_list { Best, Thumbnail }
 import ./message { Stars }
@@ -65,10 +66,7 @@ view Card(id: Text, ear: MyEar, on.close) {
   fn choose() {
     match @checking.finding {
       :under_way => return
-      :found(:passes(puzzle)) => {
-        play.choose(:mine(id, puzzle))
-        workshop.close()
-      }
+      :found(:passes(puzzle)) => switching.choose(:mine(id, puzzle), by: :list)
       else => workshop.open(id)
     }
 
@@ -138,10 +136,5 @@ action ask_to_delete(id: Text, name: Text) {
     accept: "Delete",
     is_destructive: true,
   )
-  if not is_sure { return }
-  shuts_workshop = workshop.is_open and workshop.id == id
-  my_ears.remove(id)
-
-  // Shutting the workshop mustn't uncover a game in a drawing that has been changed.
-  if play.my_id == id or (shuts_workshop and play.is_out_of_date) { play.open_first_wet() }
+  if is_sure { switching.delete_ear(id) }
 }
