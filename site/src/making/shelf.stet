@@ -1,5 +1,6 @@
 // The ears that the player has made or been sent, each with its own best score.
 import json { Json }
+import /site/src/best { Best }
 import /site/src/rules/game { Game }
 import ./design { Design }
 import ./drawing { Drawing }
@@ -15,12 +16,10 @@ fn MyEar.saved_best(self) -> Int? {
   if @record is some(record) and record.drawing == @design.drawing { record.tips } else { none }
 }
 
-pub fn MyEar.best(self, par: Int) -> Int? {
-  // Whatever storage holds, a best is never below par, and a possible one is never ignored.
-  claim if @saved_best() is some(tips) and tips >= par { result == tips } else { result is none }
+pub fn MyEar.best(self, par: Int) -> Best {
+  claim result.is_read_from(@saved_best(), par)
 
-  saved = try @saved_best()
-  if saved >= par { saved } else { none }
+  Best(@saved_best(), par)
 }
 
 // They're kept under random ids, in the order that they were added.
@@ -79,14 +78,15 @@ pub fn Shelf.record_win(edit self, id: Str, won: Game, par: Int) {
   claim differ_only_at(id, old self, self) and @ears.has(id) == (old @ears).has(id)
   claim if (old @ears).get(id) is some(was) and @ears.get(id) is some(now) {
     if was.design.drawing.ear() == won.course.ear.value {
-      now.design == was.design and now.saved_best() == min(won.tips, was.best(par) else won.tips)
+      now.design == was.design
+        and now.saved_best() == min(won.tips, was.best(par).tips else won.tips)
     } else {
       now == was
     }
   }
 
   if edit @ears.get(id) is some(ear) and ear.design.drawing.ear() == won.course.ear.value {
-    tips = min(won.tips, ear.best(par) else won.tips)
+    tips = ear.best(par).after_win(won.tips)
     ear.record = Record { drawing: ear.design.drawing, tips }
   }
 }

@@ -18,7 +18,7 @@ test "each ear keeps its own fewest tips, even if they share a name and a drawin
   for id in ["a", "b", "c"] { shelf.add(id, cups) }
   for ways in [over_par, at_par, over_par] { win(edit shelf, "a", ways) }
   win(edit shelf, "b", over_par)
-  expect shelf.ears.values().map(ear => ear.best(3)) == [3, 5, none]
+  expect shelf.ears.values().map(ear => ear.best(3).tips) == [3, 5, none]
 }
 
 test "a best holds through a renaming, hides while the drawing is changed, and then comes back" {
@@ -26,14 +26,14 @@ test "a best holds through a renaming, hides while the drawing is changed, and t
   shelf.add("a", cups)
   win(edit shelf, "a", over_par)
   shelf.redesign("a", mugs)
-  expect shelf.ears["a"].best(3) == 5
+  expect shelf.ears["a"].best(3).tips == 5
 
   // This win was in the old drawing.
   shelf.redesign("a", Design { ..mugs, drawing: drawn(midway) })
   win(edit shelf, "a", at_par)
-  expect shelf.ears["a"].best(3) is none
+  expect shelf.ears["a"].best(3).tips is none
   shelf.redesign("a", mugs)
-  expect shelf.ears["a"].best(3) == 5
+  expect shelf.ears["a"].best(3).tips == 5
 }
 
 test "a design is added once, going by both its name and its drawing" {

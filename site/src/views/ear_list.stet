@@ -1,15 +1,13 @@
 // The dialog in which to choose a level.
 import icons { Icon }
 import widgets/dialog
+import /site/src/best { most_stars }
 import /site/src/levels { levels }
 import /site/src/my_records
 import /site/src/play
-import /site/src/progress { most_stars }
-import /site/src/rules/ear { Ear }
-import /site/src/shapes/canal { Canal }
 import /site/src/switching
 import /site/src/workshop
-import ./message { Stars }
+import ./card { BestScore, Thumbnail }
 import ./my_ear_list { MyEarList }
 
 pub view EarList(on.close) {
@@ -35,29 +33,11 @@ pub view EarList(on.close) {
           >
             <Thumbnail ear={level.ear()}/>
             <span class="name">"{index + 1}. {level.name}"</span>
-            <Stars count={my_records.progress.stars_at(level)}/>
-            <Best best={my_records.progress.best(level)} par={level.par}/>
+            <BestScore best={my_records.progress.best(level)}/>
           </button>
         </li>
       }
     </ol>
     <MyEarList on.close={on.close()}/>
   </dialog.Dialog>
-}
-
-pub view Best(best: Int?, par: Int) {
-  <small>
-    if best is some(tips) { "Best {tips}, par {par}" } else { "Par {par}" }
-  </small>
-}
-
-pub view Thumbnail(ear: Ear) {
-  live canal = Canal(ear)
-
-  <svg class="thumbnail" viewBox="-320 -320 640 640" aria-hidden="true">
-    <path
-      d={@canal.outline}
-      transform="scale({@canal.cell_size}) translate({-@canal.middle.x} {-@canal.middle.y})"
-    />
-  </svg>
 }

@@ -1,10 +1,10 @@
 // The card that says how things stand, and offers the next step.
 import icons { Icon }
+import /site/src/best { most_stars, stars_for }
 import /site/src/levels { levels }
 import /site/src/my_ears
 import /site/src/my_records
 import /site/src/play
-import /site/src/progress { most_stars, stars_for }
 import /site/src/switching
 import /site/src/workshop
 

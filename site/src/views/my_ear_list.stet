@@ -4,12 +4,10 @@ import widgets/dialog
 import /site/src/making/shelf { MyEar }
 import /site/src/my_ears
 import /site/src/play
-import /site/src/progress { stars_for }
 import /site/src/sharing
 import /site/src/switching
 import /site/src/workshop
-import ./ear_list { Best, Thumbnail }
-import ./message { Stars }
+import ./card { BestScore, Thumbnail }
 
 // Hundreds of cards at once would freeze the page.
 const cards_a_frame = 20
@@ -84,10 +82,7 @@ view Card(id: Text, ear: MyEar, on.close) {
       <Thumbnail ear={ear.design.drawing.ear()}/>
       <span class="name">{ear.design.name}</span>
       match @checking.finding {
-        :found(:passes(puzzle)) => {
-          <Stars count={ear.best(puzzle.par).map(best => stars_for(best, puzzle.par)) else 0}/>
-          <Best best={ear.best(puzzle.par)} par={puzzle.par}/>
-        }
+        :found(:passes(puzzle)) => <BestScore best={ear.best(puzzle.par)}/>
         :found(:has(_)) => <small>"Unfinished"</small>
         :under_way => <small>"Checking…"</small>
         :unavailable => <small>"Couldn't be checked"</small>
