@@ -83,14 +83,8 @@ pub fn press_on_board(event: KeyEvent) {
   workshop.end_gesture()
   match (arrow_for(event.key), event.shift) {
     (some(way), false) => workshop.move(way)
-    (some(way), true) => if workshop.brush.travels() {
-      workshop.drag(way)
-    } else {
-      workshop.touch(way)
-    }
-    (none, _) if event.key is " " | "Enter" => if not workshop.brush.tool.is_for_sides {
-      workshop.touch(:up)
-    }
+    (some(way), true) => workshop.touch(:drag(workshop.cursor, way))
+    (none, _) if event.key is " " | "Enter" => workshop.touch(:tap(workshop.cursor, none))
     else => return
   }
 

@@ -2,7 +2,7 @@
 import extra/undo
 import ./making/design { Design, Name }
 import ./making/drawing { Drawing, Square, next_square, squares }
-import ./making/tools { Brush }
+import ./making/tools { Brush, Touch }
 import ./motion/show { Show }
 import ./my_ears
 import ./play
@@ -56,13 +56,18 @@ pub fn point_at(square: Square) { @cursor = square }
 
 pub fn move(direction: Direction) { @cursor = next_square(@cursor, direction) else return }
 
-pub fn touch(side: Direction) {
-  change(:single, (edit now) => @brush.touch(edit now.drawing, @cursor, side))
-}
-
-pub fn drag(direction: Direction) {
-  change(:drag, (edit now) => @brush.drag(edit now.drawing, @cursor, direction))
-  move(direction)
+// The cursor goes to the square that's touched, and then onward with a tool that travels.
+pub fn touch(made: Touch) {
+  match made {
+    :drag(from, way) if @brush.tool.travels => {
+      change(:drag, (edit now) => @brush.touch(edit now.drawing, made))
+      @cursor = next_square(from, way) else from
+    }
+    :drag(square, _) | :tap(square, _) => {
+      change(:single, (edit now) => @brush.touch(edit now.drawing, made))
+      @cursor = square
+    }
+  }
 }
 
 pub fn rename(name: Name) { change(:typing, (edit now) => now.name = name) }

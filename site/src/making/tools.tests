@@ -3,7 +3,7 @@ import ./examples { drawn, square }
 // The drawing after a tap on the right side of its top left square.
 fn touched(sketch: Str, brush: Brush) -> Drawing {
   var drawing = drawn(sketch)
-  brush.touch(edit drawing, square(0, 0), :right)
+  brush.touch(edit drawing, :tap(square(0, 0), :right))
   drawing
 }
 
@@ -28,11 +28,20 @@ test "a tool for sides goes by whether there's canal beyond" {
   }
 }
 
+test "a tap that's near no side fills a cell as any tap does, and changes no side" {
+  for tool in Tool.all {
+    var drawing = drawn("v3.")
+    Brush { tool }.touch(edit drawing, :tap(square(0, 0), none))
+    is_for_sides = tool is :passage | :wall | :flap | :way_out
+    expect drawing == if is_for_sides { drawn("v3.") } else { touched("v3.", Brush { tool }) }
+  }
+}
+
 test "a drag digs a passage past what's there, and stops at the board's edge" {
   var drawing = drawn("o *")
   brush = Brush { tool: each(Tool.canal, :drop, :passage) }
   for (x, way) in [(0, Direction.right), (1, :right), (2, :up)] {
-    brush.drag(edit drawing, square(x, 0), way)
+    brush.touch(edit drawing, :drag(square(x, 0), way))
   }
 
   expect drawing == drawn("o-*-.")
@@ -40,6 +49,6 @@ test "a drag digs a passage past what's there, and stops at the board's edge" {
 
 test "a drag with flesh fills in" {
   var drawing = drawn("o-.-.-E")
-  Brush { tool: :flesh }.drag(edit drawing, square(2, 0), :left)
+  Brush { tool: :flesh }.touch(edit drawing, :drag(square(2, 0), :left))
   expect drawing == drawn("o")
 }

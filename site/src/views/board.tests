@@ -9,6 +9,7 @@ import /site/src/making/drawing { Gate }
 import /site/src/making/examples { cups, drawn, square, two_cups }
 import /site/src/making/tools { Tool }
 import /site/src/rules/grid { clockwise }
+import /site/src/shapes/point { toward }
 
 with test_tabs
 
