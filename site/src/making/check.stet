@@ -1,15 +1,14 @@
 // Whether a drawing is fit to play.
-import /site/src/rules/course { Course, flaps_leave_troughs_alone }
+import /site/src/rules/course { Course }
 import /site/src/rules/ear { Ear }
 import /site/src/rules/flow { pour }
 import /site/src/rules/game { Game }
-import /site/src/rules/grid { Cell, Direction, clockwise, counterclockwise, neighbor, opposite }
+import /site/src/rules/grid { Cell, Direction, clockwise, counterclockwise, neighbor }
 import /site/src/rules/puddle { is_awash }
-import /site/src/rules/ridge { arrow_at, is_on_the_floor }
+import /site/src/rules/ridge { arrow_at }
+import /site/src/rules/room { ridge_has_room_when_dry, side_has_room_when_dry }
 import /site/src/rules/solver { Chart }
-import /site/src/rules/splitting { cups_are_full, has_both_edges, has_fall, has_falls }
-import /site/src/rules/water { Water }
-import ./drawing { Drawing, Square, squares }
+import ./drawing { Drawing }
 
 pub const most_drops = 20
 
@@ -33,28 +32,8 @@ pub type Puzzle { pub readonly drawing: Drawing, pub readonly chart: Chart, pub 
   // rules/par.stet proves that a chart's par is the fewest tips that dry its ear.
   claim @chart.ear.value == @drawing.ear() and @chart.par() == @par
   claim plain_fault(@drawing) is none
-  claim every cell: Cell { has_falls(@chart.ear, cell) }
-
-// A ridge that has an edge on both sides sends the odd drop along its arrow, as `splits_evenly`
-// says. In an ear that can be played, nothing but full cups can take an edge away.
-pub proof fn ridges_work(
-  puzzle: Puzzle,
-  course: Course,
-  water: Water,
-  ridge: Cell,
-  arrow: Direction,
-) {
-  require course.ear == puzzle.chart.ear and is_on_the_floor(course, ridge, arrow)
-  claim has_both_edges(water, course, ridge)
-    or cups_are_full(water, course, ridge, arrow)
-    or cups_are_full(water, course, ridge, opposite(arrow))
-
-  spec shut = Course(course.ear, course.down)
-  flaps_leave_troughs_alone(course, shut)
-  prove has_falls(course.ear, ridge) and is_on_the_floor(shut, ridge, arrow)
-  splitting.is_edge_or_full(water, course, ridge, course.left())
-  splitting.is_edge_or_full(water, course, ridge, course.right())
-}
+  // ridges.stet proves that only full cups can then stop a ridge.
+  claim every cell: Cell { ridge_has_room_when_dry(@chart.ear, cell) }
 
 pub type Verdict = passes(Frozen<Puzzle>) | has(Fault)
 
@@ -71,7 +50,7 @@ pub fn check(drawing: Drawing) -> Verdict {
 // The first fault that can be seen without tipping him.
 pub fn plain_fault(drawing: Drawing) -> Fault? {
   claim if result is none {
-    every cell: Cell { has_falls(Frozen.of(drawing.ear()), cell) }
+    every cell: Cell { ridge_has_room_when_dry(Frozen.of(drawing.ear()), cell) }
   }
 
   ear = drawing.ear()
@@ -79,12 +58,12 @@ pub fn plain_fault(drawing: Drawing) -> Fault? {
   if ear.drop_count() > most_drops { return :too_many_drops(ear.drop_count()) }
   if drawing.ways_out().is_empty() { return :no_way_out }
   if blocked_way_out(drawing) is some(fault) { return fault }
-  if ear.cells().first_where(cell => is_loose_ridge(ear, cell)) is some(cell) {
+  if ear.cells().first_where(cell => ridge_has_no_wall(ear, cell)) is some(cell) {
     return :ridge_has_no_wall(cell)
   }
 
   start = Game(ear)
-  if ear.cells().first_where(cell => is_blind_ridge(start.course.ear, cell)) is some(cell) {
+  if ear.cells().first_where(cell => ridge_has_no_fall(start.course.ear, cell)) is some(cell) {
     return :ridge_has_no_fall(cell)
   }
 
@@ -105,14 +84,14 @@ fn blocked_way_out(drawing: Drawing) -> Fault? {
   none
 }
 
-fn is_loose_ridge(ear: Ear, cell: Cell) -> Bool {
+fn ridge_has_no_wall(ear: Ear, cell: Cell) -> Bool {
   :ridge(arrow) = ear.tile(cell) else return false
   [clockwise(arrow), counterclockwise(arrow)].all(floor => ear.side(cell, floor) != :wall)
 }
 
 // With some wall that it stands on as the floor, water would have nowhere to go on one side.
-fn is_blind_ridge(ear: Frozen<Ear>, cell: Cell) -> Bool {
-  claim result == not has_falls(ear, cell)
+fn ridge_has_no_fall(ear: Frozen<Ear>, cell: Cell) -> Bool {
+  claim result == not ridge_has_room_when_dry(ear, cell)
 
   Direction.all.any(down => {
     course = Course(ear, down)
@@ -121,10 +100,11 @@ fn is_blind_ridge(ear: Frozen<Ear>, cell: Cell) -> Bool {
   })
 }
 
-// A flap doesn't count, since it's shut when the water first lands.
+// A fall is what gives a side room in a dry ear. A flap isn't one, since it's shut when the water
+// first lands.
 fn can_fall(course: Course, cell: Cell, way: Direction) -> Bool {
   proved require course.is_level(way)
-  claim result == has_fall(course, cell, way)
+  claim result == side_has_room_when_dry(course, cell, way)
 
   course.line(cell, way)
     .any(edge => course.is_way_out(edge) or course.ear.side(edge, course.down) == :open)

@@ -2,13 +2,14 @@
 // it already at rest.
 import ./course { Course, Path, end }
 import ./grid { Cell, Direction, cell_count, depth, opposite }
-import ./legs { descends, flies_past, lands_at, shorter, way_over_edge, way_to_room, way_under }
+import ./legs {
+  descends, flies_past, lands_at, shorter, way_over_edge, way_to_nearest_dry, way_under,
+}
 import ./moves { Move, has_passed, is_true_record, lead_to, runs_downhill }
 import ./ridge { Split, arrow_at }
+import ./room { both_sides_have_room, is_part_dry }
 import ./sliding { has_slid, slides }
-import ./splitting {
-  counts_moves, counts_path, has_both_edges, is_sent, join_legs, obeys_ridges, splits_evenly,
-}
+import ./splitting { counts_moves, counts_path, is_sent, join_legs, obeys_ridges, splits_evenly }
 import ./water { Water, height }
 
 // One rush of water: the path of each drop that moved, in order, and the water before and after.
@@ -158,10 +159,11 @@ fn trace(water: Water, course: Course, start: Cell, edit splits: Map<Cell, Split
   }
 
   // It has stopped where no ridge could send it on.
-  prove course.is_way_out(end(path)) or not has_both_edges(water, course, end(path))
+  prove course.is_way_out(end(path)) or not both_sides_have_room(water, course, end(path))
   if end(path) == start or course.is_way_out(end(path)) { return path }
-  prove legs.is_part_dry(water, course, end(path))
-  leg = way_to_room(water, course, end(path)) else panic("a drop entered a trough that was full")
+  prove is_part_dry(water, course, end(path))
+  leg = way_to_nearest_dry(water, course, end(path))
+    else panic("a drop entered a trough that was full")
   spec landed = path
   path.extend(leg[1..])
   proof join_legs(water, course, landed, leg, path)
@@ -186,11 +188,11 @@ fn way_down(water: Water, course: Course, cell: Cell, edit splits: Map<Cell, Spl
   claim if result is some(leg) {
     counts_path(old splits, splits, water, course, leg) and obeys_ridges(water, course, leg, 1)
   } else {
-    identical(splits, old splits) and not has_both_edges(water, course, cell)
+    identical(splits, old splits) and not both_sides_have_room(water, course, cell)
   }
 
   // On a ridge that has room on both sides, each drop is counted on the side that it goes to.
-  claim if arrow_at(course, cell) is some(arrow) and has_both_edges(water, course, cell) {
+  claim if arrow_at(course, cell) is some(arrow) and both_sides_have_room(water, course, cell) {
     was = (old splits).get(cell) else Split()
     now = splits.get(cell) else Split()
     if was.along == was.against {

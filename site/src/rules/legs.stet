@@ -2,13 +2,14 @@
 // nowhere.
 import ./course { Course, Path, end }
 import ./grid { Cell, Direction, depth, neighbor, opposite }
+import ./room { is_edge, is_part_dry, side_has_room }
 import ./water { Water }
 
-// The path along the floor and over the first edge that has room under it.
+// The path along the floor and over the first edge whose cup isn't full.
 pub fn way_over_edge(water: Water, course: Course, cell: Cell, direction: Direction) -> Path? {
   proved require course.is_level(direction)
   claim if result is some(leg) { course.allows(leg) and leg[0] == cell }
-  claim (result is not none) == has_edge(water, course, cell, direction)
+  claim (result is not none) == side_has_room(water, course, cell, direction)
   claim if result is some(leg) { course.is_way_out(end(leg)) or descends(water, course, leg) }
   claim if result is some(leg)
       and not course.is_way_out(cell)
@@ -29,7 +30,7 @@ pub fn way_over_edge(water: Water, course: Course, cell: Cell, direction: Direct
       }
     }
 
-    if course.step(end(path), course.down) is some(below) and has_room(water, course, below) {
+    if course.step(end(path), course.down) is some(below) and has_dry_cell(water, course, below) {
       path.push(below)
       break
     }
@@ -40,23 +41,7 @@ pub fn way_over_edge(water: Water, course: Course, cell: Cell, direction: Direct
   path
 }
 
-// Somewhere along the trough in this direction, a drop could leave it.
-pub spec fn has_edge(water: Water, course: Course, cell: Cell, direction: Direction) -> Bool {
-  any edge: Cell {
-    course.lies_ahead(cell, edge, direction) and is_edge(water, course, edge)
-  }
-}
-
-spec fn is_edge(water: Water, course: Course, cell: Cell) -> Bool {
-  course.is_way_out(cell)
-    or (course.step(cell, course.down) is some(below) and is_part_dry(water, course, below))
-}
-
-pub spec fn is_part_dry(water: Water, course: Course, cell: Cell) -> Bool {
-  any other: Cell { course.share_a_trough(cell, other) and not water.has(other) }
-}
-
-// A drop lands where it starts, and wherever it falls or rises into a trough that has room.
+// A drop lands where it starts, and wherever it falls or rises into a trough that isn't full.
 pub spec fn lands_at(water: Water, course: Course, path: [Cell], i: Int) -> Bool {
   i == 0
     or (depth(path[i - 1], course.down) != depth(path[i], course.down)
@@ -74,8 +59,8 @@ pub spec fn flies_past(water: Water, course: Course, leg: Path) -> Bool {
   every i in 1..leg.size - 1 { not lands_at(water, course, leg, i) }
 }
 
-// Water finds its own level. This is the path down through a puddle, and up to the lowest place
-// with room on its far side, as round a U-bend. That place has to be lower than the drop is now.
+// Water finds its own level. This is the path down through a puddle, and up to the lowest place on
+// its far side that isn't full, as round a U-bend. That has to be lower than the drop is now.
 pub fn way_under(water: Water, course: Course, start: Cell) -> Path? {
   claim if result is some(leg) { course.allows(leg) and leg[0] == start }
   claim if result is some(leg) {
@@ -103,7 +88,7 @@ pub fn way_under(water: Water, course: Course, start: Cell) -> Path? {
       is_under = depth(next, course.down) > surface
       if not is_under and direction == opposite(course.down) { continue }
       if paths.any(other => end(other) == next) { continue }
-      if is_under and has_room(water, course, next) {
+      if is_under and has_dry_cell(water, course, next) {
         outlets.push(path + [next])
       } else {
         paths.push(path + [next])
@@ -126,14 +111,14 @@ spec fn is_submerged(water: Water, course: Course, path: Path) -> Bool {
       or not is_part_dry(water, course, end(path)))
 }
 
-fn has_room(water: Water, course: Course, cell: Cell) -> Bool {
+fn has_dry_cell(water: Water, course: Course, cell: Cell) -> Bool {
   claim result == is_part_dry(water, course, cell)
 
-  not water.has(cell) or way_to_room(water, course, cell) is not none
+  not water.has(cell) or way_to_nearest_dry(water, course, cell) is not none
 }
 
 // The path to the nearest dry cell in the same trough.
-pub fn way_to_room(water: Water, course: Course, cell: Cell) -> Path? {
+pub fn way_to_nearest_dry(water: Water, course: Course, cell: Cell) -> Path? {
   claim if result is some(leg) {
     course.allows(leg) and leg[0] == cell and not water.has(end(leg))
   }

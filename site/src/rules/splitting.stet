@@ -1,11 +1,11 @@
 // The ridge's rule for a whole rush, and what its proof needs. None of this runs.
 import ./course { Course, Path, end }
-import ./ear { Ear }
 import ./flow { Pour }
 import ./grid { Cell, Direction, neighbor, opposite }
-import ./legs { flies_past, has_edge, is_part_dry, lands_at }
+import ./legs { flies_past, lands_at }
 import ./moves { Move }
 import ./ridge { Split, is_on_the_floor }
+import ./room { both_sides_have_room }
 import ./water { Water }
 
 // Each ridge sends on every drop that lands on it while both sides have room. It sends as many each
@@ -31,7 +31,7 @@ pub spec fn obeys_ridges(water: Water, course: Course, path: Path, length: Int) 
       if i < length
           and is_on_the_floor(course, cell, arrow)
           and lands_at(water, course, path, i)
-          and has_both_edges(water, course, cell) {
+          and both_sides_have_room(water, course, cell) {
         is_sent(water, course, path, cell, arrow)
           or is_sent(water, course, path, cell, opposite(arrow))
       }
@@ -45,47 +45,9 @@ spec fn number_sent(moves: [Move], course: Course, ridge: Cell, way: Direction) 
 
 // The drop lands on this cell while there's room on both sides, and sets off this way.
 pub spec fn is_sent(water: Water, course: Course, path: Path, cell: Cell, way: Direction) -> Bool {
-  has_both_edges(water, course, cell) and any i in 0..path.size - 1 {
+  both_sides_have_room(water, course, cell) and any i in 0..path.size - 1 {
     path[i] == cell and lands_at(water, course, path, i) and neighbor(cell, way) == path[i + 1]
   }
-}
-
-pub spec fn has_both_edges(water: Water, course: Course, cell: Cell) -> Bool {
-  has_edge(water, course, cell, course.left()) and has_edge(water, course, cell, course.right())
-}
-
-// Whichever way up a ridge in this cell is on the floor, water can fall on both sides of it.
-pub spec fn has_falls(ear: Frozen<Ear>, cell: Cell) -> Bool {
-  every down: Direction {
-    course = Course(ear, down)
-    if any arrow: Direction { is_on_the_floor(course, cell, arrow) } {
-      has_fall(course, cell, course.left()) and has_fall(course, cell, course.right())
-    }
-  }
-}
-
-pub spec fn has_fall(course: Course, cell: Cell, way: Direction) -> Bool {
-  any edge: Cell {
-    course.lies_ahead(cell, edge, way)
-      and (course.is_way_out(edge) or course.ear.side(edge, course.down) == :open)
-  }
-}
-
-// There's an opening in the floor in this direction, and every stretch that's under one is full.
-pub spec fn cups_are_full(water: Water, course: Course, cell: Cell, way: Direction) -> Bool {
-  (any hole: Cell {
-    course.lies_ahead(cell, hole, way) and course.ear.side(hole, course.down) == :open
-  })
-    and every hole: Cell {
-      if course.lies_ahead(cell, hole, way) and course.step(hole, course.down) is some(below) {
-        not is_part_dry(water, course, below)
-      }
-    }
-}
-
-pub proof fn is_edge_or_full(water: Water, course: Course, cell: Cell, way: Direction) {
-  require has_fall(course, cell, way)
-  claim has_edge(water, course, cell, way) or cups_are_full(water, course, cell, way)
 }
 
 // The code's count for each ridge is the drops that it has sent each way in these moves.
