@@ -3,7 +3,7 @@ import test_tabs { css, role, wait }
 import ./helpers { message, open_ear, open_game, score, tip }
 import ./levels { levels }
 import ./rules/game { Game, Tip }
-import ./shapes/pool { troughs }
+import ./shapes/pool { stretches }
 import ./views/sight { described_down, look }
 
 with test_tabs
@@ -224,7 +224,7 @@ test "after any keys, the score and the painted water are those of a plain list 
     // He straightens up once he's dry.
     course = if game.status() == :dry { games[0].course } else { game.course }
     expect look(tab, level.ear(), course.down, sight => (sight.drops(), sight.numbered_drops()))
-      == (troughs(course).map(trough => game.water.count_in(trough)), inside)
+      == (stretches(course).map(stretch => game.water.count_in(stretch)), inside)
   }
 }
 

@@ -1,6 +1,6 @@
 import ./motion/frame { puddle_labels }
 import ./rules/course { Course }
-import ./rules/flow { Pour, pour, settle, slosh }
+import ./rules/flow { Rush, pour, settle, slosh }
 import ./rules/game { Game, Tip }
 import ./rules/grid { Direction }
 import ./rules/helpers { best_tips, chart_of, follow_hints, played }
@@ -56,7 +56,7 @@ test "however a level is played, its mirror image plays the same" {
   }
 }
 
-test "when a flap opens, it never matters which cells of a trough held the drops" {
+test "when a flap opens, it never matters which cells of a stretch held the drops" {
   level = levels[each(0..levels.size)]
   for tips in ways_to_every_position(level) {
     var game = played(level.ear(), tips[..tips.size - 1])
@@ -81,15 +81,15 @@ test "however a level is played, no puddle's number hides a ridge's arrow" {
   }
 }
 
-fn outcome_when_packed(rush: Pour, toward: Direction) -> List<Int> {
+fn outcome_when_packed(rush: Rush, toward: Direction) -> List<Int> {
   var water = copy rush.before
   slosh(edit water, Course(rush.course.ear, toward))
   depths(pour(edit water, rush.course).after, rush.course)
 }
 
-// What the player can see: for each cell, the number of drops in its trough.
+// What the player can see: for each cell, the number of drops in its stretch.
 fn depths(water: Water, course: Course) -> List<Int> {
-  List.filled_by(grid.cell_count, cell => water.count_in(course.trough(cell)))
+  List.filled_by(grid.cell_count, cell => water.count_in(course.stretch(cell)))
 }
 
 // A sequence of tips for each move that can be made from each position that can be reached.

@@ -99,13 +99,13 @@ pub live situation: Situation = match @chart {
 pub fn tip(way: Tip) {
   if not @is_checked { return }
   before = copy @game
-  pours = @attempt.tip(way)
-  if pours.is_empty() { return }
+  rushes = @attempt.tip(way)
+  if rushes.is_empty() { return }
   keep()
   sound.wake()
   @wants_hint = false
   grip.lose_hold()
-  @show.add(Film(before, way, pours, @game, @show.canal))
+  @show.add(Film(before, way, rushes, @game, @show.canal))
   if @game.status() != :dry { return }
   match @choice {
     :level(index) => save_win(levels[index], @game)

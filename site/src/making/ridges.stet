@@ -1,5 +1,5 @@
 // What the check of a made ear's ridges is for. None of this runs.
-import /site/src/rules/course { Course, flaps_leave_troughs_alone }
+import /site/src/rules/course { Course, flaps_leave_stretches_alone }
 import /site/src/rules/grid { Cell, Direction, opposite }
 import /site/src/rules/ridge { is_on_the_floor }
 import /site/src/rules/room {
@@ -23,7 +23,7 @@ pub proof fn ridges_work(
     or cups_are_full(water, course, ridge, opposite(arrow))
 
   spec shut = Course(course.ear, course.down)
-  flaps_leave_troughs_alone(course, shut)
+  flaps_leave_stretches_alone(course, shut)
   prove ridge_has_room_when_dry(course.ear, ridge) and is_on_the_floor(shut, ridge, arrow)
   has_room_unless_cups_are_full(water, course, ridge, course.left())
   has_room_unless_cups_are_full(water, course, ridge, course.right())

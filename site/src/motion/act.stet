@@ -1,10 +1,10 @@
-// One pour, as it's shown.
+// One rush, as it's shown.
 import /site/src/rules/course { Course, end }
-import /site/src/rules/flow { Pour }
+import /site/src/rules/flow { Rush }
 import /site/src/rules/grid { Cell }
 import /site/src/shapes/canal { Canal }
 import /site/src/shapes/point { toward }
-import /site/src/shapes/pool { Polygon, filled, troughs, visible_depth }
+import /site/src/shapes/pool { Polygon, filled, stretches, visible_depth }
 import ./frame { Bead, Frame, puddle_labels, ramp, sags }
 import ./run { Run, schedule }
 
@@ -16,11 +16,11 @@ const melt_seconds = 0.16
 const bead_radius = 0.27
 const tail_beads = 8
 
-// A tip's first pour starts from water that's still standing on end, a drop to a cell. The later
+// A tip's first rush starts from water that's still standing on end, a drop to a cell. The later
 // ones start from level pools. Times are in seconds from the start of the tip.
-pub data Act { rush: Pour, runs: List<Run>, is_first: Bool, starts: F64, ends: F64 }
+pub data Act { rush: Rush, runs: List<Run>, is_first: Bool, starts: F64, ends: F64 }
 
-pub fn Act.new(rush: Pour, canal: Canal, starts: F64, is_first: Bool) -> Act {
+pub fn Act.new(rush: Rush, canal: Canal, starts: F64, is_first: Bool) -> Act {
   wait = if rush.course.open_flaps.is_empty() { 0.03 } else { strain_seconds + swing_seconds / 2.0 }
   runs = schedule(rush, canal, starts + wait)
   last_arrival = runs.map(run => run.arrives()).max() else starts
@@ -41,14 +41,14 @@ pub fn Act.frame(self, time: F64) -> Frame {
 }
 
 fn Act.pools(self, time: F64) -> List<Polygon> {
-  all = troughs(@rush.course)
-  var drops = all.map(trough => {
-    F64(@staying_in(trough).size) + @runs.sum(run => @share_in(run, trough, time))
+  all = stretches(@rush.course)
+  var drops = all.map(stretch => {
+    F64(@staying_in(stretch).size) + @runs.sum(run => @share_in(run, stretch, time))
   })
 
   sink(edit drops, all, @rush.course)
   var pools = List<Polygon>()
-  for i, trough in all { pools.append(@pools_in(trough, drops[i], time)) }
+  for i, stretch in all { pools.append(@pools_in(stretch, drops[i], time)) }
   pools
 }
 
@@ -56,10 +56,10 @@ fn Act.pools(self, time: F64) -> List<Polygon> {
 // that others have yet to fill. This lets its water down into the cup meanwhile.
 fn sink(edit drops: [F64], all: [List<Cell>], course: Course) {
   var openings = List<(Int, Int)>()
-  for upper, trough in all {
-    for cell in trough {
+  for upper, stretch in all {
+    for cell in stretch {
       below = course.ear.beyond(cell, course.down) else continue
-      lower = all.find_where(other => other.has(below)) else panic("every cell is in a trough")
+      lower = all.find_where(other => other.has(below)) else panic("every cell is in a stretch")
       openings.push((upper, lower))
     }
   }
@@ -75,22 +75,22 @@ fn sink(edit drops: [F64], all: [List<Cell>], course: Course) {
   }
 }
 
-fn Act.staying_in(self, trough: [Cell]) -> List<Cell> {
-  trough.filter(cell => @rush.before.has(cell) and not @runs.any(run => run.path[0] == cell))
+fn Act.staying_in(self, stretch: [Cell]) -> List<Cell> {
+  stretch.filter(cell => @rush.before.has(cell) and not @runs.any(run => run.path[0] == cell))
 }
 
-fn Act.pools_in(self, trough: [Cell], drops: F64, time: F64) -> List<Polygon> {
+fn Act.pools_in(self, stretch: [Cell], drops: F64, time: F64) -> List<Polygon> {
   gravity = toward(@rush.course.down)
-  share = drops / F64(trough.size)
+  share = drops / F64(stretch.size)
   slumped = if @is_first { ramp(time, @starts, melt_seconds) } else { 1.0 }
 
   var pools = List<Polygon>()
   if drops * slumped > 0.001 {
-    pools.push(filled(trough, gravity, visible_depth(share * slumped)))
+    pools.push(filled(stretch, gravity, visible_depth(share * slumped)))
   }
 
   if slumped < 1.0 {
-    for cell in @staying_in(trough) {
+    for cell in @staying_in(stretch) {
       pools.push(filled([cell], gravity, 1.0 + (visible_depth(share) - 1.0) * slumped))
     }
   }
@@ -98,13 +98,13 @@ fn Act.pools_in(self, trough: [Cell], drops: F64, time: F64) -> List<Polygon> {
   pools
 }
 
-// How much of a running drop counts toward this trough's pool.
-fn Act.share_in(self, run: Run, trough: [Cell], time: F64) -> F64 {
-  if not @rush.course.is_way_out(end(run.path)) and trough.has(end(run.path)) {
+// How much of a running drop counts toward this stretch's pool.
+fn Act.share_in(self, run: Run, stretch: [Cell], time: F64) -> F64 {
+  if not @rush.course.is_way_out(end(run.path)) and stretch.has(end(run.path)) {
     return ramp(time, run.arrives() - melt_seconds / 3.0, melt_seconds)
   }
 
-  is_leaving = not @is_first and trough.has(run.path[0])
+  is_leaving = not @is_first and stretch.has(run.path[0])
   if is_leaving { 1.0 - ramp(time, run.leaves(), melt_seconds) } else { 0.0 }
 }
 

@@ -1,7 +1,7 @@
-// One tip, as it's shown: the head turns, and then each pour plays.
+// One tip, as it's shown: the head turns, and then each rush plays.
 import math { pi }
 import /site/src/rules/course { end }
-import /site/src/rules/flow { Pour }
+import /site/src/rules/flow { Rush }
 import /site/src/rules/game { Game, Tip, tickles }
 import /site/src/shapes/canal { Canal, Spout }
 import ./act { Act }
@@ -14,9 +14,9 @@ pub type Cue = turn | plop | flap | drip(Spout) | giggle | cheer
 
 pub data Film { before: Game, after: Game, way: Tip, acts: List<Act>, cues: List<(F64, Cue)> }
 
-pub fn Film.new(before: Game, way: Tip, pours: [Pour], after: Game, canal: Canal) -> Film {
+pub fn Film.new(before: Game, way: Tip, rushes: [Rush], after: Game, canal: Canal) -> Film {
   var acts = List<Act>()
-  for i, rush in pours {
+  for i, rush in rushes {
     acts.push(Act(rush, canal, acts.last()?.ends else turn_seconds, i == 0))
   }
 
@@ -58,7 +58,7 @@ fn cues_in(act: Act, canal: Canal) -> List<(F64, Cue)> {
   cues
 }
 
-// When a drop first reaches the ticklish spot, or its trough. If none does, it was wet from the
+// When a drop first reaches the ticklish spot, or its stretch. If none does, it was wet from the
 // start.
 fn tickle_time(act: Act) -> F64 {
   course = act.rush.course
@@ -67,7 +67,7 @@ fn tickle_time(act: Act) -> F64 {
       return some(run.stops.get(i)?.time else run.arrives())
     }
 
-    lies_on_it = course.trough(end(run.path)).any(cell => course.ear.tile(cell) == :ticklish)
+    lies_on_it = course.stretch(end(run.path)).any(cell => course.ear.tile(cell) == :ticklish)
     if lies_on_it { run.arrives() } else { none }
   })
 

@@ -12,8 +12,8 @@ fn films(start: Game, tips: [Tip]) -> List<Film> {
   var game = copy start, made = List<Film>()
   for way in tips {
     before = copy game
-    pours = game.tip(way)
-    made.push(Film(before, way, pours, game, canal))
+    rushes = game.tip(way)
+    made.push(Film(before, way, rushes, game, canal))
   }
 
   made
@@ -32,7 +32,7 @@ fn covers(pools: [Polygon], point: Point) -> Bool {
   })
 }
 
-test "as the turn ends, the water is drawn in the cells that the pour starts from" {
+test "as the turn ends, the water is drawn in the cells that the rush starts from" {
   for film in winning_films(each(0..levels.size)) {
     drawn = film.frame(turn_seconds - 0.001, 0.0).pools
     for cell in film.after.course.ear.cells() {
@@ -77,8 +77,8 @@ test "he giggles once, as the water first reaches the spot" {
   expect giggle_times(".-o\n|\n*", :left) == ["0.42"]
 }
 
-// The moments at which a pool is drawn with air under it, or in a trough that's dry at both ends of
-// the pour. For 0.16 seconds after the turn, the water that stood on end is still slumping.
+// The moments at which a pool is drawn with air under it, or in a stretch that's dry at both ends
+// of the rush. For 0.16 seconds after the turn, the water that stood on end is still slumping.
 fn times_out_of_place(film: Film) -> List<F64> {
   times = List.filled_by(60, i => turn_seconds + 0.17 + F64(i) * 0.07)
   times.filter(time => time < film.length()).filter(time => {
@@ -88,7 +88,7 @@ fn times_out_of_place(film: Film) -> List<F64> {
   })
 }
 
-fn is_out_of_place(pools: [Polygon], rush: Pour, cell: Cell) -> Bool {
+fn is_out_of_place(pools: [Polygon], rush: Rush, cell: Cell) -> Bool {
   sink = toward(rush.course.down) * 0.4
   if not covers(pools, center_of(cell) + sink) { return false }
   if not [rush.before, rush.after].any(water => is_awash(water, rush.course, cell)) { return true }
@@ -101,11 +101,11 @@ test "a cup is seen to fill before water lies over it" {
   expect times_out_of_place(films(Game(earful.ear()), [:left, :left, :left, :right])[3]) == []
 }
 
-test "on the way to each win, running water never hangs in the air or wets a dry trough" {
+test "on the way to each win, running water never hangs in the air or wets a dry stretch" {
   for film in winning_films(each(0..levels.size)) { expect times_out_of_place(film) == [] }
 }
 
-test "in any ear, running water never hangs in the air or wets a dry trough" (
+test "in any ear, running water never hangs in the air or wets a dry stretch" (
   numbers: [u8; 81],
   tips: [Tip; 4],
 ) {

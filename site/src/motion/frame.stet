@@ -4,7 +4,7 @@ import /site/src/rules/grid { Cell, Direction }
 import /site/src/rules/puddle { puddle_at, weight_at }
 import /site/src/rules/water { Water }
 import /site/src/shapes/point { Point, center_of, toward }
-import /site/src/shapes/pool { Polygon, filled, troughs, visible_depth }
+import /site/src/shapes/pool { Polygon, filled, stretches, visible_depth }
 
 // How far a flap sags under a puddle that's nearly large enough.
 const most_sag = 0.22
@@ -30,14 +30,14 @@ pub fn ramp(time: F64, start: F64, length: F64) -> F64 {
 }
 
 // Water that was at rest, with the head turned by up to a quarter turn. It slides along each
-// trough, and by the end of the turn it's standing in whole cells, just where the rules' `slosh`
+// stretch, and by the end of the turn it's standing in whole cells, just where the rules' `slosh`
 // puts it.
 pub fn leaning(water: Water, course: Course, turn: F64) -> Frame {
   gravity = toward(course.down).turned(-turn)
   on_end = turn.sin().abs()
-  pools = troughs(course).filter(trough => water.count_in(trough) > 0).map(trough => {
-    share = F64(water.count_in(trough)) / F64(trough.size)
-    filled(trough, gravity, visible_depth(share) * (1.0 - on_end) + share * on_end)
+  pools = stretches(course).filter(stretch => water.count_in(stretch) > 0).map(stretch => {
+    share = F64(water.count_in(stretch)) / F64(stretch.size)
+    filled(stretch, gravity, visible_depth(share) * (1.0 - on_end) + share * on_end)
   })
 
   var swings = sags(water, course)
@@ -53,13 +53,13 @@ pub fn puddle_labels(water: Water, course: Course) -> List<Label> {
     if labeled.has(cell) or not water.has(cell) { continue }
     puddle = puddle_at(water, course, cell)
     labeled.extend(puddle)
-    found.push(label_for(course, puddle, course.trough(cell), water.count_in(puddle)))
+    found.push(label_for(course, puddle, course.stretch(cell), water.count_in(puddle)))
   }
 
   found
 }
 
-// A number goes in the middle of its puddle's lowest trough, unless it would hide an arrow there.
+// A number goes in the middle of its puddle's lowest stretch, unless it would hide an arrow there.
 // Then it takes the nearest cell that has none, or else a corner, which no arrow reaches.
 fn label_for(course: Course, puddle: [Cell], lowest: Path, drops: Int) -> Label {
   middle = center_of(lowest[0]).part_way_to(center_of(end(lowest)), 0.5)

@@ -1,7 +1,7 @@
-// Gives a pour's paths their timing. The rules move one drop at a time, but on the screen they all
+// Gives a rush's paths their timing. The rules move one drop at a time, but on the screen they all
 // run together, in single file.
 import /site/src/rules/course { Course, Path, end }
-import /site/src/rules/flow { Pour }
+import /site/src/rules/flow { Rush }
 import /site/src/rules/grid { Cell }
 import /site/src/shapes/canal { Canal }
 import /site/src/shapes/point { Point, center_of }
@@ -23,7 +23,7 @@ pub fn Run.place_at(self, time: F64) -> Point {
   from.place.part_way_to(to.place, (time - from.time) / (to.time - from.time))
 }
 
-pub fn schedule(rush: Pour, canal: Canal, start: F64) -> List<Run> {
+pub fn schedule(rush: Rush, canal: Canal, start: F64) -> List<Run> {
   var traffic = Traffic {}
   var runs = List<Run>()
   for path in rush.paths {
@@ -39,7 +39,8 @@ pub fn schedule(rush: Pour, canal: Canal, start: F64) -> List<Run> {
   runs
 }
 
-// A drop melts into a trough where it lands, so the last steps along it to a dry cell aren't shown.
+// A drop melts into a stretch where it lands, so the last steps along it to a dry cell aren't
+// shown.
 fn shown_part(course: Course, path: Path) -> [Cell] {
   if course.is_way_out(end(path)) { return path }
   level = grid.depth(end(path), course.down)
@@ -66,6 +67,6 @@ fn Traffic.send(edit self, course: Course, cells: [Cell], start: F64) -> List<St
     stops.push(Stop { place: center_of(cell), time })
   }
 
-  for cell in course.trough(cells[cells.size - 1]) { @filled_at[cell] = time }
+  for cell in course.stretch(cells[cells.size - 1]) { @filled_at[cell] = time }
   stops
 }

@@ -7,8 +7,8 @@ fn showing(sketch: Str, tips: [Tip]) -> Show {
   var game = after(sketch, []), show = Show(game)
   for way in tips {
     before = copy game
-    pours = game.tip(way)
-    show.add(Film(before, way, pours, game, show.canal))
+    rushes = game.tip(way)
+    show.add(Film(before, way, rushes, game, show.canal))
   }
 
   show
@@ -81,9 +81,9 @@ test "in any ear, Drained never runs ahead of the game, and catches up with the 
     match step {
       :tip(way) => {
         var game = copy before
-        pours = game.tip(way)
-        if pours.is_empty() { continue }
-        show.add(Film(before, way, pours, game, show.canal))
+        rushes = game.tip(way)
+        if rushes.is_empty() { continue }
+        show.add(Film(before, way, rushes, game, show.canal))
         games.push(game)
       }
       :undo => {

@@ -1,7 +1,7 @@
 // A game with the moves that led to it, so that they can be undone, or made again after a reload.
 import json { Json }
 import ./ear { Ear }
-import ./flow { Pour }
+import ./flow { Rush }
 import ./game { Game, Tip }
 
 const most_undos = 1000
@@ -58,8 +58,8 @@ pub fn Attempt.trail(self) -> Trail? {
   Trail { moves: @moves, undos_left: @earlier.size }
 }
 
-// Once the game is over, this does nothing, and returns no pours.
-pub fn Attempt.tip(edit self, way: Tip) -> List<Pour> {
+// Once the game is over, this does nothing, and returns no rushes.
+pub fn Attempt.tip(edit self, way: Tip) -> List<Rush> {
   // A tip counts once, and can be undone.
   claim if old @game.status() == :playing {
     @game.tips == old @game.tips + 1 and @earlier.last() == old @game
@@ -68,12 +68,12 @@ pub fn Attempt.tip(edit self, way: Tip) -> List<Pour> {
   }
 
   var game = copy @game
-  pours = game.tip(way)
-  if not pours.is_empty() {
+  rushes = game.tip(way)
+  if not rushes.is_empty() {
     @add(if way == :left { :left } else { :right }, game)
   }
 
-  pours
+  rushes
 }
 
 // This can be undone, since one stray key shouldn't cost a long game.

@@ -18,7 +18,7 @@ fn compare(ear: Ear, steps: [Step]) {
     match step {
       :left | :right => {
         way: Tip = if step == :left { :left } else { :right }
-        expect attempt.tip(way).map(pour => pour.after) == game.tip(way).map(pour => pour.after)
+        expect attempt.tip(way).map(rush => rush.after) == game.tip(way).map(rush => rush.after)
         if game != before { history.record(before) }
       }
       :undo => expect attempt.undo() == history.undo(edit game)

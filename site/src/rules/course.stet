@@ -59,10 +59,10 @@ pub fn Course.is_way_out(self, cell: Cell) -> Bool { @ear.tile(cell) == :way_out
 pub fn Course.step(self, cell: Cell, direction: Direction) -> Cell? {
   claim if result is some(next) { @connects(cell, next) and neighbor(cell, direction) == next }
 
-  // A level step stays in the trough, and there's none only at the trough's end.
+  // A level step stays in the stretch, and there's none only at the stretch's end.
   claim if @is_level(direction) {
     if result is some(next) {
-      @share_a_trough(cell, next) and depth(next, direction) == depth(cell, direction) + 1
+      @share_a_stretch(cell, next) and depth(next, direction) == depth(cell, direction) + 1
     } else {
       every other: Cell { not @lies_ahead(cell, other, direction) or other == cell }
     }
@@ -98,15 +98,15 @@ pub fn Course.line(self, start: Cell, direction: Direction) -> Path {
 }
 
 // The level stretch of canal that this cell is in, from left to right. Water lies along the whole
-// of a trough, so it makes no difference to the player which of its cells hold the drops.
-pub fn Course.trough(self, cell: Cell) -> Path {
-  claim every other: Cell { result.has(other) == @share_a_trough(cell, other) }
+// of a stretch, so it makes no difference to the player which of its cells hold the drops.
+pub fn Course.stretch(self, cell: Cell) -> Path {
+  claim every other: Cell { result.has(other) == @share_a_stretch(cell, other) }
 
   @line(end(@line(cell, @left())), @right())
 }
 
 // The two cells are level, with no wall or flap between them.
-pub spec fn Course.share_a_trough(self, a: Cell, b: Cell) -> Bool {
+pub spec fn Course.share_a_stretch(self, a: Cell, b: Cell) -> Bool {
   opaque
   (from, to) = (depth(a, @right()), depth(b, @right()))
   depth(a, @down) == depth(b, @down) and every cell: Cell {
@@ -117,32 +117,32 @@ pub spec fn Course.share_a_trough(self, a: Cell, b: Cell) -> Bool {
   }
 }
 
-// The cell is `start`, or is further along its trough in this direction.
+// The cell is `start`, or is further along its stretch in this direction.
 pub spec fn Course.lies_ahead(self, start: Cell, cell: Cell, direction: Direction) -> Bool {
-  @share_a_trough(start, cell) and depth(cell, direction) >= depth(start, direction)
+  @share_a_stretch(start, cell) and depth(cell, direction) >= depth(start, direction)
 }
 
-proof fn troughs_are_level(course: Course, a: Cell, b: Cell) {
-  about course.share_a_trough(a, b)
-  claim course.share_a_trough(a, b) == course.share_a_trough(b, a)
-  claim if a == b { course.share_a_trough(a, b) }
-  claim if course.share_a_trough(a, b) {
+proof fn stretches_are_level(course: Course, a: Cell, b: Cell) {
+  about course.share_a_stretch(a, b)
+  claim course.share_a_stretch(a, b) == course.share_a_stretch(b, a)
+  claim if a == b { course.share_a_stretch(a, b) }
+  claim if course.share_a_stretch(a, b) {
     depth(a, course.down) == depth(b, course.down)
       and (a == b or depth(a, course.right()) != depth(b, course.right()))
   }
 }
 
-proof fn troughs_join_up(course: Course, a: Cell, b: Cell, c: Cell) {
-  about course.share_a_trough(a, b), course.share_a_trough(b, c)
-  claim if course.share_a_trough(a, b) and course.share_a_trough(b, c) {
-    course.share_a_trough(a, c)
+proof fn stretches_join_up(course: Course, a: Cell, b: Cell, c: Cell) {
+  about course.share_a_stretch(a, b), course.share_a_stretch(b, c)
+  claim if course.share_a_stretch(a, b) and course.share_a_stretch(b, c) {
+    course.share_a_stretch(a, c)
   }
 }
 
-pub proof fn flaps_leave_troughs_alone(course: Course, other: Course) {
+pub proof fn flaps_leave_stretches_alone(course: Course, other: Course) {
   require course.ear == other.ear and course.down == other.down
   claim every a: Cell {
-    every b: Cell { course.share_a_trough(a, b) == other.share_a_trough(a, b) }
+    every b: Cell { course.share_a_stretch(a, b) == other.share_a_stretch(a, b) }
   }
 }
 

@@ -13,7 +13,7 @@ import ./splitting { counts_moves, counts_path, is_sent, join_legs, obeys_ridges
 import ./water { Water, height }
 
 // One rush of water: the path of each drop that moved, in order, and the water before and after.
-pub data Pour {
+pub data Rush {
   course: Course,
   before: Water,
   paths: List<Path>,
@@ -21,7 +21,7 @@ pub data Pour {
   moves: ProofOnly<List<Move>>,  // Claims about a path need the water as its drop found it.
 }
 
-// While the head turns, each trough stands on end, and its water slides to the bottom of it.
+// While the head turns, each stretch stands on end, and its water slides to the bottom of it.
 pub fn slosh(edit water: Water, course: Course) {
   proved require course.open_flaps.is_empty()
   claim water.total == old water.total
@@ -40,14 +40,14 @@ pub fn slosh(edit water: Water, course: Course) {
 }
 
 // Pours until the water is still, and at least once. A flap is only tried by water that has come to
-// rest, and it springs shut again after one pour.
-pub fn settle(edit water: Water, course: Course) -> List<Pour> {
+// rest, and it springs shut again after one rush.
+pub fn settle(edit water: Water, course: Course) -> List<Rush> {
   proved require course.open_flaps.is_empty()
   claim water.total == old water.total
   claim result.size > 0 and every rush in result { is_fair(rush, course) }
   claim identical(result[0].before, old water) and follow_on(result, water)
 
-  var pours: List<Pour> = [pour(edit water, course)]
+  var rushes: List<Rush> = [pour(edit water, course)]
   loop {
     decreases height(water, course.down)
 
@@ -57,21 +57,21 @@ pub fn settle(edit water: Water, course: Course) -> List<Pour> {
       if not pressed.open_flaps.is_empty() { rush = pour(edit water, pressed) }
     }
 
-    if rush.paths.is_empty() { return pours }
-    pours.push(rush)
+    if rush.paths.is_empty() { return rushes }
+    rushes.push(rush)
   }
 }
 
-// Each pour starts from the water that the one before it left, and the last leaves `water`.
-pub spec fn follow_on(pours: [Pour], water: Water) -> Bool {
-  (every i in 1..pours.size { identical(pours[i].before, pours[i - 1].after) })
-    and pours.size > 0
-    and identical(pours[pours.size - 1].after, water)
+// Each rush starts from the water that the one before it left, and the last leaves `water`.
+pub spec fn follow_on(rushes: [Rush], water: Water) -> Bool {
+  (every i in 1..rushes.size { identical(rushes[i].before, rushes[i - 1].after) })
+    and rushes.size > 0
+    and identical(rushes[rushes.size - 1].after, water)
 }
 
 // No drop goes through anything solid, and every flap that's open had a large enough puddle on it
-// as the pour began. The water runs downhill, and the ridges share it out evenly.
-pub spec fn is_fair(rush: Pour, shut: Course) -> Bool {
+// as the rush began. The water runs downhill, and the ridges share it out evenly.
+pub spec fn is_fair(rush: Rush, shut: Course) -> Bool {
   rush.course.ear == shut.ear
     and rush.course.down == shut.down
     and (every path in rush.paths { rush.course.allows(path) })
@@ -81,8 +81,8 @@ pub spec fn is_fair(rush: Pour, shut: Course) -> Bool {
     and splits_evenly(rush)
 }
 
-// Lets every drop run as far as it can.
-pub fn pour(edit water: Water, course: Course) -> Pour {
+// Makes one rush, in which every drop runs as far as it can.
+pub fn pour(edit water: Water, course: Course) -> Rush {
   claim water.total == old water.total
   claim identical(result.course, course) and identical(result.before, old water)
   claim identical(result.after, water)
@@ -110,7 +110,7 @@ pub fn pour(edit water: Water, course: Course) -> Pour {
     }
   }
 
-  Pour { course, before, paths, after: water, moves }
+  Rush { course, before, paths, after: water, moves }
 }
 
 fn lowest_first(water: Water, course: Course) -> List<Cell> {
@@ -163,7 +163,7 @@ fn trace(water: Water, course: Course, start: Cell, edit splits: Map<Cell, Split
   if end(path) == start or course.is_way_out(end(path)) { return path }
   prove is_part_dry(water, course, end(path))
   leg = way_to_nearest_dry(water, course, end(path))
-    else panic("a drop entered a trough that was full")
+    else panic("a drop entered a stretch that was full")
   spec landed = path
   path.extend(leg[1..])
   proof join_legs(water, course, landed, leg, path)

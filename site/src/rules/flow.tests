@@ -40,7 +40,7 @@ test "a cup fills, and the rest overflows to the next edge" {
     == "././..../ o ./   o/   o"
 }
 
-test "a trough fills along its whole length before water stands above it" {
+test "a stretch fills along its whole length before water stands above it" {
   expect poured("""
     o-o-o-o
     |
@@ -66,7 +66,7 @@ test "water at rest stays where it is" {
   expect pour(edit water, course).paths.is_empty() and water == start
 }
 
-test "a slosh packs each trough's water into its low end, and takes it no further" {
+test "a slosh packs each stretch's water into its low end, and takes it no further" {
   (course, start) = set_up(
     """
       o-.-o-. o-.

@@ -1,7 +1,7 @@
 // One attempt at one ear.
-import ./course { Course, flaps_leave_troughs_alone }
+import ./course { Course, flaps_leave_stretches_alone }
 import ./ear { Ear }
-import ./flow { Pour, follow_on, is_fair, settle, slosh }
+import ./flow { Rush, follow_on, is_fair, settle, slosh }
 import ./grid { Cell, Direction }
 import ./puddle { is_awash }
 import ./ridge { Split }
@@ -40,8 +40,8 @@ pub fn Game.status(self) -> Status {
 }
 
 // Turns the head a quarter turn, and returns what the water did. Once the game is over, it does
-// nothing, and returns no pours.
-pub fn Game.tip(edit self, way: Tip) -> List<Pour> {
+// nothing, and returns no rushes.
+pub fn Game.tip(edit self, way: Tip) -> List<Rush> {
   // A tip always ends, and can only panic if a count of tips or drops overflows.
   claim terminates
   claim never panics except [Game.tip, Split.send]
@@ -54,7 +54,7 @@ pub fn Game.tip(edit self, way: Tip) -> List<Pour> {
   claim @position() == (old @position()).after(@course.ear, way)
   claim every rush in result { is_fair(rush, @course) }
 
-  // The pours are all that happens to the water, apart from its slide as the head turns.
+  // The rushes are all that happens to the water, apart from its slide as the head turns.
   claim if was_playing { follow_on(result, @water) }
   claim if was_playing { has_slid(old @water, @course, result[0].before) }
 
@@ -65,7 +65,7 @@ pub fn Game.tip(edit self, way: Tip) -> List<Pour> {
     }
   }
 
-  // So does water that lies on it after any pour, and nothing else tickles him.
+  // So does water that lies on it after any rush, and nothing else tickles him.
   claim if was_playing {
     (@status() == :tickled) == any rush in result { splashes(rush) }
   }
@@ -73,11 +73,11 @@ pub fn Game.tip(edit self, way: Tip) -> List<Pour> {
   if @status() != :playing { return [] }
   @course = Course(@course.ear, down_after(@course, way))
   slosh(edit @water, @course)
-  pours = settle(edit @water, @course)
+  rushes = settle(edit @water, @course)
   @tips += 1
-  @is_tickled = pours.any(tickles)
-  proof flaps_leave_troughs_alone(@course, pours[pours.size - 1].course)
-  pours
+  @is_tickled = rushes.any(tickles)
+  proof flaps_leave_stretches_alone(@course, rushes[rushes.size - 1].course)
+  rushes
 }
 
 // All that decides how a game will go on, in a given ear.
@@ -89,14 +89,14 @@ pub fn Game.position(self) -> Position {
 
 pub fn Position.is_dry(self) -> Bool { not @is_tickled and @water.inside() == 0 }
 
-// Where a tip leads. The solver uses this, since it needs neither the pours nor the count of tips.
+// Where a tip leads. The solver uses this, since it needs neither the rushes nor the count of tips.
 pub fn Position.after(self, ear: Frozen<Ear>, way: Tip) -> Position {
   if @is_tickled or @is_dry() { return self }
   course = Course(ear, down_after(Course(ear, @down), way))
   var water = copy @water
   slosh(edit water, course)
-  pours = settle(edit water, course)
-  Position { down: course.down, water, is_tickled: pours.any(tickles) }
+  rushes = settle(edit water, course)
+  Position { down: course.down, water, is_tickled: rushes.any(tickles) }
 }
 
 fn down_after(course: Course, way: Tip) -> Direction {
@@ -106,8 +106,8 @@ fn down_after(course: Course, way: Tip) -> Direction {
   }
 }
 
-// Whether a drop ran through a ticklish spot, or has come to lie in the same trough.
-pub fn tickles(rush: Pour) -> Bool {
+// Whether a drop ran through a ticklish spot, or has come to lie in the same stretch.
+pub fn tickles(rush: Rush) -> Bool {
   claim result == splashes(rush)
 
   ear = rush.course.ear
@@ -116,7 +116,7 @@ pub fn tickles(rush: Pour) -> Bool {
       .any(cell => ear.tile(cell) == :ticklish and is_awash(rush.after, rush.course, cell))
 }
 
-pub spec fn splashes(rush: Pour) -> Bool {
+pub spec fn splashes(rush: Rush) -> Bool {
   lies_on_a_spot(rush.after, rush.course) or any path in rush.paths {
     any cell in path { rush.course.ear.tile(cell) == :ticklish }
   }
@@ -125,6 +125,6 @@ pub spec fn splashes(rush: Pour) -> Bool {
 spec fn lies_on_a_spot(water: Water, course: Course) -> Bool {
   any spot: Cell {
     course.ear.tile(spot) == :ticklish
-      and any cell: Cell { water.has(cell) and course.share_a_trough(spot, cell) }
+      and any cell: Cell { water.has(cell) and course.share_a_stretch(spot, cell) }
   }
 }

@@ -25,15 +25,15 @@ test "a drop that passes the ticklish spot loses the game, even if it's the last
   expect game.water.inside() == 0 and game.status() == :tickled
 }
 
-test "water that lies in the ticklish spot's trough wets it" {
+test "water that lies in the ticklish spot's stretch wets it" {
   expect after(".-o\n|\n.\n|\n*", [:left]).status() == :tickled
 }
 
-test "the spot is wet even if a flap then drains the trough" {
+test "the spot is wet even if a flap then drains the stretch" {
   expect after("E1o\n  |\n  .\n  |\n  *", [:left]).status() == :tickled
 }
 
-test "water that falls past the mouth of the spot's trough doesn't wet it" {
+test "water that falls past the mouth of the spot's stretch doesn't wet it" {
   expect after(".-.-o\n  |\n  *", [:left]).status() == :playing
 }
 
@@ -52,12 +52,12 @@ test "in any ear, water only runs downhill and ends up still" (numbers: [u8; 81]
   }
 }
 
-// Whether any water lies over an opening to a trough that has room.
+// Whether any water lies over an opening to a stretch that has room.
 fn hangs_in_the_air(game: Game) -> Bool {
   game.course.ear.cells().any(cell => {
     below = game.course.ear.beyond(cell, game.course.down) else return false
     is_awash(game.water, game.course, cell)
-      and game.course.trough(below).any(other => not game.water.has(other))
+      and game.course.stretch(below).any(other => not game.water.has(other))
   })
 }
 
@@ -71,7 +71,7 @@ test "in any ear, a tip leaves no flap under enough water to open it, with room 
     for cell in game.course.ear.cells() {
       :flap(needs) = game.course.ear.side(cell, game.course.down) else continue
       below = grid.neighbor(cell, game.course.down) else panic("a flap has two sides")
-      is_full = game.course.trough(below).all(other => game.water.has(other))
+      is_full = game.course.stretch(below).all(other => game.water.has(other))
       expect is_full or puddle.weight_at(game.water, game.course, cell) < needs
     }
   }
@@ -91,8 +91,9 @@ test "in any ear, a flap waits for still water, and lets through all that can re
   }
 }
 
-// The pours don't record this slide. Water that's been poured never shares a trough with a way out.
-test "in any ear, water stays in its own trough while the head turns" (
+// The rushes don't record this slide. Water that's been poured never shares a stretch with a way
+// out.
+test "in any ear, water stays in its own stretch while the head turns" (
   numbers: [u8; 81],
   tips: [Tip; 3],
   way: Tip,
@@ -101,8 +102,8 @@ test "in any ear, water stays in its own trough while the head turns" (
   var game = copy before
   if game.tip(way).first() is some(rush) {
     for cell in before.course.ear.cells() {
-      trough = before.course.trough(cell)
-      expect rush.before.count_in(trough) == before.water.count_in(trough)
+      stretch = before.course.stretch(cell)
+      expect rush.before.count_in(stretch) == before.water.count_in(stretch)
     }
   }
 }

@@ -28,7 +28,7 @@ pub fn picture(course: Course, water: Water) -> Text {
   rows.join("/")
 }
 
-// The picture after one pour.
+// The picture after one rush.
 pub fn poured(sketch: Str, down: Direction = :down) -> Text {
   (course, start) = set_up(sketch, down)
   var water = copy start

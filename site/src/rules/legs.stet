@@ -41,7 +41,7 @@ pub fn way_over_edge(water: Water, course: Course, cell: Cell, direction: Direct
   path
 }
 
-// A drop lands where it starts, and wherever it falls or rises into a trough that isn't full.
+// A drop lands where it starts, and wherever it falls or rises into a stretch that isn't full.
 pub spec fn lands_at(water: Water, course: Course, path: [Cell], i: Int) -> Bool {
   i == 0
     or (depth(path[i - 1], course.down) != depth(path[i], course.down)
@@ -103,7 +103,7 @@ spec fn all_start_at(course: Course, paths: [Path], start: Cell) -> Bool {
   every path in paths { course.allows(path) and path[0] == start }
 }
 
-// The path hasn't landed since it set out, and is level with its start or else in a full trough.
+// The path hasn't landed since it set out, and is level with its start or else in a full stretch.
 spec fn is_submerged(water: Water, course: Course, path: Path) -> Bool {
   (every i in 1..path.size { not lands_at(water, course, path, i) })
     and depth(end(path), course.down) >= depth(path[0], course.down)
@@ -117,14 +117,14 @@ fn has_dry_cell(water: Water, course: Course, cell: Cell) -> Bool {
   not water.has(cell) or way_to_nearest_dry(water, course, cell) is not none
 }
 
-// The path to the nearest dry cell in the same trough.
+// The path to the nearest dry cell in the same stretch.
 pub fn way_to_nearest_dry(water: Water, course: Course, cell: Cell) -> Path? {
   claim if result is some(leg) {
     course.allows(leg) and leg[0] == cell and not water.has(end(leg))
   }
 
   claim if result is some(leg) {
-    every passed in leg { course.share_a_trough(cell, passed) }
+    every passed in leg { course.share_a_stretch(cell, passed) }
   }
 
   claim (result is not none) == is_part_dry(water, course, cell)
@@ -142,7 +142,7 @@ fn way_to_dry(water: Water, course: Course, cell: Cell, direction: Direction) ->
   }
 
   claim if result is some(leg) {
-    every passed in leg { course.share_a_trough(cell, passed) }
+    every passed in leg { course.share_a_stretch(cell, passed) }
   }
 
   claim if result is none {

@@ -1,6 +1,6 @@
 // What the claims say of a rush's moves. None of this runs.
 import ./course { Course, Path, end }
-import ./flow { Pour }
+import ./flow { Rush }
 import ./grid { Cell, depth }
 import ./water { Water, is_moved }
 
@@ -8,7 +8,7 @@ import ./water { Water, is_moved }
 pub data Move { before: Water, path: Path, after: Water }
 
 // The paths are just what happened: moving a drop along each in turn gives the water afterward.
-pub spec fn is_true_record(rush: Pour) -> Bool {
+pub spec fn is_true_record(rush: Rush) -> Bool {
   lead_to(rush.moves, rush.course, rush.before, rush.paths, rush.after)
 }
 
@@ -28,7 +28,7 @@ pub spec fn lead_to(
     }
 }
 
-pub spec fn runs_downhill(rush: Pour) -> Bool {
+pub spec fn runs_downhill(rush: Rush) -> Bool {
   every path in rush.paths { has_passed(rush.course, path, path[0]) }
 }
 

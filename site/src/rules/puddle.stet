@@ -3,11 +3,11 @@ import ./course { Course }
 import ./grid { Cell, Direction }
 import ./water { Water }
 
-// Whether there's water lying in this cell. Even one drop spreads along the whole of its trough.
+// Whether there's water lying in this cell. Even one drop spreads along the whole of its stretch.
 pub fn is_awash(water: Water, course: Course, cell: Cell) -> Bool {
-  claim result == any other: Cell { water.has(other) and course.share_a_trough(cell, other) }
+  claim result == any other: Cell { water.has(other) and course.share_a_stretch(cell, other) }
 
-  water.has(cell) or course.trough(cell).any(other => water.has(other))
+  water.has(cell) or course.stretch(cell).any(other => water.has(other))
 }
 
 // The cells of the puddle that covers `start`. There are none if that cell is dry.

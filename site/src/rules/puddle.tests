@@ -1,14 +1,14 @@
 import ./flow { settle }
 import ./helpers { picture, set_up }
 
-// The picture once the water is still, and the flaps that were open in each pour that moved any.
+// The picture once the water is still, and the flaps that were open in each rush that moved any.
 fn settled(sketch: Str, down: Direction = :down) -> (Text, List<List<Cell>>) {
   (course, start) = set_up(sketch, down)
   var water = copy start
-  pours = settle(edit water, course)
+  rushes = settle(edit water, course)
   (
     picture(course, water),
-    pours.filter(rush => not rush.paths.is_empty()).map(rush => rush.course.open_flaps),
+    rushes.filter(rush => not rush.paths.is_empty()).map(rush => rush.course.open_flaps),
   )
 }
 

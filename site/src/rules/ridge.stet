@@ -2,7 +2,7 @@
 import ./course { Course }
 import ./grid { Cell, Direction, opposite }
 
-// The drops that have gone each way from one ridge, in one pour.
+// The drops that have gone each way from one ridge, in one rush.
 pub type Split { pub readonly along: Int = 0, pub readonly against: Int = 0 }
   // The shares are equal, or else the arrow's side has the one odd drop.
   claim @along == @against or @along == @against + 1

@@ -5,7 +5,7 @@ import ./grid { Cell, Direction }
 import ./ridge { is_on_the_floor }
 import ./water { Water }
 
-// With the water as it is, a drop could leave the trough somewhere in this direction.
+// With the water as it is, a drop could leave the stretch somewhere in this direction.
 pub spec fn side_has_room(water: Water, course: Course, cell: Cell, direction: Direction) -> Bool {
   any edge: Cell {
     course.lies_ahead(cell, edge, direction) and is_edge(water, course, edge)
@@ -23,9 +23,9 @@ pub spec fn is_edge(water: Water, course: Course, cell: Cell) -> Bool {
     or (course.step(cell, course.down) is some(below) and is_part_dry(water, course, below))
 }
 
-// This cell's trough has a dry cell, so a cup there isn't full.
+// This cell's stretch has a dry cell, so a cup there isn't full.
 pub spec fn is_part_dry(water: Water, course: Course, cell: Cell) -> Bool {
-  any other: Cell { course.share_a_trough(cell, other) and not water.has(other) }
+  any other: Cell { course.share_a_stretch(cell, other) and not water.has(other) }
 }
 
 // The side would have room if there were no water in the ear. A flap doesn't count.

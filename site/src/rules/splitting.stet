@@ -1,6 +1,6 @@
 // The ridge's rule for a whole rush, and what its proof needs. None of this runs.
 import ./course { Course, Path, end }
-import ./flow { Pour }
+import ./flow { Rush }
 import ./grid { Cell, Direction, neighbor, opposite }
 import ./legs { flies_past, lands_at }
 import ./moves { Move }
@@ -10,7 +10,7 @@ import ./water { Water }
 
 // Each ridge sends on every drop that lands on it while both sides have room. It sends as many each
 // way, or one more along its arrow. This reads the paths, and not the count that the code keeps.
-pub spec fn splits_evenly(rush: Pour) -> Bool {
+pub spec fn splits_evenly(rush: Rush) -> Bool {
   (every move in rush.moves {
     obeys_ridges(move.before, rush.course, move.path, move.path.size)
   })

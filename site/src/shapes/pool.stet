@@ -1,4 +1,4 @@
-// The shape of water that's lying in a trough.
+// The shape of water that's lying in a stretch.
 import /site/src/rules/course { Course }
 import /site/src/rules/grid { Cell }
 import ./canal { lining }
@@ -6,14 +6,15 @@ import ./point { Point, at, center_of }
 
 pub type Polygon = List<Point>
 
-// Every trough of the ear, as it lies in this course.
-pub fn troughs(course: Course) -> List<List<Cell>> {
+// Every stretch of the ear, as it lies in this course.
+pub fn stretches(course: Course) -> List<List<Cell>> {
   left_ends = course.ear.cells().filter(cell => course.ear.beyond(cell, course.left()) is none)
-  left_ends.map(cell => course.trough(cell))
+  left_ends.map(cell => course.stretch(cell))
 }
 
-// How high to draw the water in a trough that's this full. The wall hides the bottom and the top of
-// each cell, so a thin puddle is raised to show above it, and a trough that has room shows a gap.
+// How high to draw the water in a stretch that's this full. The wall hides the bottom and the top
+// of each cell, so a thin puddle is raised to show above it, and a stretch that has room shows a
+// gap.
 pub fn visible_depth(share: F64) -> F64 {
   floor = lining * min(share * 20.0, 1.0)
   roof = lining * (share * 10.0 - 9.0).clamp(0.0, 1.0)
@@ -36,7 +37,7 @@ pub fn filled(cells: [Cell], gravity: Point, share: F64) -> Polygon {
   part_below(box, gravity, low)
 }
 
-// It's a hair too large, so that there's no seam between one trough's water and the next's.
+// It's a hair too large, so that there's no seam between one stretch's water and the next's.
 fn box_round(cells: [Cell]) -> Polygon {
   (first, last) = (center_of(cells[0]), center_of(cells[cells.size - 1]))
   (left, right) = (min(first.x, last.x) - 0.505, max(first.x, last.x) + 0.505)

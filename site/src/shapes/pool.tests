@@ -10,7 +10,7 @@ test "water lies at the low end" {
   expect filled([11, 12, 13], at(0.0, -1.0), 0.5).all(corner => corner.y < 1.01)
 }
 
-test "one drop shows in the longest trough, and so does room for one more" {
+test "one drop shows in the longest stretch, and so does room for one more" {
   expect visible_depth(0.0) == 0.0 and visible_depth(1.0).is_near(1.0, 0.0001)
   expect visible_depth(1.0 / 8.0) > lining + 0.08
   expect visible_depth(7.0 / 8.0) < 1.0 - lining - 0.08

@@ -65,9 +65,8 @@ view Praise() {
     <p>"Dry in {tips} tips. It can be done in {par}."</p>
   }
   if play.number is not none and my_records.progress.first_wet_ear() is none {
-    <p>
-      "That's every ear, with {my_records.progress.total_stars()} of {most_stars * levels.size} stars."
-    </p>
+    stars = my_records.progress.total_stars()
+    <p>"That's every ear, with {stars} of {most_stars * levels.size} stars."</p>
   }
 }
 

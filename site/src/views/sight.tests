@@ -7,7 +7,7 @@ import /site/src/rules/grid { Cell, Direction }
 import /site/src/shapes/camera
 import /site/src/shapes/canal { Canal }
 import /site/src/shapes/point { Point, at, center_of }
-import /site/src/shapes/pool { troughs }
+import /site/src/shapes/pool { stretches }
 import ./digits { read_digit }
 
 // `origin` is the middle of the top left cell, and `cell_size` is in pixels too.
@@ -76,32 +76,32 @@ pub fn Sight.puddle_number(self, place: Point) -> Int? {
   read_digit(spot => is_white(@color(place, spot * 0.5)))
 }
 
-// The drops that are painted in each trough, going by how high its water stands.
+// The drops that are painted in each stretch, going by how high its water stands.
 pub fn Sight.drops(self) -> List<Int> {
-  troughs(Course(Frozen.of(@ear), @down)).map(trough => {
+  stretches(Course(Frozen.of(@ear), @down)).map(stretch => {
     var drops = 0
-    while drops < trough.size and @holds_over(trough, drops) { drops += 1 }
+    while drops < stretch.size and @holds_over(stretch, drops) { drops += 1 }
     drops
   })
 }
 
 // Whether there's water above where this many drops would come to. A number or the feather may be
 // in front of it, so this looks all along, and at two heights.
-fn Sight.holds_over(self, trough: [Cell], drops: Int) -> Bool {
+fn Sight.holds_over(self, stretch: [Cell], drops: Int) -> Bool {
   [0.6, 0.9].any(part => {
-    below_middle = 0.36 - 0.72 * (F64(drops) + part) / F64(trough.size)
-    trough.any(cell => {
+    below_middle = 0.36 - 0.72 * (F64(drops) + part) / F64(stretch.size)
+    stretch.any(cell => {
       [-0.27, 0.0, 0.27].any(across => is_water(@color(center_of(cell), at(across, below_middle))))
     })
   })
 }
 
-// All the puddles' numbers, added up. One may be in the middle of any trough that has water in it.
+// All the puddles' numbers, added up. One may be in the middle of any stretch that has water in it.
 pub fn Sight.numbered_drops(self) -> Int {
   var total = 0
-  for trough in troughs(Course(Frozen.of(@ear), @down)) {
-    if not @holds_over(trough, 0) { continue }
-    total += @puddle_number(center_of(trough[0]).part_way_to(center_of(end(trough)), 0.5)) else 0
+  for stretch in stretches(Course(Frozen.of(@ear), @down)) {
+    if not @holds_over(stretch, 0) { continue }
+    total += @puddle_number(center_of(stretch[0]).part_way_to(center_of(end(stretch)), 0.5)) else 0
   }
 
   total
