@@ -120,7 +120,7 @@ fn unsettled_water(start: Game) -> Fault? {
   }
 
   ear = start.course.ear
-  spots = ear.cells().filter(cell => ear.tile(cell) == :ticklish)
+  spots = ear.cells().filter(cell => ear.tile(cell) == :spot)
   :lies_on_spot(try spots.first_where(spot => is_awash(water, start.course, spot)))
 }
 

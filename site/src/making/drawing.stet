@@ -51,7 +51,7 @@ pub fn Drawing.of(ear: Ear) -> Drawing? {
     square = try square_at(column(cell) - left + 1, row(cell) - top + 1)
     drawing.set_fill(square, match ear.tile(cell) {
       :ridge(arrow) => :ridge(arrow)
-      :ticklish => :spot
+      :spot => :spot
       else => if ear.starts_wet[cell] { :drop } else { :canal }
     })
 
@@ -100,7 +100,8 @@ pub fn Drawing.set_side(edit self, square: Square, direction: Direction, gate: G
   if @canals_at(square, direction) > 0 { @sides[side_index(square, direction)] = gate }
 }
 
-// Each square is the same cell in the ear.
+// Each square is the same cell in the ear. This writes a sketch because reading one is the only way
+// to make an Ear, so a made ear is built and checked by the very code that builds the 18.
 pub fn Drawing.ear(self) -> Ear {
   var lines = List.filled(2 * grid.width - 1, List.filled(2 * grid.width - 1, u8(' ')))
   for square in squares.filter(square => @fill(square) != :flesh) {

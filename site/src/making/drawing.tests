@@ -46,7 +46,7 @@ test "any drawing's ear has just what was drawn" (changes: [(u8, u8); 60]) {
       :flesh => ear.tile(at) is :flesh | :way_out
       :canal | :drop => ear.tile(at) == :canal
       :ridge(arrow) => ear.tile(at) == :ridge(arrow)
-      :spot => ear.tile(at) == :ticklish
+      :spot => ear.tile(at) == :spot
     }
 
     for way in Direction.all {

@@ -63,11 +63,11 @@ fn cues_in(act: Act, canal: Canal) -> List<(F64, Cue)> {
 fn tickle_time(act: Act) -> F64 {
   course = act.rush.course
   times = act.runs.filter_map(run => {
-    if run.path.find_where(cell => course.ear.tile(cell) == :ticklish) is some(i) {
+    if run.path.find_where(cell => course.ear.tile(cell) == :spot) is some(i) {
       return some(run.stops.get(i)?.time else run.arrives())
     }
 
-    lies_on_it = course.stretch(end(run.path)).any(cell => course.ear.tile(cell) == :ticklish)
+    lies_on_it = course.stretch(end(run.path)).any(cell => course.ear.tile(cell) == :spot)
     if lies_on_it { run.arrives() } else { none }
   })
 

@@ -143,7 +143,7 @@ test "in any ear, water is seen on a ticklish spot in just the tips that tickle 
   for film in films(after(any_sketch(numbers, 3, is_ticklish: true), [:left]), tips) {
     if film.acts.is_empty() { continue }
     ear = film.after.course.ear
-    spots = ear.cells().filter(cell => ear.tile(cell) == :ticklish).map(center_of)
+    spots = ear.cells().filter(cell => ear.tile(cell) == :spot).map(center_of)
     floor = toward(film.after.course.down) * 0.4
     is_seen = moments(film).any(time => {
       drawn = film.frame(time, 0.0)

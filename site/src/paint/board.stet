@@ -11,6 +11,11 @@ import ./inner_ear
 // In cells. The squares' middles are at 1 to 7, which leaves half a cell all round.
 pub const span = F64(board_size + 1)
 
+// The board is fitted as a whole, so that what's painted doesn't shift as the drawing grows. This
+// reaches just past the corner squares' middles, which are 4.24 cells from the board's. All that it
+// decides here is where the rim would be, and so how far a way out's spout runs.
+const reach = 4.3
+
 pub fn paint(canvas: HTMLCanvasElement, drawing: Drawing) {
   pen = canvas.get_context("2d") else return
   scale = F64(canvas.width) / span
@@ -25,7 +30,7 @@ pub fn paint(canvas: HTMLCanvasElement, drawing: Drawing) {
 
   ear = drawing.ear()
   start = Game(ear)
-  canal = Canal.fitted(ear, at(span, span) / 2.0, 4.3)
+  canal = Canal.fitted(ear, at(span, span) / 2.0, reach)
   inner_ear.paint(pen, ear, canal, frame.leaning(start.water, start.course, 0.0), 0.0, 0.0)
 
   // Lines would cross the numbers, so only the squares' corners show over the canal.

@@ -19,7 +19,7 @@ pub fn paint(pen: Pen, ear: Ear, frame: Frame, tilt: F64, seconds: F64) {
   for cell in ear.cells() {
     match ear.tile(cell) {
       :ridge(arrow) => paint_ridge(pen, ear, cell, arrow)
-      :ticklish => placed(pen, center_of(cell), () => paint_spot(pen, seconds), angle: -tilt)
+      :spot => placed(pen, center_of(cell), () => paint_spot(pen, seconds), angle: -tilt)
       else => {}
     }
 

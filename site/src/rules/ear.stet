@@ -8,7 +8,7 @@
 //                E  the way out
 import ./grid { Cell, Direction, cell_at, cell_count, neighbor, opposite }
 
-pub type Tile = flesh | canal | ridge(arrow: Direction) | ticklish | way_out
+pub type Tile = flesh | canal | ridge(arrow: Direction) | spot | way_out
 pub type Side = wall | open | flap(needs: Int)
 
 pub type Ear {
@@ -109,7 +109,7 @@ table tile_for(mark: u8) -> Tile? {
   '>'        => :ridge(:right)
   'v'        => :ridge(:down)
   '<'        => :ridge(:left)
-  '*'        => :ticklish
+  '*'        => :spot
   'E'        => :way_out
   else       => none
 }

@@ -6,7 +6,7 @@ test "a sketch gives each cell its tile, and each passage to the cells on both s
     """)
   expect ear.cells() == [0, 1, 2, 10, 11, 12, 13]
   expect ear.cells().filter(cell => ear.starts_wet[cell]) == [0, 1] and ear.drop_count() == 2
-  expect ear.tile(2) == :ridge(:left) and ear.tile(10) == :ticklish and ear.tile(13) == :way_out
+  expect ear.tile(2) == :ridge(:left) and ear.tile(10) == :spot and ear.tile(13) == :way_out
   expect ear.side(12, :right) == :flap(2) and ear.side(13, :left) == :flap(2)
   expect ear.beyond(2, :down) == 12 and ear.beyond(12, :up) == 2
   expect ear.beyond(1, :down) is none and ear.beyond(12, :right) is none

@@ -5,11 +5,11 @@ import ./grid { Cell, Direction, cell_count, depth, opposite }
 import ./legs {
   descends, flies_past, lands_at, shorter, way_over_edge, way_to_nearest_dry, way_under,
 }
-import ./moves { Move, has_passed, is_true_record, lead_to, runs_downhill }
+import ./trips { Trip, has_passed, is_true_record, lead_to, runs_downhill }
 import ./ridge { Split, arrow_at }
 import ./room { both_sides_have_room, is_part_dry }
 import ./sliding { has_slid, slides }
-import ./splitting { counts_moves, counts_path, is_sent, join_legs, obeys_ridges, splits_evenly }
+import ./splitting { counts_trips, counts_path, is_sent, join_legs, obeys_ridges, splits_evenly }
 import ./water { Water, height }
 
 // One rush of water: the path of each drop that moved, in order, and the water before and after.
@@ -18,7 +18,7 @@ pub data Rush {
   before: Water,
   paths: List<Path>,
   after: Water,
-  moves: ProofOnly<List<Move>>,  // Claims about a path need the water as its drop found it.
+  trips: ProofOnly<List<Trip>>,  // Claims about a path need the water as its drop found it.
 }
 
 // While the head turns, each stretch stands on end, and its water slides to the bottom of it.
@@ -92,12 +92,12 @@ pub fn pour(edit water: Water, course: Course) -> Rush {
   claim is_true_record(result) and splits_evenly(result) and runs_downhill(result)
 
   before = copy water
-  var moves: ProofOnly<List<Move>> = proof_only([])
+  var trips: ProofOnly<List<Trip>> = proof_only([])
   var paths = List<Path>()
   var splits = Map<Cell, Split>()
   for start in lowest_first(water, course) {
-    invariant lead_to(moves, course, before, paths, water)
-    invariant counts_moves(splits, course, moves)
+    invariant lead_to(trips, course, before, paths, water)
+    invariant counts_trips(splits, course, trips)
     invariant height(water, course.down) <= height(before, course.down) - paths.size
 
     if not water.has(start) { continue }
@@ -105,12 +105,12 @@ pub fn pour(edit water: Water, course: Course) -> Rush {
     if end(path) != start {
       spec found = water
       water.send(course, path)
-      moves = proof_only(moves + [Move { before: found, path, after: water }])
+      trips = proof_only(trips + [Trip { before: found, path, after: water }])
       paths.push(path)
     }
   }
 
-  Rush { course, before, paths, after: water, moves }
+  Rush { course, before, paths, after: water, trips }
 }
 
 fn lowest_first(water: Water, course: Course) -> List<Cell> {

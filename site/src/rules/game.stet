@@ -1,4 +1,4 @@
-// One attempt at one ear.
+// A game as it stands, and what a tip does to it. attempt.stet adds the moves that led there.
 import ./course { Course, flaps_leave_stretches_alone }
 import ./ear { Ear }
 import ./flow { Rush, follow_on, is_fair, settle, slosh }
@@ -61,7 +61,7 @@ pub fn Game.tip(edit self, way: Tip) -> List<Rush> {
   // A drop that so much as passes through the ticklish spot ends the game.
   claim every rush in result {
     every path in rush.paths {
-      every cell in path { @course.ear.tile(cell) != :ticklish or @status() == :tickled }
+      every cell in path { @course.ear.tile(cell) != :spot or @status() == :tickled }
     }
   }
 
@@ -111,20 +111,19 @@ pub fn tickles(rush: Rush) -> Bool {
   claim result == splashes(rush)
 
   ear = rush.course.ear
-  rush.paths.any(path => path.any(cell => ear.tile(cell) == :ticklish))
-    or ear.cells()
-      .any(cell => ear.tile(cell) == :ticklish and is_awash(rush.after, rush.course, cell))
+  rush.paths.any(path => path.any(cell => ear.tile(cell) == :spot))
+    or ear.cells().any(cell => ear.tile(cell) == :spot and is_awash(rush.after, rush.course, cell))
 }
 
 pub spec fn splashes(rush: Rush) -> Bool {
   lies_on_a_spot(rush.after, rush.course) or any path in rush.paths {
-    any cell in path { rush.course.ear.tile(cell) == :ticklish }
+    any cell in path { rush.course.ear.tile(cell) == :spot }
   }
 }
 
 spec fn lies_on_a_spot(water: Water, course: Course) -> Bool {
   any spot: Cell {
-    course.ear.tile(spot) == :ticklish
+    course.ear.tile(spot) == :spot
       and any cell: Cell { water.has(cell) and course.share_a_stretch(spot, cell) }
   }
 }

@@ -3,7 +3,7 @@ import ./course { Course, Path, end }
 import ./flow { Rush }
 import ./grid { Cell, Direction, neighbor, opposite }
 import ./legs { flies_past, lands_at }
-import ./moves { Move }
+import ./trips { Trip }
 import ./ridge { Split, is_on_the_floor }
 import ./room { both_sides_have_room }
 import ./water { Water }
@@ -11,13 +11,13 @@ import ./water { Water }
 // Each ridge sends on every drop that lands on it while both sides have room. It sends as many each
 // way, or one more along its arrow. This reads the paths, and not the count that the code keeps.
 pub spec fn splits_evenly(rush: Rush) -> Bool {
-  (every move in rush.moves {
-    obeys_ridges(move.before, rush.course, move.path, move.path.size)
+  (every trip in rush.trips {
+    obeys_ridges(trip.before, rush.course, trip.path, trip.path.size)
   })
     and every ridge: Cell {
       every arrow: Direction {
-        along = number_sent(rush.moves, rush.course, ridge, arrow)
-        against = number_sent(rush.moves, rush.course, ridge, opposite(arrow))
+        along = number_sent(rush.trips, rush.course, ridge, arrow)
+        against = number_sent(rush.trips, rush.course, ridge, opposite(arrow))
         if is_on_the_floor(rush.course, ridge, arrow) { along == against or along == against + 1 }
       }
     }
@@ -39,8 +39,8 @@ pub spec fn obeys_ridges(water: Water, course: Course, path: Path, length: Int) 
   }
 }
 
-spec fn number_sent(moves: [Move], course: Course, ridge: Cell, way: Direction) -> Int {
-  moves.count(move => is_sent(move.before, course, move.path, ridge, way))
+spec fn number_sent(trips: [Trip], course: Course, ridge: Cell, way: Direction) -> Int {
+  trips.count(trip => is_sent(trip.before, course, trip.path, ridge, way))
 }
 
 // The drop lands on this cell while there's room on both sides, and sets off this way.
@@ -50,14 +50,14 @@ pub spec fn is_sent(water: Water, course: Course, path: Path, cell: Cell, way: D
   }
 }
 
-// The code's count for each ridge is the drops that it has sent each way in these moves.
-pub spec fn counts_moves(splits: Map<Cell, Split>, course: Course, moves: [Move]) -> Bool {
+// The code's count for each ridge is the drops that it has sent each way in these trips.
+pub spec fn counts_trips(splits: Map<Cell, Split>, course: Course, trips: [Trip]) -> Bool {
   every ridge: Cell {
     every arrow: Direction {
       split = splits.get(ridge) else Split()
       if is_on_the_floor(course, ridge, arrow) {
-        split.along == number_sent(moves, course, ridge, arrow)
-          and split.against == number_sent(moves, course, ridge, opposite(arrow))
+        split.along == number_sent(trips, course, ridge, arrow)
+          and split.against == number_sent(trips, course, ridge, opposite(arrow))
       }
     }
   }

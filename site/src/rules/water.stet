@@ -2,7 +2,7 @@
 import ./course { Course, Path, end }
 import ./ear { Ear }
 import ./grid { Cell, Direction, cell_count, way_to_go }
-import ./moves { has_passed }
+import ./trips { has_passed }
 
 pub type Water { wet: [Bool; cell_count], pub readonly drained: Int, pub readonly total: Int }
   // The drops inside and the drops that have drained always make up the starting amount.

@@ -1,30 +1,30 @@
-// What the claims say of a rush's moves. None of this runs.
+// What the claims say of a rush's trips. None of this runs.
 import ./course { Course, Path, end }
 import ./flow { Rush }
 import ./grid { Cell, depth }
 import ./water { Water, is_moved }
 
 // One drop's path, with the water as that drop found it and left it.
-pub data Move { before: Water, path: Path, after: Water }
+pub data Trip { before: Water, path: Path, after: Water }
 
 // The paths are just what happened: moving a drop along each in turn gives the water afterward.
 pub spec fn is_true_record(rush: Rush) -> Bool {
-  lead_to(rush.moves, rush.course, rush.before, rush.paths, rush.after)
+  lead_to(rush.trips, rush.course, rush.before, rush.paths, rush.after)
 }
 
 pub spec fn lead_to(
-  moves: [Move],
+  trips: [Trip],
   course: Course,
   before: Water,
   paths: [Path],
   after: Water,
 ) -> Bool {
-  moves.size == paths.size
-    and identical(after, if moves.is_empty() { before } else { moves[moves.size - 1].after })
-    and every i, move in moves {
-      identical(move.path, paths[i])
-        and identical(move.before, if i == 0 { before } else { moves[i - 1].after })
-        and is_moved(move.before, course, move.path, move.after)
+  trips.size == paths.size
+    and identical(after, if trips.is_empty() { before } else { trips[trips.size - 1].after })
+    and every i, trip in trips {
+      identical(trip.path, paths[i])
+        and identical(trip.before, if i == 0 { before } else { trips[i - 1].after })
+        and is_moved(trip.before, course, trip.path, trip.after)
     }
 }
 
