@@ -1,11 +1,11 @@
 // Drawings that several tests use.
 import random
 import /site/src/levels { levels }
-import /site/src/rules/grid { Direction }
+import /site/src/rules/grid { Direction, clockwise, opposite }
 import /site/src/rules/helpers { sketched }
-import ./check { Puzzle, check }
+import ./check { Puzzle, check, plain_fault }
 import ./design { Design }
-import ./drawing { Drawing, Fill, Gate, Square, square_at, squares }
+import ./drawing { Drawing, Fill, Gate, Square, next_square, square_at, squares }
 
 pub fn drawn(sketch: Str) -> Drawing {
   Drawing.of(sketched(sketch)) else panic("the test's sketch is too large")
@@ -112,27 +112,57 @@ pub fn any_drawing(changes: [(u8, u8)]) -> Drawing {
   drawing
 }
 
-// Small drawings that pass, out of this many tries. Their ways out go in all four directions.
-pub fn some_puzzles(tries: Int) -> List<Puzzle> {
+// Small drawings that pass. Their ways out go in all four directions. A stricter check could leave
+// few of them, so any test that uses them fails unless there are enough, with enough ridges.
+pub fn some_puzzles() -> List<Puzzle> {
   var rng = random.new(1), found = List<Puzzle>()
-  for _ in 0..tries {
-    var drawing = Drawing()
-    cells = List.filled_by(9, i => square(i % 3, i / 3))
-    for i, at in cells {
-      marks: List<Fill> = [:canal, :canal, :canal, :spot, :ridge(Direction.all[rng.below(4)])]
-      is_wet = rng.below(10) < [0, 2, 6][i / 3]
-      drawing.set_fill(at, if is_wet { :drop } else { marks[rng.below(marks.size)] })
-    }
+  for _ in 0..6000 {
+    var drawing = small_drawing(edit rng)
 
-    for at in cells {
-      for way in Direction.all {
-        if rng.below(10) >= (if drawing.canals_at(at, way) == 2 { 4 } else { 1 }) { continue }
-        drawing.set_side(at, way, if rng.below(4) == 0 { :flap(1 + rng.below(3)) } else { :open })
-      }
+    // A ridge seldom passes by chance.
+    if plain_fault(drawing) is some(:ridge_has_no_wall(_) | :ridge_has_no_fall(_)) {
+      for at in corner { dig_falls(edit drawing, at) }
     }
 
     if check(drawing) is :passes(puzzle) { found.push(puzzle.value) }
   }
 
+  ridged = found.count(puzzle => corner.any(at => puzzle.drawing.fill(at) is :ridge(_)))
+  expect found.size >= 90 and ridged >= 65
   found
+}
+
+const corner: List<Square> = List.filled_by(9, i => square(i % 3, i / 3))
+
+fn small_drawing(edit rng: random.Rng) -> Drawing {
+  var drawing = Drawing()
+  for i, at in corner {
+    marks: List<Fill> = [:canal, :canal, :canal, :spot, :ridge(Direction.all[rng.below(4)])]
+    is_wet = rng.below(10) < [0, 2, 6][i / 3]
+    drawing.set_fill(at, if is_wet { :drop } else { marks[rng.below(marks.size)] })
+  }
+
+  for at in corner {
+    for way in Direction.all {
+      if rng.below(10) >= (if drawing.canals_at(at, way) == 2 { 4 } else { 1 }) { continue }
+      drawing.set_side(at, way, if rng.below(4) == 0 { :flap(1 + rng.below(3)) } else { :open })
+    }
+  }
+
+  drawing
+}
+
+// Stands a ridge that's here on one wall, opens its roof, and digs it a fall on each side.
+fn dig_falls(edit drawing: Drawing, at: Square) {
+  :ridge(arrow) = drawing.fill(at) else return
+  hand = clockwise(arrow)
+  roof = if drawing.canals_at(at, hand) == 2 { hand } else { opposite(hand) }
+  drawing.set_side(at, roof, :open)
+  drawing.set_side(at, opposite(roof), :wall)
+  for way in [arrow, opposite(arrow)] {
+    drawing.set_side(at, way, :open)
+    if drawing.canals_at(at, way) == 2 and next_square(at, way) is some(beside) {
+      drawing.set_side(beside, opposite(roof), :open)
+    }
+  }
 }

@@ -159,7 +159,7 @@ test "in any ear, water is seen on a ticklish spot in just the tips that tickle 
 
 test "in a made ear, every drop is seen to leave, whichever way its way out goes" {
   set_time_limit(120s)
-  for puzzle in some_puzzles(6000) {
+  for puzzle in some_puzzles() {
     start = Game(puzzle.drawing.ear())
     shown = films(start, best_tips(start) else panic("it can't be won"))
     expect shown.sum(film => film.cues.count(((_, cue)) => cue is :drip(_))) == start.water.total
